@@ -1,0 +1,28 @@
+// Where things are, seen from above. The mortar's center is the origin, x runs to the turner's
+// right and y runs toward the turner. A unit is about a millimeter.
+import ./vector { Vector }
+
+pub const pestle_radius = 60.0
+pub const dough_radius = 172.0
+pub const mortar_radius = 200.0
+
+pub const water_bowl = Vector { x: 262.0, y: 300.0 }
+pub const water_radius = 88.0
+
+// Where the hand waits when nothing guides it.
+pub const resting_place = Vector { x: 30.0, y: 290.0 }
+
+// She can't see just where the fingers are, so a hand anywhere in the mortar counts as underneath.
+pub fn is_in_mortar(point: Vector) -> Bool { point.length() < mortar_radius }
+
+pub fn is_on_dough(point: Vector) -> Bool { point.length() < dough_radius }
+
+pub fn is_under_pestle(point: Vector) -> Bool { point.length() <= pestle_radius }
+
+pub fn is_in_water(point: Vector) -> Bool { point.distance_to(water_bowl) < water_radius }
+
+// The turner can't reach past the dough, or an arm could lie under the pestle with its hand outside
+// the mortar.
+pub fn within_reach(point: Vector) -> Vector {
+  Vector { x: point.x.clamp(-520.0, 520.0), y: point.y.clamp(-150.0, 430.0) }
+}
