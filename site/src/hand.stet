@@ -1,0 +1,105 @@
+// The turner's hand. It follows the player's pointer as fast as the dough lets it.
+import ./pounder { Step }
+import ./vector { Vector }
+import ./yard { is_in_mortar, is_in_water, is_on_dough, mortar_radius, resting_place, within_reach }
+
+// Wetness and cling are measured in ten-thousandths.
+pub const full = 10_000
+pub type Level = Int where 0 <= it <= full
+
+// A free hand's speed is in units a second, and this much cling halves it.
+const free_speed = 2600
+const halving_cling = 1500
+
+// The hand closes most of the gap to the pointer in this time, which smooths a jerky mouse.
+const lag_ms = 24.0
+
+// It takes hold once it's this near the place that was pressed.
+const grip_distance = 10.0
+
+const wetting_per_ms = 60
+
+// These are for each unit of distance that the dough is dragged.
+const drying = 17.0
+const wet_cling = 13.0
+const dry_cling = 44.0
+const cling_per_lump = 3.0
+
+// What the player asks of the hand. `pressed_at` is where the pointer went down, while it's down.
+pub data Guide { aim: Vector = resting_place, pressed_at: Vector? = none }
+
+pub type Hand {
+  pub readonly at: Vector = resting_place,
+  pub readonly wetness: Level = 0,
+  pub readonly cling: Level = 0,
+  pub readonly is_gripping: Bool = false,
+  // The press whose place the hand has already got to.
+  reached_press: Vector? = none,
+}
+
+pub fn Hand.new() -> Hand {
+  claim not result.is_underneath()
+
+  Hand {}
+}
+
+pub fn Hand.is_underneath(self) -> Bool { is_in_mortar(@at) }
+
+pub fn Hand.is_dry(self) -> Bool { @wetness < full / 4 }
+
+pub fn top_speed(cling: Level) -> Int { free_speed * halving_cling / (halving_cling + cling) }
+
+// More dough on the hand never makes it faster, and no amount can trap it in the mortar.
+pub proof fn cling_slows_but_never_traps(less: Level, more: Level) {
+  claim if less <= more { top_speed(more) <= top_speed(less) }
+  claim top_speed(more) >= 300
+}
+
+// Moves for one step. If the hand is gripping afterward, it took the dough with it.
+pub fn Hand.follow(edit self, guide: Guide, step: Step, is_pestle_down: Bool) {
+  claim if is_pestle_down and not old @is_underneath() { not @is_underneath() }
+
+  target = @choose_target(guide)
+  @is_gripping = @reached_press is not none and is_on_dough(@at) and @cling < full
+  @move_toward(target, step, is_pestle_down)
+
+  if not @is_underneath() { @cling = 0 }
+  if is_in_water(@at) { @wetness = min(@wetness + wetting_per_ms * step, full) }
+}
+
+// After a press on the dough, the hand goes there first. Otherwise a quick player's drag would be
+// under way before the hand arrived, and it would miss the lump.
+fn Hand.choose_target(edit self, guide: Guide) -> Vector {
+  if @reached_press != guide.pressed_at { @reached_press = none }
+  if guide.pressed_at is some(press) and @reached_press is none {
+    place = within_reach(press)
+    if is_on_dough(place) and @at.distance_to(place) > grip_distance { return place }
+    @reached_press = press
+  }
+
+  within_reach(guide.aim)
+}
+
+fn Hand.move_toward(edit self, target: Vector, step: Step, is_pestle_down: Bool) {
+  eased = (target - @at) * (1.0 - (-F64(step) / lag_ms).exp())
+  var next = @at + eased.limited_to(F64(top_speed(@cling) * step) / 1000.0)
+
+  // A hand that comes too early slides round the rim until the pestle has lifted.
+  if is_pestle_down and is_in_mortar(next) {
+    next = within_reach(next.with_length(mortar_radius + 0.5))
+    if is_in_mortar(next) { return }
+  }
+
+  @at = next
+}
+
+// Dragging dough dries the hand, and makes more of the dough cling to it.
+pub fn Hand.gather(edit self, distance: F64, lumps_held: Int, stickiness: F64) {
+  claim @cling >= old @cling and @wetness <= old @wetness
+  claim identical(@at, old @at)
+
+  dryness = F64(full - @wetness) / F64(full)
+  rate = wet_cling + (dry_cling - wet_cling) * dryness + cling_per_lump * F64(lumps_held)
+  @cling += (distance * rate * stickiness).round().to_int_clamped(0, full - @cling)
+  @wetness -= (distance * drying).round().to_int_clamped(0, @wetness)
+}

@@ -1,0 +1,83 @@
+import ./yard { water_bowl }
+
+fn guide_for(edit hand: Hand, guide: Guide, ms: Int, is_pestle_down: Bool = false) {
+  for _ in 0..ms / 10 { hand.follow(guide, 10, is_pestle_down) }
+}
+
+// How long a hand takes to get out from the middle, after it has dragged the dough that far.
+fn retreat_ms(distance: F64, wetness: Level, lumps_held: Int = 1) -> Int {
+  var hand = Hand { at: Vector {}, wetness }, ms = 0
+  hand.gather(distance, lumps_held, 1.0)
+  while hand.is_underneath() {
+    hand.follow(Guide {}, 10, false)
+    ms += 10
+  }
+
+  ms
+}
+
+test "the bowl wets the hand, and folding dries it" {
+  var hand = Hand()
+  expect hand.is_dry()
+  guide_for(edit hand, Guide { aim: water_bowl }, 400)
+  expect hand.wetness == full
+  hand.gather(100.0, 1, 1.0)
+  expect hand.wetness == 8300 and hand.cling == 1600
+}
+
+test "a greedy fold slows the retreat, and so does a dry hand" {
+  expect retreat_ms(0.0, full) == 80
+  expect retreat_ms(100.0, full) == 160
+  expect retreat_ms(100.0, full, lumps_held: 4) == 210
+  expect retreat_ms(300.0, full) == 330
+  expect retreat_ms(100.0, 0) == 320
+}
+
+test "the dough lets go once the hand is out" {
+  var hand = Hand { at: Vector {}, cling: full }
+  guide_for(edit hand, Guide {}, 500)
+  expect hand.cling == full
+  guide_for(edit hand, Guide {}, 200)
+  expect hand.cling == 0
+}
+
+test "a hand that's too full can't grip" {
+  var hand = Hand { at: Vector {}, cling: full }
+  guide_for(edit hand, Guide { aim: Vector {}, pressed_at: Vector {} }, 100)
+  expect not hand.is_gripping
+}
+
+test "the hand takes hold where the press was, though the pointer has moved on" {
+  press = Vector { x: -110.0 }
+  var hand = Hand(), gripped_at = resting_place
+  while not hand.is_gripping {
+    gripped_at = hand.at
+    hand.follow(Guide { aim: Vector {}, pressed_at: press }, 1, false)
+  }
+
+  expect gripped_at.distance_to(press) <= 10.0
+  hand.follow(Guide { aim: Vector {} }, 1, false)
+  expect not hand.is_gripping
+}
+
+test "a press outside the mortar scoops from the dough's edge" {
+  var hand = Hand()
+  guide_for(edit hand, Guide { pressed_at: resting_place }, 100)
+  expect not hand.is_gripping
+  guide_for(edit hand, Guide { aim: Vector { y: 150.0 }, pressed_at: resting_place }, 200)
+  expect hand.is_gripping
+}
+
+test "the hand waits at the rim while the pestle is down" {
+  var hand = Hand()
+  guide_for(edit hand, Guide { aim: Vector {} }, 1000, is_pestle_down: true)
+  expect 200.0 <= hand.at.length() < 201.0
+  guide_for(edit hand, Guide { aim: Vector {} }, 10)
+  expect hand.is_underneath()
+}
+
+test "the hand can't reach behind the mortar" {
+  var hand = Hand()
+  guide_for(edit hand, Guide { aim: Vector { y: -400.0 } }, 1000)
+  expect hand.is_underneath()
+}
