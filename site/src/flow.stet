@@ -4,7 +4,7 @@ import ./vector { Vector }
 import ./yard { dough_radius }
 
 // The dough within `handful` of the hand goes with it, and beyond `fold_reach` it stays put.
-const handful = 40.0
+pub const handful = 40.0
 const fold_reach = 120.0
 
 // Dough has to make way for a fold, so this share of it flows back on either side. That's what

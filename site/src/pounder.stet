@@ -81,9 +81,11 @@ pub fn Pounder.advance(edit self, step: Step, is_hand_underneath: Bool) -> Strok
   if is_hand_underneath { :checked } else { :landed }
 }
 
+pub fn Pounder.is_between_strokes(self) -> Bool { @elapsed_ms <= lift_ms }
+
 // She changes her pace only between strokes, so a stroke never comes sooner than it promised to.
 pub fn Pounder.take_up(edit self, beat: Beat) {
-  proved require @elapsed_ms <= lift_ms
+  proved require @is_between_strokes()
 
   @beat = beat
 }

@@ -1,0 +1,181 @@
+// One meal, from the first dip of the hand until it's served. This brings the pounder, the hand
+// and the dough together, and knows nothing about the page.
+import ./dough { Dough, Lump }
+import ./flow { Motion, handful }
+import ./hand { Guide, Hand }
+import ./pace { Exit, Pace, exit_with }
+import ./pounder { Pounder, Step, hand_room, longest_step_ms }
+import ./recipe { Recipe }
+import ./vector { Vector }
+import ./yard { is_in_water, is_under_pestle }
+
+// She pounds gently until she trusts the hand, and each clean exit in a row adds 1 to her blow.
+const gentlest_blow = 5
+pub const full_rhythm = 5
+
+// She waits with the pestle in the dough until the turner's hand is wet.
+pub type Stage = waiting | pounding | served
+
+// What happened in a step, for the page to show and to sound. A stroke has no exit if the hand
+// left the dough alone, and `struck` has the lumps as they were before the blow.
+pub type Event =
+  | began
+  | dipped
+  | gripped
+  | flowed(Motion)
+  | let_go
+  | pulled_free
+  | landed(exit: Exit?, struck: List<Lump>)
+  | checked
+  | resumed
+
+pub data Tally { strokes: Int = 0, clean_exits: Int = 0, checks: Int = 0, best_rhythm: Int = 0 }
+
+pub type Meal {
+  pub readonly recipe: Recipe,
+  pub readonly dough: Dough,
+  pub readonly hand: Hand,
+  pub readonly pounder: Pounder = Pounder(),
+  pub readonly pace: Pace = Pace(),
+  pub readonly stage: Stage = :waiting,
+  pub readonly elapsed_ms: Int = 0,
+  pub readonly tally: Tally = Tally {},
+  // These two are how the exit is judged: whether the hand has gripped the dough during this
+  // stroke, and how long it has been out of the mortar.
+  pub readonly has_folded: Bool = false,
+  clear_ms: Int = 0,
+}
+  // There's always room under the pestle for a hand that's in the mortar.
+  claim not @hand.is_underneath() or @pounder.height() >= hand_room
+  claim @pounder.beat == @pace.beat()
+
+pub fn Meal.new(recipe: Recipe, seed: Int) -> Meal {
+  Meal { recipe, dough: Dough(recipe.lump_sizes(), seed), hand: Hand() }
+}
+
+pub fn Meal.ms_left(self) -> Int { max(@recipe.seconds * 1000 - @elapsed_ms, 0) }
+
+pub fn Meal.blow(self) -> Size { gentlest_blow + min(@pace.rhythm, full_rhythm) }
+
+// The share of the lumps that has been pounded away, in percent. It's rounded down, so that only a
+// dough with no lump at all is 100% smooth.
+pub fn Meal.smoothness(self) -> Int {
+  at_first = @recipe.lump_sizes().sum(size => Int(size))
+  (at_first - @dough.lumpiness()) * 100 / at_first
+}
+
+pub fn Meal.serve(edit self) {
+  claim @stage == :served and identical(@dough, old @dough)
+
+  @stage = :served
+}
+
+pub fn Meal.advance(edit self, ms: Int, guide: Guide) -> List<Event> {
+  var events = List<Event>(), left = ms
+  while left > 0 and @stage != :served {
+    step = min(left, longest_step_ms)
+    @step(step, guide, edit events)
+    left -= step
+  }
+
+  events
+}
+
+fn Meal.step(edit self, step: Step, guide: Guide, edit events: List<Event>) {
+  // A stroke that comes due is checked if the hand is underneath, and otherwise it lands.
+  spec is_due = old @stage == :pounding and old @pounder.is_due(step)
+  claim if is_due and @hand.is_underneath() {
+    @pounder.is_holding and @tally.strokes == old @tally.strokes
+  }
+
+  claim if is_due and not @hand.is_underneath() { @tally.strokes == old @tally.strokes + 1 }
+  claim if not is_due {
+    @tally.strokes == old @tally.strokes and identical(@pace, old @pace)
+  }
+
+  // A check costs the rhythm, and never brings a quicker beat.
+  claim if is_due and @hand.is_underneath() {
+    @pace.rhythm == 0 and @pounder.beat >= old @pounder.beat
+  }
+
+  // No lump comes, goes or grows, and none shrinks unless a stroke lands.
+  claim @dough.lumps.size == old @dough.lumps.size
+  claim every i, lump in old @dough.lumps { @dough.lumps[i].size <= lump.size }
+  claim if @tally.strokes == old @tally.strokes {
+    every i, lump in old @dough.lumps { @dough.lumps[i].size == lump.size }
+  }
+
+  @move_hand(step, guide, edit events)
+  match @stage {
+    :waiting => @begin_once_wet(edit events)
+    :pounding => @swing(step, edit events)
+    :served => {}
+  }
+}
+
+fn Meal.move_hand(edit self, step: Step, guide: Guide, edit events: List<Event>) {
+  before = copy @hand
+  @hand.follow(guide, step, @pounder.is_down())
+  @clear_ms = if @hand.is_underneath() { 0 } else { @clear_ms + step }
+  events.append(hand_events(before, @hand))
+  if not @hand.is_gripping { return }
+
+  by = @hand.at - before.at
+  lumps_held = @dough.remaining().count(lump => lump.at.distance_to(before.at) <= handful)
+  @dough.fold(before.at, by)
+  @hand.gather(by.length(), lumps_held, @recipe.stickiness)
+  @has_folded = true
+  events.push(:flowed(:fold(before.at, by)))
+}
+
+fn hand_events(before: Hand, after: Hand) -> List<Event> {
+  var events = List<Event>()
+  if is_in_water(after.at) and not is_in_water(before.at) { events.push(:dipped) }
+  if after.is_gripping and not before.is_gripping { events.push(:gripped) }
+  if before.is_gripping and not after.is_gripping { events.push(:let_go) }
+  if before.cling > 0 and after.cling == 0 { events.push(:pulled_free) }
+  events
+}
+
+fn Meal.begin_once_wet(edit self, edit events: List<Event>) {
+  if @hand.is_dry() { return }
+  @stage = :pounding
+  events.push(:began)
+}
+
+fn Meal.swing(edit self, step: Step, edit events: List<Event>) {
+  @elapsed_ms += step
+  match @pounder.advance(step, @hand.is_underneath()) {
+    :underway => {}
+    :landed => {
+      struck = @dough.remaining().filter(lump => is_under_pestle(lump.at))
+      exit = if @has_folded { some(exit_with(@clear_ms)) } else { none }
+      @dough.strike(@blow())
+      @tally.strokes += 1
+      if exit is some(judged) { note_exit(judged, edit @pace, edit @pounder, edit @tally) }
+      @has_folded = false
+      events.append([:flowed(:blow), :landed(exit, struck)])
+    }
+    :checked => {
+      note_exit(:late, edit @pace, edit @pounder, edit @tally)
+      events.push(:checked)
+    }
+    :resumed => {
+      // Whatever the hand did while she waited earns it no clean exit.
+      @has_folded = false
+      events.push(:resumed)
+    }
+  }
+
+  if @ms_left() == 0 or @dough.lumpiness() == 0 { @serve() }
+}
+
+fn note_exit(exit: Exit, edit pace: Pace, edit pounder: Pounder, edit tally: Tally) {
+  proved require pounder.is_between_strokes()
+
+  pace.remember(exit)
+  pounder.take_up(pace.beat())
+  if exit == :clean { tally.clean_exits += 1 }
+  if exit == :late { tally.checks += 1 }
+  tally.best_rhythm = max(tally.best_rhythm, pace.rhythm)
+}

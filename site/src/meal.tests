@@ -1,0 +1,106 @@
+import ./yard { water_bowl }
+
+const middle = Vector {}
+
+// A meal whose first stroke has just started, with the hand still in the water.
+fn begun() -> Meal {
+  var meal = Meal(:cassava, 1)
+  while meal.stage == :waiting { _ = meal.advance(1, Guide { aim: water_bowl }) }
+  meal
+}
+
+fn wait_until(edit meal: Meal, ms_to_fall: Int, guide: Guide) {
+  _ = meal.advance(meal.pounder.ms_to_fall() - ms_to_fall, guide)
+}
+
+fn finish_stroke(edit meal: Meal) { wait_until(edit meal, 0, Guide {}) }
+
+fn fold_lump(edit meal: Meal, index: Int) {
+  _ = meal.advance(600, Guide { aim: middle, pressed_at: meal.dough.lumps[index].at })
+}
+
+test "nothing starts until the hand is wet" {
+  var meal = Meal(:cassava, 1)
+  expect meal.advance(5000, Guide { aim: middle, pressed_at: middle }).is_empty()
+  expect meal.ms_left() == 60_000 and not meal.hand.is_underneath()
+  expect meal.advance(500, Guide { aim: water_bowl }) == [:dipped, :began]
+}
+
+test "a lump that's folded in is struck, and a clean exit quickens and strengthens her" {
+  var meal = begun()
+  fold_lump(edit meal, 0)
+  expect meal.dough.lumps[0].size == 18
+  finish_stroke(edit meal)
+  expect meal.dough.lumps[0].size == 13 and meal.pounder.beat == 1700
+  fold_lump(edit meal, 0)
+  finish_stroke(edit meal)
+  expect meal.dough.lumps[0].size == 7 and meal.pounder.beat == 1500
+  expect meal.tally == Tally { strokes: 2, clean_exits: 2, best_rhythm: 2 }
+}
+
+test "an exit with little to spare lands the stroke, but earns nothing" {
+  var meal = begun()
+  fold_lump(edit meal, 0)
+  wait_until(edit meal, 280, Guide { aim: middle })
+  finish_stroke(edit meal)
+  expect meal.pace.recent == [:close] and meal.tally == Tally { strokes: 1 }
+}
+
+test "a hand that only waves over the dough makes no exit" {
+  var meal = begun()
+  _ = meal.advance(600, Guide { aim: middle })
+  finish_stroke(edit meal)
+  expect meal.pace.recent.is_empty() and meal.tally == Tally { strokes: 1 }
+}
+
+test "a hand that stays in costs the stroke, the rhythm and the time that she waits" {
+  var meal = begun()
+  fold_lump(edit meal, 0)
+  finish_stroke(edit meal)
+  fold_lump(edit meal, 0)
+  lumpiness = meal.dough.lumpiness()
+  expect meal.advance(10_000, Guide { aim: middle }) == [:let_go, :checked]
+  expect meal.dough.lumpiness() == lumpiness and meal.ms_left() == 47_500
+  expect meal.pace.rhythm == 0 and meal.blow() == 5 and meal.pounder.beat == 2000
+
+  expect meal.advance(300, Guide {}) == [:pulled_free, :resumed]
+  finish_stroke(edit meal)
+  expect meal.pace.recent == [:clean, :late]
+  expect meal.tally == Tally { strokes: 2, clean_exits: 1, checks: 1, best_rhythm: 1 }
+}
+
+test "the meal is served when the time is up, and nothing changes after that" {
+  var meal = begun()
+  _ = meal.advance(59_999, Guide {})
+  expect meal.stage == :pounding
+  _ = meal.advance(1, Guide {})
+  expect meal.stage == :served and meal.smoothness() == 0 and meal.tally.strokes == 31
+  expect meal.advance(5000, Guide { aim: middle }).is_empty()
+}
+
+test "the meal is served as soon as its last lump is gone" {
+  var meal = Meal { ..begun(), dough: Dough([6], 1) }
+  fold_lump(edit meal, 0)
+  finish_stroke(edit meal)
+  expect meal.stage == :pounding and meal.smoothness() == 99
+  fold_lump(edit meal, 0)
+  finish_stroke(edit meal)
+  expect meal.stage == :served and meal.smoothness() == 100
+}
+
+test "however the pointer moves, no stroke lands on the hand or its arm" (
+  moves: List<(i8, i8, Bool, u8)>,
+) {
+  var meal = begun()
+  for (x, y, is_pressed, ticks) in moves {
+    aim = Vector { x: F64(x), y: F64(y) } * 3.0
+    guide = Guide { aim, pressed_at: if is_pressed { some(aim * 0.5) } else { none } }
+    for _ in 0..ticks {
+      has_landed = meal.advance(10, guide).any(event => event is :landed(_, _))
+
+      // The arm runs from the hand toward the turner.
+      nearest = Vector { x: meal.hand.at.x, y: max(meal.hand.at.y, 0.0) }
+      if has_landed { expect nearest.length() > 120.0 }
+    }
+  }
+}

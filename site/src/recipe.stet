@@ -1,0 +1,15 @@
+// The dishes that can be made. Each is lumpier and stickier than the one before.
+
+pub table Recipe | title: Str             | soup: Str        | stickiness: F64 | seconds: Int {
+  cassava        | "Cassava and plantain" | "light soup"     | 1.0             | 60
+  yam            | "Yam"                  | "groundnut soup" | 1.2             | 70
+  cocoyam        | "Cocoyam"              | "palm nut soup"  | 1.45            | 80
+}
+
+pub fn Recipe.lump_sizes(self) -> List<Size> {
+  match self {
+    :cassava => [18, 10, 14, 9, 20, 12, 10, 16, 8, 13]
+    :yam => [22, 12, 16, 10, 20, 15, 9, 18, 12, 24, 10, 14, 17, 11]
+    :cocoyam => [26, 14, 19, 12, 22, 16, 10, 20, 14, 25, 12, 18, 21, 11, 23, 15, 9, 17]
+  }
+}
