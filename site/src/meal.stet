@@ -9,9 +9,12 @@ import ./recipe { Recipe }
 import ./vector { Vector }
 import ./yard { is_in_water, is_under_pestle }
 
+// The fufu is served when the soup is ready, however lumpy it is.
+pub const meal_ms = 60_000
+
 // She pounds gently until she trusts the hand, and each clean exit in a row adds 1 to her blow.
-const gentlest_blow = 5
-pub const full_rhythm = 5
+const gentlest_blow = 2
+pub const full_rhythm = 4
 
 // She waits with the pestle in the dough until the turner's hand is wet.
 pub type Stage = waiting | pounding | served
@@ -53,7 +56,7 @@ pub fn Meal.new(recipe: Recipe, seed: Int) -> Meal {
   Meal { recipe, dough: Dough(recipe.lump_sizes(), seed), hand: Hand() }
 }
 
-pub fn Meal.ms_left(self) -> Int { max(@recipe.seconds * 1000 - @elapsed_ms, 0) }
+pub fn Meal.ms_left(self) -> Int { max(meal_ms - @elapsed_ms, 0) }
 
 pub fn Meal.blow(self) -> Size { gentlest_blow + min(@pace.rhythm, full_rhythm) }
 

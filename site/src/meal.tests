@@ -31,10 +31,10 @@ test "a lump that's folded in is struck, and a clean exit quickens and strengthe
   fold_lump(edit meal, 0)
   expect meal.dough.lumps[0].size == 18
   finish_stroke(edit meal)
-  expect meal.dough.lumps[0].size == 13 and meal.pounder.beat == 1700
+  expect meal.dough.lumps[0].size == 16 and meal.pounder.beat == 1700
   fold_lump(edit meal, 0)
   finish_stroke(edit meal)
-  expect meal.dough.lumps[0].size == 7 and meal.pounder.beat == 1500
+  expect meal.dough.lumps[0].size == 13 and meal.pounder.beat == 1500
   expect meal.tally == Tally { strokes: 2, clean_exits: 2, best_rhythm: 2 }
 }
 
@@ -61,7 +61,7 @@ test "a hand that stays in costs the stroke, the rhythm and the time that she wa
   lumpiness = meal.dough.lumpiness()
   expect meal.advance(10_000, Guide { aim: middle }) == [:let_go, :checked]
   expect meal.dough.lumpiness() == lumpiness and meal.ms_left() == 47_500
-  expect meal.pace.rhythm == 0 and meal.blow() == 5 and meal.pounder.beat == 2000
+  expect meal.pace.rhythm == 0 and meal.blow() == 2 and meal.pounder.beat == 2000
 
   expect meal.advance(300, Guide {}) == [:pulled_free, :resumed]
   finish_stroke(edit meal)
@@ -79,7 +79,7 @@ test "the meal is served when the time is up, and nothing changes after that" {
 }
 
 test "the meal is served as soon as its last lump is gone" {
-  var meal = Meal { ..begun(), dough: Dough([6], 1) }
+  var meal = Meal { ..begun(), dough: Dough([3], 1) }
   fold_lump(edit meal, 0)
   finish_stroke(edit meal)
   expect meal.stage == :pounding and meal.smoothness() == 99
