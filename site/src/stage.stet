@@ -1,0 +1,66 @@
+// The canvases that fill the window. The backdrop has one to itself, since it seldom changes.
+import browser
+
+import ./picture/camera { Area, Camera, yard_frame }
+import ./picture/scene
+
+data Viewport { width: F64, height: F64, pixel_ratio: F64 }
+
+var viewport = measure()
+
+pub live view_from = Camera(yard_frame, Area { width: @viewport.width, height: @viewport.height })
+
+fn measure() -> Viewport {
+  (width, height) = Window.size()
+
+  // More than two dots to a pixel costs a phone frames, and can hardly be seen.
+  Viewport {
+    width: F64(width),
+    height: F64(height),
+    pixel_ratio: min(window.device_pixel_ratio, 2.0),
+  }
+}
+
+task follow_window {
+  loop {
+    await Window.wait_for(["resize"])
+    @viewport = measure()
+  }
+}
+
+fn paint_backdrop(canvas: HTMLCanvasElement) {
+  pen = canvas.get_context("2d") else return
+  scene.begin(pen, @view_from, @viewport.pixel_ratio)
+  scene.draw_backdrop(pen)
+}
+
+fn animate(canvas: HTMLCanvasElement) {
+  pen = canvas.get_context("2d") else return
+  loop {
+    _ = await Window.next_frame()
+    scene.begin(pen, @view_from, @viewport.pixel_ratio)
+    scene.draw(pen)
+  }
+}
+
+pub view Stage() {
+  live width = (@viewport.width * @viewport.pixel_ratio).to_int_clamped(1, 8192)
+  live height = (@viewport.height * @viewport.pixel_ratio).to_int_clamped(1, 8192)
+
+  // A new key replaces the backdrop, which is then painted afresh.
+  <canvas
+    key="{@width} {@height} {@view_from.origin.x} {@view_from.origin.y}"
+    width={@width}
+    height={@height}
+    aria-hidden="true"
+    on.mount={paint_backdrop(element)}
+  ></canvas>
+  <canvas
+    id="scene"
+    width={@width}
+    height={@height}
+    role="img"
+    aria-label="A mortar of fufu in a courtyard"
+    on.mount={await animate(element)}
+  ></canvas>
+}
