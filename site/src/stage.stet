@@ -3,6 +3,10 @@ import browser
 
 import ./picture/camera { Area, Camera, yard_frame }
 import ./picture/scene
+import ./session
+
+// A hidden tab gets no frames, so a longer gap than this counts as a short one.
+const longest_frame_ms = 100
 
 data Viewport { width: F64, height: F64, pixel_ratio: F64 }
 
@@ -36,10 +40,13 @@ fn paint_backdrop(canvas: HTMLCanvasElement) {
 
 fn animate(canvas: HTMLCanvasElement) {
   pen = canvas.get_context("2d") else return
+  var last_frame = (await Window.next_frame()).to_int_clamped()
   loop {
-    _ = await Window.next_frame()
+    now = (await Window.next_frame()).to_int_clamped()
+    session.advance(min(now - last_frame, longest_frame_ms))
+    last_frame = now
     scene.begin(pen, @view_from, @viewport.pixel_ratio)
-    scene.draw(pen)
+    scene.draw(pen, session.meal, session.skin)
   }
 }
 

@@ -7,7 +7,7 @@ import ./paint { Pen, at, blend, dot, glow, line, oval, placed, scatter, shape }
 // The backdrop goes on this far each way, to fill a window of any shape.
 const extent = 3000.0
 const wall_top = -430.0
-const wall_foot = -130.0
+const wall_foot = -196.0
 
 pub const soup_pot = Vector { x: 520.0, y: -118.0 }
 
@@ -53,12 +53,12 @@ fn draw_wall(pen: Pen) {
   band(pen, "#b9733a55", wall_top + 8.0, 8.0)
 
   // The foot of the wall is polished red clay, with a painted frieze above it.
-  band(pen, "#a9482a", wall_foot - 84.0, 84.0)
-  band(pen, "#f8e6c0", wall_foot - 90.0, 6.0)
+  band(pen, "#a9482a", wall_foot - 64.0, 64.0)
+  band(pen, "#f8e6c0", wall_foot - 70.0, 6.0)
   for i in -60..60 {
     x = F64(i) * 50.0
-    shape(pen, "#a9482a", "M{x} {wall_foot - 90.0}l25-34 25 34Z")
-    dot(pen, "#f8e6c0", at(x + 25.0, wall_foot - 101.0), 4.0)
+    shape(pen, "#a9482a", "M{x} {wall_foot - 70.0}l25-34 25 34Z")
+    dot(pen, "#f8e6c0", at(x + 25.0, wall_foot - 81.0), 4.0)
   }
 }
 
@@ -74,7 +74,7 @@ fn draw_ground(pen: Pen) {
 
   // The yard was swept this morning, and the broom's arcs still show.
   for i in 0..150 {
-    (x, y) = (scatter(i) * 2800.0 - 1400.0, scatter(i, salt: 1) * 800.0 - 80.0)
+    (x, y) = (scatter(i) * 2800.0 - 1400.0, scatter(i, salt: 1) * 850.0 - 140.0)
     color = if i % 2 == 0 { "#ffd9a01c" } else { "#5a241014" }
     line(pen, color, 3.0, "M{x} {y}q50-16 110-2M{x + 8.0} {y + 9.0}q50-16 96-2")
     oval(pen, "#6e341633", at(y * 3.0 - 900.0, (x + 1300.0) / 4.0), 4.0, 2.4)

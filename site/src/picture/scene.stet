@@ -1,9 +1,14 @@
 // Puts the pictures together, from the back to the front.
 import browser
 
+import ../rules/meal { Meal }
+import ./auntie
 import ./camera { Camera }
+import ./colors { colors_of }
 import ./courtyard
+import ./fufu
 import ./paint { Pen }
+import ./surface { Surface }
 import ./vessels
 
 // Wipes the canvas, and sets the pen to draw in the scene's units.
@@ -18,7 +23,10 @@ pub fn begin(pen: Pen, view_from: Camera, pixel_ratio: F64) {
 
 pub fn draw_backdrop(pen: Pen) { courtyard.draw(pen) }
 
-pub fn draw(pen: Pen) {
+pub fn draw(pen: Pen, meal: Meal, skin: Surface) {
+  auntie.draw_body(pen, meal)
   vessels.draw_mortar(pen)
+  fufu.draw(pen, meal, skin)
   vessels.draw_water_bowl(pen)
+  auntie.draw_pestle(pen, meal, colors_of(meal.recipe).base)
 }
