@@ -3,6 +3,13 @@
 @palette { color: #b4431e; gray: warm }
 
 :root {
+  --font-heading: "Iowan Old Style", "Palatino Linotype", Palatino, Georgia, serif;
+  --radius: 12px;
+  --cream: #fff6e2;
+  --cocoa: #33190c;
+  --clay: #a63d1a;
+  --faded: #74523a;
+  --edge: #e3c99c;
   color-scheme: light;
   background: #c0763f;
 }
@@ -11,6 +18,7 @@ main {
   position: fixed;
   inset: 0;
   overflow: hidden;
+  color: var(--cocoa);
 }
 
 canvas {
@@ -19,4 +27,137 @@ canvas {
   width: 100%;
   height: 100%;
   touch-action: none;
+  user-select: none;
+}
+
+/* The hand can lag behind the pointer, so a small cursor shows where it's headed. */
+canvas.guiding { cursor: crosshair }
+
+/* The room that a panel takes is also given in stage.stet. */
+.panel {
+  position: absolute;
+  top: 50%;
+  left: 3vw;
+  translate: 0 -50%;
+  display: flex;
+  flex-direction: column;
+  gap: 16px;
+  width: calc(min(50vw, 500px) - 3vw);
+  max-height: calc(100% - 24px);
+  padding: 38px 30px 28px;
+  overflow-y: auto;
+  border-radius: 18px;
+  /* The strip along the top is woven like kente. */
+  background:
+    repeating-linear-gradient(90deg, #f4b523 0 26px, #33190c 0 30px, #0e8074 0 56px, #33190c 0 60px, #c22f4a 0 86px, #33190c 0 90px) top / 100% 10px no-repeat local,
+    var(--cream);
+  box-shadow: 0 18px 50px #3a160559;
+
+  & > * { flex: none; margin: 0 }
+  h1 { font-size: 2.6rem; line-height: 1.05 }
+  button { min-height: 48px; font-size: 1.05rem }
+}
+
+.lead { font-size: 1.1rem; line-height: 1.4 }
+.aside { color: var(--faded); line-height: 1.4 }
+
+.steps {
+  display: grid;
+  gap: 8px;
+  padding: 0;
+  list-style: none;
+  font-size: 1.1rem;
+
+  li { margin: 0; counter-increment: step }
+  b { color: var(--clay) }
+
+  li::before {
+    content: counter(step);
+    display: inline-grid;
+    place-items: center;
+    width: 1.7em;
+    height: 1.7em;
+    margin-right: 0.7em;
+    border-radius: 50%;
+    background: #f4b523;
+    font-size: 0.85em;
+    font-weight: 700;
+  }
+}
+
+.dishes {
+  display: grid;
+  grid-template-columns: repeat(3, 1fr);
+  gap: 8px;
+  padding: 0;
+  border: 0;
+}
+
+.dish {
+  position: relative;
+  display: flex;
+  flex-direction: column;
+  align-items: center;
+  gap: 0;
+  margin: 0;
+  padding: 10px 4px;
+  border: 2px solid var(--edge);
+  border-radius: var(--radius);
+  text-align: center;
+
+  input { position: absolute; inset: 0; width: 100%; height: 100%; margin: 0; opacity: 0; cursor: pointer }
+  small { color: var(--faded) }
+  &:has(:checked) { border-color: var(--clay); background: #fde6b8 }
+  &:has(:focus-visible) { outline: 2px solid var(--cocoa); outline-offset: 2px }
+}
+
+.tools {
+  position: absolute;
+  top: 16px;
+  right: 16px;
+  display: flex;
+  gap: 8px;
+
+  button { width: 44px; height: 44px; border: 0; border-radius: 50%; background: var(--cream); color: var(--cocoa) }
+}
+
+.pause {
+  display: grid;
+  gap: 10px;
+  width: 20rem;
+  background: var(--cream);
+  color: var(--cocoa);
+  text-align: center;
+
+  & > * { margin: 0 }
+  h2 { margin-bottom: 6px; font-size: 1.6rem }
+  button { min-height: 44px }
+}
+
+@media (orientation: portrait) {
+  .panel {
+    inset: auto 0 0;
+    translate: none;
+    width: auto;
+    height: 54%;
+    padding-inline: max(20px, 50% - 240px);
+    justify-content: safe center;
+    border-radius: 18px 18px 0 0;
+  }
+}
+
+@media (width < 600px), (height < 640px) {
+  .panel {
+    gap: 10px;
+    padding-block: 22px 14px;
+
+    h1 { font-size: 1.6rem }
+    button { min-height: 44px }
+  }
+
+  .lead, .steps { font-size: 0.95rem }
+  .steps { gap: 4px }
+  .aside { font-size: 0.85rem }
+  .dish { padding-block: 5px }
+  .tools { top: 10px; right: 10px }
 }

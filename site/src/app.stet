@@ -1,5 +1,33 @@
+import icons { Icon }
+import widgets/dialog
+
+import ./session
 import ./stage { Stage }
+import ./title { Title }
 
 view Page() {
-  <main><Stage/></main>
+  // Escape's default would close the dialog that it has just opened.
+  <main class="light" on.keydown.escape.prevent={session.pause()}>
+    <Stage/>
+    match session.screen {
+      :title => <Title/>
+      :playing => {}
+      :paused => <Pause/>
+    }
+    <div class="tools">
+      if session.screen is :playing | :paused {
+        <button class="icon" aria-label="Pause" on.click={session.pause()}>
+          <Icon name={icons.pause}/>
+        </button>
+      }
+    </div>
+  </main>
+}
+
+view Pause() {
+  <dialog.Dialog class="pause" aria-label="Paused" on.close={session.resume()}>
+    <h2>"Taking a breath"</h2>
+    <button class="primary" autofocus on.click={session.resume()}>"Keep turning"</button>
+    <button on.click={session.show_title(session.meal.recipe)}>"Choose another dish"</button>
+  </dialog.Dialog>
 }

@@ -3,6 +3,7 @@ import browser
 
 import ./picture/camera { Area, Camera, yard_frame }
 import ./picture/scene
+import ./rules/vector { Vector }
 import ./session
 
 // A hidden tab gets no frames, so a longer gap than this counts as a short one.
@@ -12,7 +13,20 @@ data Viewport { width: F64, height: F64, pixel_ratio: F64 }
 
 var viewport = measure()
 
-pub live view_from = Camera(yard_frame, Area { width: @viewport.width, height: @viewport.height })
+pub live view_from = Camera(yard_frame, room_in(@viewport, has_panel: session.screen == :title))
+
+// The part of the window that's left for the picture. These shares match `.panel` in style.css.
+fn room_in(window_size: Viewport, has_panel: Bool) -> Area {
+  (width, height) = (window_size.width, window_size.height)
+  if not has_panel { return Area { width, height } }
+  if width <= height { return Area { width, height: height * 0.46 } }
+  panel_width = min(width * 0.5, 500.0)
+  Area { left: panel_width, width: width - panel_width, height }
+}
+
+fn place_of(event: PointerEvent) -> Vector {
+  @view_from.to_yard(Vector { x: event.x, y: event.y })
+}
 
 fn measure() -> Viewport {
   (width, height) = Window.size()
@@ -68,6 +82,12 @@ pub view Stage() {
     height={@height}
     role="img"
     aria-label="A mortar of fufu in a courtyard"
+    class.guiding={session.screen == :playing}
+    on.pointerdown={if event.button == 0 { session.press(event.id, place_of(event)) }}
+    on.pointermove={session.move(event.id, place_of(event))}
+    on.pointerup={session.release(event.id, event.touch)}
+    on.pointercancel={session.release(event.id, event.touch)}
+    on.contextmenu.prevent={}
     on.mount={await animate(element)}
   ></canvas>
 }

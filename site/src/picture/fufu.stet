@@ -33,15 +33,13 @@ pub fn draw(pen: Pen, meal: Meal, skin: Surface) {
 
   for lump in lumps { draw_swelling(pen, lump, tones) }
 
-  // A small lump is drawn over a large one, so that neither is hidden. One that the next stroke
-  // will hit has a white ring.
-  for lump in lumps.sorted_by(lump => -lump.size) {
-    if is_under_pestle(lump.at) {
-      oval(pen, "#ffffff", project(lump.at), radius_of(lump) + 6.0, radius_of(lump) * 0.85 + 6.0)
-    }
-
-    draw_lump(pen, project(lump.at), lump, tones)
+  // A lump that the next stroke will hit has a white ring.
+  for lump in lumps.filter(lump => is_under_pestle(lump.at)) {
+    oval(pen, "#ffffff", project(lump.at), radius_of(lump) + 5.0, radius_of(lump) * 0.85 + 5.0)
   }
+
+  // A small lump is drawn over a large one, so that neither is hidden.
+  for lump in lumps.sorted_by(lump => -lump.size) { draw_lump(pen, project(lump.at), lump, tones) }
 }
 
 fn draw_mound(pen: Pen, outline: [Vector], tones: Colors) {
@@ -122,10 +120,10 @@ pub fn radius_of(lump: Lump) -> F64 { 4.0 + F64(lump.size) * 0.9 }
 // The dough swells over a lump, and only its top shows through.
 fn draw_swelling(pen: Pen, lump: Lump, tones: Colors) {
   (center, radius) = (project(lump.at), radius_of(lump) + 7.0)
-  oval(pen, "{tones.shade}55", center + at(-3.0, 6.0), radius + 3.0, radius * 0.85 + 1.0)
-  oval(pen, "{tones.shade}77", center + at(-2.0, 4.0), radius, radius * 0.85)
-  oval(pen, tones.base, center, radius, radius * 0.85)
-  oval(pen, "{tones.light}cc", center + at(1.5, -2.0), radius - 2.0, radius * 0.85 - 2.0)
+  oval(pen, "{tones.shade}33", center + at(-3.0, 6.0), radius + 4.0, radius * 0.85 + 2.0)
+  oval(pen, "{tones.shade}55", center + at(-2.0, 4.0), radius, radius * 0.85)
+  oval(pen, "{tones.light}88", center + at(2.0, -3.0), radius, radius * 0.85)
+  oval(pen, tones.base, center, radius - 1.0, radius * 0.85 - 1.0)
 }
 
 pub fn draw_lump(pen: Pen, center: Vector, lump: Lump, tones: Colors) {

@@ -9,6 +9,7 @@ import ./courtyard
 import ./fufu
 import ./paint { Pen }
 import ./surface { Surface }
+import ./turner
 import ./vessels
 
 // Wipes the canvas, and sets the pen to draw in the scene's units.
@@ -28,5 +29,6 @@ pub fn draw(pen: Pen, meal: Meal, skin: Surface) {
   vessels.draw_mortar(pen)
   fufu.draw(pen, meal, skin)
   vessels.draw_water_bowl(pen)
+  turner.draw(pen, meal.hand, skin, colors_of(meal.recipe))
   auntie.draw_pestle(pen, meal, colors_of(meal.recipe).base)
 }

@@ -34,13 +34,13 @@ pub fn draw_mortar(pen: Pen) {
 }
 
 fn draw_mortar_body(pen: Pen) {
-  blend(pen, at(-232.0, 0.0), at(232.0, 0.0), ["#3f1f0e", "#5e3116", "#7d4520", "#94582d"])
+  blend(pen, at(-232.0, 0.0), at(232.0, 0.0), ["#2a160c", "#3d2112", "#52301a", "#6b4224"])
   pen.fill(
     Path2D(
       "M-232 0C-232 90-200 140-176 176L-184 196A186 96 0 0 0 184 196L176 176C200 140 232 90 232 0Z"
     )
   )
-  line(pen, "#2f160966", 5.0, "M-175 178A180 92 0 0 0 175 178")
+  line(pen, "#1a0c0566", 5.0, "M-175 178A180 92 0 0 0 175 178")
 
   // A zigzag is carved round the belly.
   pen.begin_path()

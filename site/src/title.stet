@@ -1,0 +1,41 @@
+// The first screen, beside which the demo plays.
+import ./rules/recipe { Recipe }
+import ./session
+
+pub view Title() {
+  <section class="panel">
+    <h1>"Between the Pestle Strokes"</h1>
+    <p class="lead">
+      "Auntie Esi pounds the fufu, and you turn it. Get it smooth in the minute before the soup is ready."
+    </p>
+    <ol class="steps">
+      <li><b>"Wet"</b> " your hand in the bowl."</li>
+      <li><b>"Drag"</b> " a lump to the middle."</li>
+      <li><b>"Slip out"</b> " before the pestle falls."</li>
+    </ol>
+    <p class="aside">
+      "Clean exits quicken her beat and strengthen her blow. She always stops for your hand, but that breaks the rhythm."
+    </p>
+    <fieldset class="dishes">
+      <legend class="sr-only">"Dish"</legend>
+      for recipe in Recipe.all { <Dish recipe={recipe}/> }
+    </fieldset>
+    <button class="primary" autofocus on.click={session.start(session.meal.recipe)}>
+      "Start turning"
+    </button>
+  </section>
+}
+
+view Dish(recipe: Recipe) {
+  <label class="dish">
+    <input
+      type="radio"
+      name="dish"
+      aria-label={recipe.title}
+      checked={session.meal.recipe == recipe}
+      on.change={session.show_title(recipe)}
+    />
+    <b>{recipe.title}</b>
+    <small>{recipe.character}</small>
+  </label>
+}
