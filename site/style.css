@@ -111,6 +111,78 @@ canvas.guiding { cursor: crosshair }
   &:has(:focus-visible) { outline: 2px solid var(--cocoa); outline-offset: 2px }
 }
 
+.gauges {
+  position: absolute;
+  top: 16px;
+  left: 16px;
+  display: grid;
+  grid-template-columns: 1fr 1fr;
+  gap: 14px 20px;
+  width: min(250px, 27vw);
+  margin: 0;
+  padding: 14px 18px 18px;
+  border-radius: 16px;
+  background: var(--cream);
+  box-shadow: 0 6px 20px #3a160540;
+  pointer-events: none;
+  user-select: none;
+
+  dt { margin: 0; color: var(--faded); font-size: 0.75rem; font-weight: 600; letter-spacing: 0.05em; text-transform: uppercase; white-space: nowrap }
+  dd { margin: 0; font-size: 1.7rem; font-weight: 700; font-variant-numeric: tabular-nums; line-height: 1.15; white-space: nowrap }
+  small { font-size: 0.75rem; font-weight: 400 }
+  .low dd { color: #c4261c }
+  .water { --bar: #2f8fb0 }
+}
+
+.bar {
+  display: block;
+  height: 8px;
+  margin-top: 6px;
+  overflow: hidden;
+  border-radius: 4px;
+  background: var(--edge);
+
+  span { display: block; height: 100%; background: var(--bar, #d98a0b) }
+}
+
+/* Each kind of exit has a shape as well as a color. */
+.exits {
+  display: flex;
+  gap: 5px;
+  margin-top: 4px;
+
+  span { flex: none; width: 12px; height: 12px; border-radius: 50%; background: var(--edge) }
+  .exit-clean { background: #0e8074 }
+  .exit-close { border: 3px solid #d98a0b; background: none }
+  .exit-late { border-radius: 1px; background: #c4261c; rotate: 45deg; scale: 0.85 }
+}
+
+.speech {
+  position: absolute;
+  max-width: min(240px, 46vw);
+  margin: 0;
+  padding: 10px 14px;
+  border-radius: 14px;
+  background: var(--bubble, var(--cream));
+  box-shadow: 0 4px 14px #3a160533;
+  font: italic 1.2rem/1.25 var(--font-heading);
+  pointer-events: none;
+  user-select: none;
+
+  &.alarmed { --bubble: #c4261c; color: white; font-weight: 700 }
+
+  &::before {
+    content: "";
+    position: absolute;
+    top: 10px;
+    left: -17px;
+    width: 18px;
+    height: 18px;
+    background: inherit;
+    clip-path: polygon(0 0, 100% 20%, 100% 100%);
+  }
+}
+
 .tools {
   position: absolute;
   top: 16px;
@@ -146,6 +218,23 @@ canvas.guiding { cursor: crosshair }
   }
 }
 
+@media (aspect-ratio <= 3/2) {
+  .gauges {
+    inset: 0 0 auto;
+    grid-template-columns: repeat(4, minmax(0, 130px));
+    gap: 12px;
+    width: auto;
+    height: 70px;
+    padding: 7px 64px 0 14px;
+    border-radius: 0;
+
+    dt { font-size: 0.65rem }
+    dd { font-size: 1.2rem }
+  }
+
+  .tools { top: 12px; right: 10px; flex-direction: column; gap: 22px }
+}
+
 @media (width < 600px), (height < 640px) {
   .panel {
     gap: 10px;
@@ -159,5 +248,6 @@ canvas.guiding { cursor: crosshair }
   .steps { gap: 4px }
   .aside { font-size: 0.85rem }
   .dish { padding-block: 5px }
-  .tools { top: 10px; right: 10px }
+  .speech { padding: 7px 10px; font-size: 1rem }
+  .gauges dd { font-size: 1.2rem }
 }

@@ -1,6 +1,7 @@
 import icons { Icon }
 import widgets/dialog
 
+import ./gauges { Gauges, Speech }
 import ./session
 import ./stage { Stage }
 import ./title { Title }
@@ -11,9 +12,12 @@ view Page() {
     <Stage/>
     match session.screen {
       :title => <Title/>
-      :playing => {}
-      :paused => <Pause/>
+      :playing | :paused => {
+        <Gauges/>
+        <Speech/>
+      }
     }
+    if session.screen == :paused { <Pause/> }
     <div class="tools">
       if session.screen is :playing | :paused {
         <button class="icon" aria-label="Pause" on.click={session.pause()}>

@@ -5,7 +5,7 @@ import ./rules/vector { Vector }
 
 with test_tabs
 
-fn is_pestle_raised(tab: BrowserTab) -> Bool { tab.color_at(css("#scene"), 312.0, 340.0).a == 255 }
+fn is_pestle_raised(tab: BrowserTab) -> Bool { tab.color_at(css("#scene"), 312.0, 410.0).a == 255 }
 
 fn is_hand_in_bowl(tab: BrowserTab) -> Bool {
   seen = color(tab, bowl + Vector { y: 50.0 })

@@ -1,7 +1,7 @@
-// Plays the page as a person would. The window is just the size of the scene, so a unit is a pixel.
+// Plays the page as a person would. The window just fits the scene, so a unit is a pixel.
 import test_tabs { BrowserTab, TestColor, css, open_tab, wait }
 
-import ./rules/vector { Vector }
+import ./rules/vector { Vector, polar }
 
 pub const middle = Vector {}
 pub const bowl = Vector { x: 262.0, y: 300.0 }
@@ -9,12 +9,12 @@ pub const outside = Vector { y: 260.0 }
 
 pub fn open_page() -> BrowserTab {
   tab = open_tab("/")
-  tab.resize(650, 920)
+  tab.resize(650, 990)
   tab.set_frame_rate(20)
   tab
 }
 
-pub fn pixel_of(place: Vector) -> (F64, F64) { (272.0 + place.x, 580.0 + place.y * 0.7) }
+pub fn pixel_of(place: Vector) -> (F64, F64) { (272.0 + place.x, 650.0 + place.y * 0.7) }
 
 pub fn point(tab: BrowserTab, place: Vector) {
   (x, y) = pixel_of(place)
@@ -31,4 +31,35 @@ pub fn begin_meal(tab: BrowserTab) {
   tab.click("Start turning")
   point(tab, bowl)
   wait(150ms)
+}
+
+pub fn gauge(tab: BrowserTab, name: Str) -> Text { tab.texts(css(".gauges .{name} dd")).join("") }
+
+pub fn remark(tab: BrowserTab) -> Text { tab.texts(css(".speech")).join("") }
+
+// Only a lump is this far from white, among the colors of the cassava dough.
+pub fn is_lump_at(tab: BrowserTab, place: Vector) -> Bool {
+  seen = color(tab, place)
+  seen.r > 180 and seen.b < 85
+}
+
+// Looks for a lump as a player does, by its color. The pestle has to be up.
+pub fn find_lump(tab: BrowserTab) -> Vector {
+  for radius in [94.0, 128.0, 76.0, 110.0] {
+    for i in 0..40 {
+      place = polar(F64(i) * 0.157, radius)
+      if is_lump_at(tab, place) { return place }
+    }
+  }
+
+  panic("no lump is drawn")
+}
+
+// Drags from `place` to the middle and lets go, which takes 500 ms.
+pub fn fold_from(tab: BrowserTab, place: Vector) {
+  point(tab, place)
+  tab.pointer_down()
+  point(tab, middle)
+  wait(500ms)
+  tab.pointer_up()
 }

@@ -38,7 +38,9 @@ pub fn pause() {
   @player = Pointer()
 }
 
-pub fn resume() { if @screen == :paused { @screen = :playing } }
+pub fn resume() {
+  if @screen == :paused { @screen = :playing }
+}
 
 task pause_when_left {
   loop {

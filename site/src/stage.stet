@@ -9,24 +9,29 @@ import ./session
 // A hidden tab gets no frames, so a longer gap than this counts as a short one.
 const longest_frame_ms = 100
 
+// In a narrow window, the gauges are a strip along the top.
+const gauges_height = 70.0
+
 data Viewport { width: F64, height: F64, pixel_ratio: F64 }
 
 var viewport = measure()
 
 pub live view_from = Camera(yard_frame, room_in(@viewport, has_panel: session.screen == :title))
 
-// The part of the window that's left for the picture. These shares match `.panel` in style.css.
+// The part of the window that's left for the picture. These sizes match style.css.
 fn room_in(window_size: Viewport, has_panel: Bool) -> Area {
   (width, height) = (window_size.width, window_size.height)
-  if not has_panel { return Area { width, height } }
+  if not has_panel {
+    top = if width * 2.0 <= height * 3.0 { gauges_height } else { 0.0 }
+    return Area { top, width, height: height - top }
+  }
+
   if width <= height { return Area { width, height: height * 0.46 } }
   panel_width = min(width * 0.5, 500.0)
   Area { left: panel_width, width: width - panel_width, height }
 }
 
-fn place_of(event: PointerEvent) -> Vector {
-  @view_from.to_yard(Vector { x: event.x, y: event.y })
-}
+fn place_of(event: PointerEvent) -> Vector { @view_from.to_yard(Vector { x: event.x, y: event.y }) }
 
 fn measure() -> Viewport {
   (width, height) = Window.size()

@@ -6,6 +6,7 @@ import ./auntie
 import ./camera { Camera }
 import ./colors { colors_of }
 import ./courtyard
+import ./cues
 import ./fufu
 import ./paint { Pen }
 import ./surface { Surface }
@@ -27,8 +28,10 @@ pub fn draw_backdrop(pen: Pen) { courtyard.draw(pen) }
 pub fn draw(pen: Pen, meal: Meal, skin: Surface) {
   auntie.draw_body(pen, meal)
   vessels.draw_mortar(pen)
+  cues.draw_countdown(pen, meal)
   fufu.draw(pen, meal, skin)
   vessels.draw_water_bowl(pen)
+  cues.draw_call_to_water(pen, meal, skin.ms_since_blow)
   turner.draw(pen, meal.hand, skin, colors_of(meal.recipe))
   auntie.draw_pestle(pen, meal, colors_of(meal.recipe).base)
 }

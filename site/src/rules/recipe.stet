@@ -1,9 +1,9 @@
 // The dishes that can be made. Each is lumpier and stickier than the one before.
 
-pub table Recipe | title: Str | character: Str | soup: Str | stickiness: F64 {
-  cassava | "Cassava" | "Forgiving" | "light soup" | 1.0
-  yam | "Yam" | "Lumpy" | "groundnut soup" | 1.2
-  cocoyam | "Cocoyam" | "Very sticky" | "palm nut soup" | 1.45
+pub table Recipe | title: Str | character: Str | soup: Str        | stickiness: F64 {
+  cassava        | "Cassava"  | "Forgiving"    | "light soup"     | 1.0
+  yam            | "Yam"      | "Lumpy"        | "groundnut soup" | 1.2
+  cocoyam        | "Cocoyam"  | "Very sticky"  | "palm nut soup"  | 1.45
 }
 
 pub fn Recipe.lump_sizes(self) -> List<Size> {

@@ -1,0 +1,107 @@
+import test_tabs { BrowserTab, TestColor, css, wait }
+
+import ./player {
+  begin_meal, bowl, find_lump, fold_from, gauge, middle, open_page, outside, point, remark,
+}
+
+import ./rules/vector { polar }
+
+with test_tabs
+
+fn exits(tab: BrowserTab) -> List<Text> {
+  List.filled_by(tab.count(css(".exits [role]")), i => {
+    tab.attribute(css(".exits :nth-child({i + 1})"), "aria-label") else ""
+  })
+}
+
+test "the clock waits for a wet hand, and stops during a pause" {
+  tab = open_page()
+  tab.click("Start turning")
+  wait(2s)
+  expect tab.texts(css(".gauges dd")) == ["0%", "60 s", "Dry", "32/min"]
+  expect remark(tab) == "Wet your hand in the bowl, and I'll begin."
+  point(tab, bowl)
+  wait(2500ms)
+  expect tab.texts(css(".gauges dd")) == ["0%", "58 s", "Wet", "32/min"]
+  expect remark(tab) == "Drag a lump into the ring, then slip out."
+  tab.click("Pause")
+  wait(3s)
+  tab.click("Keep turning")
+  wait(1s)
+  expect gauge(tab, "time") == "57 s"
+}
+
+test "a lump that's dragged to the middle is drawn there, and is smaller only after the stroke" {
+  tab = open_page()
+  begin_meal(tab)
+  wait(400ms)
+  lump = find_lump(tab)
+  expect not player.is_lump_at(tab, middle)
+  fold_from(tab, lump)
+  point(tab, outside)
+  wait(400ms)
+  expect player.is_lump_at(tab, middle) and not player.is_lump_at(tab, lump)
+  expect gauge(tab, "smooth") == "0%"
+
+  // The gentlest blow takes 2 of the 130 that there are to pound.
+  wait(700ms)
+  expect gauge(tab, "smooth") == "1%" and gauge(tab, "beat") == "35/min"
+  expect exits(tab) == ["clean exit"]
+  expect remark(tab) == "Good. I'm starting to trust that hand."
+}
+
+test "a hand that stays is spared, however long it stays, and she then goes slower" {
+  tab = open_page()
+  begin_meal(tab)
+  wait(400ms)
+  fold_from(tab, find_lump(tab))
+  wait(4s)
+  expect remark(tab) == "Ei! Take your hand out."
+  expect gauge(tab, "smooth") == "0%" and gauge(tab, "beat") == "27/min"
+  point(tab, outside)
+  wait(500ms)
+  expect remark(tab) == "No harm done. Fold less, and leave sooner."
+  expect exits(tab) == ["late exit"]
+}
+
+test "a narrow escape leaves the beat as it was" {
+  tab = open_page()
+  begin_meal(tab)
+  wait(1100ms)
+  fold_from(tab, Vector { y: 100.0 })
+  point(tab, outside)
+  wait(500ms)
+  expect exits(tab) == ["close exit"] and gauge(tab, "beat") == "32/min"
+  expect remark(tab) == "That was close. A little sooner."
+}
+
+test "four clean exits bring her quickest beat, and dry the hand" {
+  tab = open_page()
+  begin_meal(tab)
+  wait(150ms)
+  for beat in [1900ms, 1700ms, 1500ms, 1300ms] {
+    expect gauge(tab, "water") == "Wet"
+    fold_from(tab, Vector { y: 110.0 })
+    point(tab, outside)
+    wait(beat - 500ms)
+  }
+
+  expect gauge(tab, "beat") == "55/min" and exits(tab).size == 4
+  expect gauge(tab, "water") == "Dry"
+  expect remark(tab) == "Your hand is dry. Dip it, or it will stick."
+  point(tab, bowl)
+  wait(400ms)
+  expect remark(tab) == "Now we're dancing!"
+}
+
+test "the light on the rim burns down toward the back as the stroke nears" {
+  tab = open_page()
+  begin_meal(tab)
+  (side, back) = (Vector { x: 215.0 }, polar(-1.3, 215.0))
+  wait(800ms)
+  expect player.color(tab, side).b == 216
+  wait(300ms)
+  expect player.color(tab, side).b < 120 and player.color(tab, back).b == 216
+  wait(450ms)
+  expect player.color(tab, back) == TestColor { r: 255, g: 162, b: 31, a: 255 }
+}
