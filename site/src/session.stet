@@ -1,4 +1,5 @@
 // The state of the page: which screen is up, the meal that's being made, and who is making it.
+import ./picture/flourishes { Flourishes }
 import ./picture/surface { Surface }
 import ./rules/demo { Demo }
 import ./rules/hand { Guide }
@@ -14,6 +15,7 @@ pub type Screen = title | playing | paused
 pub var screen = Screen.title
 pub var meal = fresh_meal(:cassava)
 pub var skin = Surface()
+pub var extras = Flourishes()
 var demo_turner = Demo(demo_speed)
 var player = Pointer()
 
@@ -22,6 +24,7 @@ fn fresh_meal(recipe: Recipe) -> Meal { Meal(recipe, Random.below(1_000_000)) }
 fn set_out(recipe: Recipe, next_screen: Screen) {
   @meal = fresh_meal(recipe)
   @skin = Surface()
+  @extras = Flourishes()
   @demo_turner = Demo(demo_speed)
   @player = Pointer()
   @screen = next_screen
@@ -70,5 +73,9 @@ pub fn advance(ms: Int) {
 
 fn cook(ms: Int, guide: Guide) {
   @skin.age(ms)
-  for event in @meal.advance(ms, guide) { @skin.hear(event, @meal.hand.at) }
+  @extras.age(ms)
+  for event in @meal.advance(ms, guide) {
+    @skin.hear(event, @meal.hand.at)
+    @extras.hear(event, @meal.hand.at)
+  }
 }

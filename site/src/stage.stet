@@ -65,7 +65,7 @@ fn animate(canvas: HTMLCanvasElement) {
     session.advance(min(now - last_frame, longest_frame_ms))
     last_frame = now
     scene.begin(pen, @view_from, @viewport.pixel_ratio)
-    scene.draw(pen, session.meal, session.skin)
+    scene.draw(pen, session.meal, session.skin, session.extras)
   }
 }
 

@@ -1,4 +1,4 @@
-// The courtyard in the late afternoon. Nothing here moves, so it's painted only when the camera is.
+// The courtyard in the late afternoon. Only the steam moves, so the rest is painted just once.
 import browser
 
 import ../rules/vector { Vector }
@@ -9,7 +9,7 @@ const extent = 3000.0
 const wall_top = -430.0
 const wall_foot = -196.0
 
-pub const soup_pot = Vector { x: 520.0, y: -118.0 }
+const soup_pot = Vector { x: 520.0, y: -118.0 }
 
 pub fn draw(pen: Pen) {
   draw_sky(pen)
@@ -91,6 +91,17 @@ fn draw_coal_pot(pen: Pen) {
   oval(pen, "#d9d3c5", at(0.0, 0.0), 72.0, 20.0)
   oval(pen, "#c63f1b", at(0.0, 2.0), 62.0, 14.0)
   line(pen, "#6b3a1a", 7.0, "M24 2L78-62")
+}
+
+// The soup steams harder as it gets ready. `readiness` runs from 0 to 1.
+pub fn draw_steam(pen: Pen, clock_ms: Int, readiness: F64) {
+  for i in 0..10 {
+    rise = (F64(clock_ms) / 3200.0 + F64(i) / 10.0).floor_mod(1.0)
+    drift = (scatter(i) - 0.5) * 70.0 + (rise * 6.0 + F64(i)).sin() * 14.0
+    opacity = (0.16 + 0.4 * readiness) * min(rise * 6.0, 1.0) * (1.0 - rise)
+    puff = soup_pot + at(drift, -10.0 - rise * 190.0)
+    dot(pen, "rgb(255 250 240 / {opacity.to_fixed(3)})", puff, 14.0 + rise * 26.0)
+  }
 }
 
 fn draw_basket(pen: Pen) {

@@ -15,6 +15,7 @@ import ./paint {
 import ./surface { Flap, Surface }
 
 const flap_fade_ms = 700.0
+const strand_ms = 270.0
 
 pub fn draw(pen: Pen, meal: Meal, skin: Surface) {
   tones = colors_of(meal.recipe)
@@ -112,6 +113,25 @@ fn draw_target(pen: Pen, meal: Meal, tones: Colors) {
   pen.set_line_dash([7, 9])
   ring(pen, "{tones.crease}cc", Vector {}, pestle_radius, 2.5)
   pen.set_line_dash([])
+}
+
+// The rising pestle draws the dough up after it, until the strand grows too thin to hold.
+pub fn draw_pestle_strand(pen: Pen, meal: Meal, skin: Surface) {
+  stretch = F64(skin.ms_since_blow) / strand_ms
+  if stretch >= 1.0 { return }
+  tones = colors_of(meal.recipe)
+  (top, waist) = (-F64(meal.pounder.height()), 36.0 * (1.0 - stretch) - 12.0)
+  blend(pen, at(0.0, top), at(0.0, 14.0), [
+    tones.shade,
+    tones.light,
+    tones.light,
+    "{tones.light}00",
+  ])
+  pen.fill(
+    Path2D(
+      "M-46 {top}C{-waist} {top * 0.6} {-waist} {top * 0.3} -48 14H48C{waist} {top * 0.3} {waist} {top * 0.6} 46 {top}Z"
+    )
+  )
 }
 
 // Even the smallest lump has to be big enough to see and to aim for.

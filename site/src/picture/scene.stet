@@ -1,14 +1,15 @@
 // Puts the pictures together, from the back to the front.
 import browser
 
-import ../rules/meal { Meal }
+import ../rules/meal { Meal, meal_ms }
 import ./auntie
 import ./camera { Camera }
 import ./colors { colors_of }
 import ./courtyard
 import ./cues
+import ./flourishes { Flourishes }
 import ./fufu
-import ./paint { Pen }
+import ./paint { Pen, at, placed }
 import ./surface { Surface }
 import ./turner
 import ./vessels
@@ -25,13 +26,23 @@ pub fn begin(pen: Pen, view_from: Camera, pixel_ratio: F64) {
 
 pub fn draw_backdrop(pen: Pen) { courtyard.draw(pen) }
 
-pub fn draw(pen: Pen, meal: Meal, skin: Surface) {
+pub fn draw(pen: Pen, meal: Meal, skin: Surface, extras: Flourishes) {
+  tones = colors_of(meal.recipe)
+  courtyard.draw_steam(pen, extras.clock_ms, F64(meal.elapsed_ms) / F64(meal_ms))
   auntie.draw_body(pen, meal)
-  vessels.draw_mortar(pen)
-  cues.draw_countdown(pen, meal)
-  fufu.draw(pen, meal, skin)
+
+  // A blow drives the mortar into the ground a little.
+  jolt = 6.0 * (-F64(skin.ms_since_blow) / 70.0).exp()
+  placed(pen, at(0.0, jolt), 0.0, 1.0, () => {
+    vessels.draw_mortar(pen)
+    cues.draw_countdown(pen, meal)
+    fufu.draw(pen, meal, skin)
+  })
+
   vessels.draw_water_bowl(pen)
-  cues.draw_call_to_water(pen, meal, skin.ms_since_blow)
-  turner.draw(pen, meal.hand, skin, colors_of(meal.recipe))
-  auntie.draw_pestle(pen, meal, colors_of(meal.recipe).base)
+  cues.draw_call_to_water(pen, meal, extras.clock_ms)
+  turner.draw(pen, meal.hand, skin, tones)
+  fufu.draw_pestle_strand(pen, meal, skin)
+  auntie.draw_pestle(pen, meal, tones.base)
+  extras.draw(pen, tones)
 }

@@ -5,7 +5,7 @@ import ../rules/hand { Hand, full }
 import ../rules/vector { Vector }
 import ./camera { project }
 import ./colors { Colors }
-import ./paint { Pen, at, dot, limb, line, oval, placed }
+import ./paint { Pen, at, blend, dot, limb, line, oval, placed }
 import ./surface { Surface }
 
 const skin = "#985a38"
@@ -53,7 +53,7 @@ fn fingers() -> List<Finger> {
 pub fn draw(pen: Pen, hand: Hand, dough_skin: Surface, tones: Colors) {
   place = project(hand.at)
   if hand.cling > 0 and not hand.is_gripping and dough_skin.flap is some(flap) {
-    draw_strands(pen, project(flap.to), place, hand.cling, tones)
+    draw_web(pen, project(flap.to), place, hand.cling, tones)
   }
 
   // The arm swings from a shoulder that's far below the picture.
@@ -86,7 +86,6 @@ fn draw_fingers(pen: Pen, hand: Hand, tones: Colors) {
   smear = F64(hand.cling) / F64(full)
   for finger in fingers() {
     tip = if hand.is_gripping { finger.curled_tip } else { finger.tip }
-    if hand.cling > 0 { dot(pen, tones.base, tip, finger.radius + 1.0 + 7.0 * smear) }
     limb(pen, shaded_skin, finger.knuckle, finger.radius + 2.2, tip, finger.radius)
     limb(
       pen,
@@ -98,7 +97,14 @@ fn draw_fingers(pen: Pen, hand: Hand, tones: Colors) {
     )
     if not hand.is_gripping { oval(pen, "#d3a088", tip + at(0.6, 1.0), 4.0, 5.2) }
     if hand.cling > 0 {
-      oval(pen, tones.light, tip - at(0.0, 4.0), finger.radius, 2.0 + 9.0 * smear)
+      limb(
+        pen,
+        tones.light,
+        tip,
+        finger.radius + 1.0,
+        tip.toward(finger.knuckle, smear),
+        finger.radius * 0.6,
+      )
     }
   }
 
@@ -119,20 +125,32 @@ fn draw_water(pen: Pen, wetness: Int) {
   }
 }
 
-// The more that clings, the thicker the strands are. They grow thin in the middle as they stretch.
-fn draw_strands(pen: Pen, anchor: Vector, fingertips: Vector, cling: Int, tones: Colors) {
+// The more that clings, the thicker the web of dough is. It grows thin in the middle as it
+// stretches.
+fn draw_web(pen: Pen, anchor: Vector, fingertips: Vector, cling: Int, tones: Colors) {
   length = anchor.distance_to(fingertips)
-  thickness = 5.0 + 22.0 * F64(cling) / F64(full)
-  placed(pen, anchor, (fingertips - anchor).angle(), 1.0, () => {
-    for (offset, share) in [(-20.0, 0.5), (20.0, 0.4), (0.0, 1.0)] {
-      root = thickness * share + 7.0
-      waist = thickness * share * 70.0 / (70.0 + length)
-      (near, far) = (length * 0.2, length * 0.75)
-      strand = "M0 {offset * 1.3 - root}C{near} {offset - waist} {far} {offset * 0.7 - waist * 0.3} {length} {offset - root * 0.6}"
-        + "V{offset + root * 0.6}C{far} {offset * 0.7 + waist * 0.3} {near} {offset + waist} 0 {offset * 1.3 + root}"
-      line(pen, "{tones.crease}88", 3.0, strand.replace("V", "M{length} "))
-      paint.shape(pen, tones.light, strand)
-      oval(pen, tones.light, at(0.0, offset * 1.3), root * 0.8, root)
+  root = 34.0 + 36.0 * F64(cling) / F64(full)
+  waist = root * (90.0 / (60.0 + length) - 0.4).clamp(-0.1, 1.0)
+  (near, far, end) = (length * 0.35, length * 0.7, length + 12.0)
+  web = Path2D(
+    "M0 {-root}C{near} {-waist} {far} {-waist} {end}-26V26C{far} {waist} {near} {waist} 0 {root}Z"
+  )
+  angle = (fingertips - anchor).angle()
+  placed(pen, anchor + at(-5.0, 9.0), angle, 1.0, () => {
+    blend(pen, at(0.0, 0.0), at(70.0, 0.0), ["{tones.crease}00", "{tones.crease}77"])
+    pen.fill(web)
+  })
+
+  placed(pen, anchor, angle, 1.0, () => {
+    blend(pen, at(0.0, 0.0), at(60.0, 0.0), ["{tones.base}00", "{tones.base}cc", tones.light])
+    pen.fill(web)
+    for side in [-1.0, 1.0] {
+      line(
+        pen,
+        "{tones.shade}77",
+        1.5,
+        "M{near * 0.5} {side * root * 0.3}Q{far} 0 {end} {side * 10.0}",
+      )
     }
   })
 }
