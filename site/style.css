@@ -21,6 +21,13 @@ main {
   color: var(--cocoa);
 }
 
+button:not(.primary) {
+  background: #f3dfb6;
+  color: var(--cocoa);
+
+  &:hover { background: var(--edge) }
+}
+
 canvas {
   position: absolute;
   inset: 0;
@@ -111,6 +118,22 @@ canvas.guiding { cursor: crosshair }
   &:has(:focus-visible) { outline: 2px solid var(--cocoa); outline-offset: 2px }
 }
 
+.dish-name { color: var(--clay); font-size: 0.8rem; font-weight: 700; letter-spacing: 0.06em; text-transform: uppercase }
+.quote { font: italic 1.25rem/1.3 var(--font-heading) }
+
+.figures {
+  display: grid;
+  grid-template-columns: repeat(3, 1fr);
+  gap: 14px 10px;
+  padding-block: 16px;
+  border-block: 1px solid var(--edge);
+
+  dt { margin: 0; color: var(--faded) }
+  dd { margin: 0; font-size: 1.7rem; font-weight: 700; line-height: 1.15 }
+}
+
+.choices { display: grid; grid-template-columns: 3fr 2fr; gap: 10px }
+
 .gauges {
   position: absolute;
   top: 16px;
@@ -190,7 +213,7 @@ canvas.guiding { cursor: crosshair }
   display: flex;
   gap: 8px;
 
-  button { width: 44px; height: 44px; border: 0; border-radius: 50%; background: var(--cream); color: var(--cocoa) }
+  button { width: 44px; height: 44px; border: 0; border-radius: 50% }
 }
 
 .pause {
@@ -248,6 +271,9 @@ canvas.guiding { cursor: crosshair }
   .steps { gap: 4px }
   .aside { font-size: 0.85rem }
   .dish { padding-block: 5px }
+  .quote { font-size: 1.05rem }
+  .figures { gap: 6px 10px; padding-block: 8px }
+  .figures dd { font-size: 1.25rem }
   .speech { padding: 7px 10px; font-size: 1rem }
   .gauges dd { font-size: 1.2rem }
 }

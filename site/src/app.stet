@@ -2,6 +2,7 @@ import icons { Icon }
 import widgets/dialog
 
 import ./gauges { Gauges, Speech }
+import ./results { Results }
 import ./session
 import ./stage { Stage }
 import ./title { Title }
@@ -12,6 +13,7 @@ view Page() {
     <Stage/>
     match session.screen {
       :title => <Title/>
+      :served => <Results meal={session.meal}/>
       :playing | :paused => {
         <Gauges/>
         <Speech/>
@@ -32,6 +34,7 @@ view Pause() {
   <dialog.Dialog class="pause" aria-label="Paused" on.close={session.resume()}>
     <h2>"Taking a breath"</h2>
     <button class="primary" autofocus on.click={session.resume()}>"Keep turning"</button>
-    <button on.click={session.show_title(session.meal.recipe)}>"Choose another dish"</button>
+    <button on.click={session.serve()}>"Serve it as it is"</button>
+    <button on.click={session.show_title(session.meal.recipe)}>"Change dish"</button>
   </dialog.Dialog>
 }

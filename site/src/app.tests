@@ -56,6 +56,6 @@ test "the dish that's chosen is the one in the mortar, and is still chosen after
   dough = color(tab, Vector { x: -166.0 })
   expect dough.b > dough.g
   tab.click("Pause")
-  tab.click("Choose another dish")
+  tab.click("Change dish")
   expect tab.is_checked("Cocoyam")
 }

@@ -63,3 +63,17 @@ pub fn fold_from(tab: BrowserTab, place: Vector) {
   wait(500ms)
   tab.pointer_up()
 }
+
+// Plays one stroke that brings a lump under the pestle, and returns just after it lands.
+pub fn play_first_stroke(tab: BrowserTab) {
+  begin_meal(tab)
+  wait(400ms)
+  fold_from(tab, find_lump(tab))
+  point(tab, outside)
+  wait(1100ms)
+}
+
+pub fn serve_now(tab: BrowserTab) {
+  tab.click("Pause")
+  tab.click("Serve it as it is")
+}

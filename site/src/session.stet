@@ -1,7 +1,9 @@
 // The state of the page: which screen is up, the meal that's being made, and who is making it.
+import ./picture/cut { lumps_on_face }
 import ./picture/flourishes { Flourishes }
 import ./picture/surface { Surface }
 import ./rules/demo { Demo }
+import ./rules/dough { Lump }
 import ./rules/hand { Guide }
 import ./rules/meal { Meal }
 import ./rules/pointer { Pointer }
@@ -10,12 +12,20 @@ import ./rules/vector { Vector }
 
 const demo_speed = 900.0
 
-pub type Screen = title | playing | paused
+// The mortar stays in view this long after a meal, so that a last hurried tap presses no button.
+const linger_ms = 1400
+
+pub type Screen = title | playing | paused | served
 
 pub var screen = Screen.title
 pub var meal = fresh_meal(:cassava)
 pub var skin = Surface()
 pub var extras = Flourishes()
+pub var cut_lumps: List<Lump> = []
+
+// How long ago the meal ended or, once it's served, how long ago that was.
+pub var waited_ms = 0
+
 var demo_turner = Demo(demo_speed)
 var player = Pointer()
 
@@ -27,6 +37,7 @@ fn set_out(recipe: Recipe, next_screen: Screen) {
   @extras = Flourishes()
   @demo_turner = Demo(demo_speed)
   @player = Pointer()
+  @waited_ms = 0
   @screen = next_screen
 }
 
@@ -43,6 +54,13 @@ pub fn pause() {
 
 pub fn resume() {
   if @screen == :paused { @screen = :playing }
+}
+
+pub fn serve() {
+  @meal.serve()
+  @cut_lumps = lumps_on_face(@meal.dough)
+  @waited_ms = 0
+  @screen = :served
 }
 
 task pause_when_left {
@@ -65,10 +83,14 @@ pub fn advance(ms: Int) {
       cook(ms, @demo_turner.guide)
     }
     :playing => cook(ms, @player.guide)
-    :paused => {}
+    :paused | :served => {}
   }
 
-  if @meal.stage == :served { show_title(@meal.recipe) }
+  if @meal.stage != :served or @screen == :paused { return }
+  @waited_ms += ms
+  if @waited_ms < linger_ms { return }
+  if @screen == :title { show_title(@meal.recipe) }
+  if @screen == :playing { serve() }
 }
 
 fn cook(ms: Int, guide: Guide) {

@@ -2,7 +2,10 @@
 import browser
 
 import ./picture/camera { Area, Camera, yard_frame }
+import ./picture/colors { colors_of }
+import ./picture/courtyard
 import ./picture/scene
+import ./picture/serving { serving_frame }
 import ./rules/vector { Vector }
 import ./session
 
@@ -16,7 +19,15 @@ data Viewport { width: F64, height: F64, pixel_ratio: F64 }
 
 var viewport = measure()
 
-pub live view_from = Camera(yard_frame, room_in(@viewport, has_panel: session.screen == :title))
+live is_served = session.screen == :served
+live room = room_in(@viewport, has_panel: session.screen is :title | :served)
+pub live view_from = Camera(if @is_served { serving_frame } else { yard_frame }, @room)
+
+live description = if @is_served {
+  "The fufu cut open, showing {session.cut_lumps.size.with_noun("lump", "lumps")}"
+} else {
+  "Auntie Esi pounding fufu in a mortar, with a bowl of water beside it"
+}
 
 // The part of the window that's left for the picture. These sizes match style.css.
 fn room_in(window_size: Viewport, has_panel: Bool) -> Area {
@@ -54,7 +65,7 @@ task follow_window {
 fn paint_backdrop(canvas: HTMLCanvasElement) {
   pen = canvas.get_context("2d") else return
   scene.begin(pen, @view_from, @viewport.pixel_ratio)
-  scene.draw_backdrop(pen)
+  if @is_served { serving.draw_cloth(pen) } else { courtyard.draw(pen) }
 }
 
 fn animate(canvas: HTMLCanvasElement) {
@@ -65,7 +76,11 @@ fn animate(canvas: HTMLCanvasElement) {
     session.advance(min(now - last_frame, longest_frame_ms))
     last_frame = now
     scene.begin(pen, @view_from, @viewport.pixel_ratio)
-    scene.draw(pen, session.meal, session.skin, session.extras)
+    if @is_served {
+      serving.draw(pen, session.cut_lumps, colors_of(session.meal.recipe), session.waited_ms)
+    } else {
+      scene.draw(pen, session.meal, session.skin, session.extras)
+    }
   }
 }
 
@@ -75,7 +90,7 @@ pub view Stage() {
 
   // A new key replaces the backdrop, which is then painted afresh.
   <canvas
-    key="{@width} {@height} {@view_from.origin.x} {@view_from.origin.y}"
+    key="{@is_served} {@width} {@height} {@view_from.origin.x} {@view_from.origin.y}"
     width={@width}
     height={@height}
     aria-hidden="true"
@@ -86,7 +101,7 @@ pub view Stage() {
     width={@width}
     height={@height}
     role="img"
-    aria-label="A mortar of fufu in a courtyard"
+    aria-label={@description}
     class.guiding={session.screen == :playing}
     on.pointerdown={if event.button == 0 { session.press(event.id, place_of(event)) }}
     on.pointermove={session.move(event.id, place_of(event))}

@@ -24,8 +24,6 @@ pub fn begin(pen: Pen, view_from: Camera, pixel_ratio: F64) {
   pen.line_join = :round
 }
 
-pub fn draw_backdrop(pen: Pen) { courtyard.draw(pen) }
-
 pub fn draw(pen: Pen, meal: Meal, skin: Surface, extras: Flourishes) {
   tones = colors_of(meal.recipe)
   courtyard.draw_steam(pen, extras.clock_ms, F64(meal.elapsed_ms) / F64(meal_ms))

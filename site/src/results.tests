@@ -1,0 +1,76 @@
+import test_tabs { BrowserTab, css, wait }
+
+import ./picture/camera { Area, Camera }
+import ./picture/serving { serving_frame }
+import ./player { begin_meal, middle, open_page, outside, play_first_stroke, point, serve_now }
+import ./rules/vector { Vector }
+
+with test_tabs
+
+test "a meal that's left alone is served after a minute, with every lump" {
+  tab = open_page()
+  tab.set_frame_rate(10)
+  set_time_limit(120s)
+  begin_meal(tab)
+  wait(60_500ms)
+  expect player.remark(tab) == "The soup is ready. Let's see."
+  wait(1500ms)
+  expect tab.texts(css("h1")) == ["Mostly lumps"]
+  expect tab.texts(css(".figures dd")) == ["0%", "10", "60.0 s", "31", "0", "0"]
+  expect tab.name_of(css("#scene")) == "The fufu cut open, showing 10 lumps"
+}
+
+test "the figures count what was done, and the next meal starts afresh" {
+  tab = open_page()
+  play_first_stroke(tab)
+  for _ in 0..2 {
+    point(tab, middle)
+    wait(2s)
+    point(tab, outside)
+    wait(200ms)
+  }
+
+  wait(4400ms)
+  serve_now(tab)
+  expect tab.texts(css(".dish-name")) == ["Cassava fufu with light soup"]
+  expect tab.texts(css(".figures dd")) == ["1%", "10", "10.8 s", "3", "1", "2"]
+  tab.click("Pound another")
+  wait(2s)
+  expect tab.texts(css(".gauges dd")) == ["0%", "60 s", "Dry", "32/min"]
+}
+
+// Counts the separate patches of a lump's color, on a grid over the cut face.
+fn lumps_drawn(tab: BrowserTab) -> Int {
+  view_from = Camera(serving_frame, Area { width: 650.0, height: 455.4 })
+  var found = List<Vector>()
+  for row in -11..=11 {
+    for column in -13..=13 {
+      place = Vector { x: F64(column) * 12.0, y: F64(row) * 12.0 }
+      if place.x.hypot(place.y / 0.88) > 160.0 { continue }
+      pixel = view_from.to_window(place + Vector { x: -84.0, y: -34.0 })
+      if tab.color_at(css("#scene"), pixel.x, pixel.y).b < 120 { found.push(place) }
+    }
+  }
+
+  var count = 0
+  while found.pop() is some(first) {
+    var patch: List<Vector> = [first]
+    while patch.pop() is some(place) {
+      patch.append(found.filter(other => other.distance_to(place) < 18.0))
+      found.retain(other => other.distance_to(place) >= 18.0)
+    }
+
+    count += 1
+  }
+
+  count
+}
+
+test "the cut face shows as many lumps as the figures say" {
+  set_time_limit(120s)
+  tab = open_page()
+  tab.click("Start turning")
+  serve_now(tab)
+  wait(2s)
+  expect lumps_drawn(tab) == 10
+}
