@@ -114,11 +114,13 @@ canvas.guiding { cursor: crosshair }
 
   input { position: absolute; inset: 0; width: 100%; height: 100%; margin: 0; opacity: 0; cursor: pointer }
   small { color: var(--faded) }
+  .best { color: #0b6d63; font-weight: 700 }
   &:has(:checked) { border-color: var(--clay); background: #fde6b8 }
   &:has(:focus-visible) { outline: 2px solid var(--cocoa); outline-offset: 2px }
 }
 
 .dish-name { color: var(--clay); font-size: 0.8rem; font-weight: 700; letter-spacing: 0.06em; text-transform: uppercase }
+.new-best { color: #0b6d63 }
 .quote { font: italic 1.25rem/1.3 var(--font-heading) }
 
 .figures {

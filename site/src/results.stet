@@ -1,4 +1,5 @@
 // The last screen, beside the cut fufu.
+import ./rules/bests { seconds_text }
 import ./rules/meal { Meal }
 import ./rules/verdict { verdict_on }
 import ./session
@@ -18,6 +19,16 @@ pub view Results(meal: Meal) {
       <Figure name="Clean exits">{meal.tally.clean_exits}</Figure>
       <Figure name="Checks">{meal.tally.checks}</Figure>
     </dl>
+    <p class="aside">
+      if session.is_new_best {
+        <b class="new-best">"Your best yet!"</b>
+      } else if session.best_scores.with_dish(meal.recipe) is some(best) {
+        "Your best is {best.summary()}."
+      }
+      if meal.tally.best_rhythm > 1 {
+        " You made {meal.tally.best_rhythm} clean exits without a check."
+      }
+    </p>
     <div class="choices">
       <button class="primary" autofocus on.click={session.start(meal.recipe)}>
         "Pound another"
@@ -26,8 +37,6 @@ pub view Results(meal: Meal) {
     </div>
   </section>
 }
-
-fn seconds_text(ms: Int) -> Text { "{ms / 1000}.{ms % 1000 / 100} s" }
 
 view Figure(name: Str, children: view()) {
   <div><dt>{name}</dt><dd>children()</dd></div>

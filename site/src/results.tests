@@ -74,3 +74,31 @@ test "the cut face shows as many lumps as the figures say" {
   wait(2s)
   expect lumps_drawn(tab) == 10
 }
+
+test "a best is kept for its own dish, through a worse meal and a reload" {
+  tab = open_page()
+  play_first_stroke(tab)
+  serve_now(tab)
+  expect tab.texts(css(".aside")) == ["Your best yet!"]
+  tab.click("Pound another")
+  serve_now(tab)
+  expect tab.texts(css(".aside")) == ["Your best is 1%."]
+  tab.reload()
+  expect tab.count(css(".best")) == 1
+  expect tab.texts(css(".dish:first-of-type .best")) == ["1%"]
+}
+
+test "the demo's meals set no record" {
+  set_time_limit(120s)
+  tab = open_page()
+  tab.set_frame_rate(10)
+  wait(62s)
+  expect tab.is_visible("Start turning") and tab.count(css(".best")) == 0
+}
+
+test "bests that can't be read are ignored" {
+  tab = open_page()
+  tab.store(:local, "bests", "\{\"by_dish\": 7")
+  tab.reload()
+  expect tab.is_visible("Start turning") and tab.count(css(".best")) == 0
+}

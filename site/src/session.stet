@@ -1,7 +1,10 @@
 // The state of the page: which screen is up, the meal that's being made, and who is making it.
+import storage
+
 import ./picture/cut { lumps_on_face }
 import ./picture/flourishes { Flourishes }
 import ./picture/surface { Surface }
+import ./rules/bests { Bests, Score }
 import ./rules/demo { Demo }
 import ./rules/dough { Lump }
 import ./rules/hand { Guide }
@@ -25,6 +28,10 @@ pub var cut_lumps: List<Lump> = []
 
 // How long ago the meal ended or, once it's served, how long ago that was.
 pub var waited_ms = 0
+
+live saved_bests = storage.slot("bests", Bests {})
+pub live best_scores = @saved_bests.value
+pub var is_new_best = false
 
 var demo_turner = Demo(demo_speed)
 var player = Pointer()
@@ -58,9 +65,16 @@ pub fn resume() {
 
 pub fn serve() {
   @meal.serve()
+  record_score()
   @cut_lumps = lumps_on_face(@meal.dough)
   @waited_ms = 0
   @screen = :served
+}
+
+fn record_score() {
+  (recipe, score) = (@meal.recipe, Score { smoothness: @meal.smoothness(), ms: @meal.elapsed_ms })
+  @is_new_best = @best_scores.is_beaten_by(recipe, score)
+  if @is_new_best { @saved_bests.change(it => it.record(recipe, score)) }
 }
 
 task pause_when_left {

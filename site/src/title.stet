@@ -37,5 +37,8 @@ view Dish(recipe: Recipe) {
     />
     <b>{recipe.title}</b>
     <small>{recipe.character}</small>
+    if session.best_scores.with_dish(recipe) is some(best) {
+      <small class="best">{best.summary()}</small>
+    }
   </label>
 }

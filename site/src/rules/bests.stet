@@ -1,0 +1,40 @@
+// The best that the player has done with each dish.
+import json { Json }
+
+import ./recipe { Recipe }
+
+pub data Score { smoothness: Int, ms: Int }
+pub Score is Json
+
+// Time only counts between two doughs with no lumps, or serving early would be a way to win.
+pub fn Score.beats(self, other: Score) -> Bool {
+  @smoothness > other.smoothness
+    or (@smoothness == 100 and other.smoothness == 100 and @ms < other.ms)
+}
+
+pub fn seconds_text(ms: Int) -> Text { "{ms / 1000}.{ms % 1000 / 100} s" }
+
+pub fn Score.summary(self) -> Text {
+  if @smoothness == 100 { "100% in {seconds_text(@ms)}" } else { "{@smoothness}%" }
+}
+
+pub data Bests { by_dish: Map<Text, Score> = Map() }
+pub Bests is Json
+
+pub fn Bests.with_dish(self, recipe: Recipe) -> Score? { @by_dish.get(recipe.name) }
+
+// A dough that hasn't been smoothed at all sets no record.
+pub fn Bests.is_beaten_by(self, recipe: Recipe, score: Score) -> Bool {
+  score.beats(@with_dish(recipe) else Score { smoothness: 0, ms: 0 })
+}
+
+pub fn Bests.record(edit self, recipe: Recipe, score: Score) {
+  claim if old @is_beaten_by(recipe, score) { @with_dish(recipe) == score }
+
+  // No best is ever lost or made worse.
+  claim every dish, best in old @by_dish {
+    @by_dish.get(dish) is some(now) and (now == best or (dish == recipe.name and now.beats(best)))
+  }
+
+  if @is_beaten_by(recipe, score) { @by_dish[recipe.name] = score }
+}
