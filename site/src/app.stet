@@ -4,6 +4,7 @@ import widgets/dialog
 import ./gauges { Gauges, Speech }
 import ./results { Results }
 import ./session
+import ./speaker
 import ./stage { Stage }
 import ./title { Title }
 
@@ -26,6 +27,14 @@ view Page() {
           <Icon name={icons.pause}/>
         </button>
       }
+      <button
+        class="icon"
+        aria-label="Sound"
+        aria-pressed={not speaker.is_muted}
+        on.click={speaker.toggle()}
+      >
+        <Icon name={if speaker.is_muted { icons.volume_x } else { icons.volume_2 }}/>
+      </button>
     </div>
   </main>
 }

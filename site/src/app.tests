@@ -59,3 +59,11 @@ test "the dish that's chosen is the one in the mortar, and is still chosen after
   tab.click("Change dish")
   expect tab.is_checked("Cocoyam")
 }
+
+test "the sound can be turned off, and stays off" {
+  tab = open_page()
+  expect tab.attribute("Sound", "aria-pressed") == "true"
+  tab.click("Sound")
+  tab.reload()
+  expect tab.attribute("Sound", "aria-pressed") == "false"
+}

@@ -8,10 +8,12 @@ import ./rules/bests { Bests, Score }
 import ./rules/demo { Demo }
 import ./rules/dough { Lump }
 import ./rules/hand { Guide }
-import ./rules/meal { Meal }
+import ./rules/meal { Event, Meal }
+import ./rules/music
 import ./rules/pointer { Pointer }
 import ./rules/recipe { Recipe }
 import ./rules/vector { Vector }
+import ./speaker
 
 const demo_speed = 900.0
 
@@ -50,7 +52,10 @@ fn set_out(recipe: Recipe, next_screen: Screen) {
 
 pub fn show_title(recipe: Recipe) { set_out(recipe, :title) }
 
-pub fn start(recipe: Recipe) { set_out(recipe, :playing) }
+pub fn start(recipe: Recipe) {
+  speaker.wake()
+  set_out(recipe, :playing)
+}
 
 // The pointer may be let go during the pause, and that would never be heard.
 pub fn pause() {
@@ -60,6 +65,7 @@ pub fn pause() {
 }
 
 pub fn resume() {
+  speaker.wake()
   if @screen == :paused { @screen = :playing }
 }
 
@@ -110,8 +116,20 @@ pub fn advance(ms: Int) {
 fn cook(ms: Int, guide: Guide) {
   @skin.age(ms)
   @extras.age(ms)
-  for event in @meal.advance(ms, guide) {
+  last_pulse = music.pulse_of(@meal)
+  events = @meal.advance(ms, guide)
+  for event in events {
     @skin.hear(event, @meal.hand.at)
     @extras.hear(event, @meal.hand.at)
+  }
+
+  // The demo is silent.
+  if @screen == :playing { make_sounds(events, last_pulse) }
+}
+
+fn make_sounds(events: [Event], last_pulse: Int?) {
+  for sound in events.flat_map(music.sounds_of) { speaker.play(sound) }
+  if music.pulse_of(@meal) is some(pulse) and last_pulse != pulse {
+    for sound in music.accompaniment(pulse, @meal.pace.rhythm) { speaker.play(sound) }
   }
 }
