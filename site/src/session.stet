@@ -102,7 +102,10 @@ pub fn advance(ms: Int) {
       @demo_turner.steer(@meal, ms)
       cook(ms, @demo_turner.guide)
     }
-    :playing => cook(ms, @player.guide)
+    :playing => {
+      @player.keep_up(@meal.hand, ms)
+      cook(ms, @player.guide)
+    }
     :paused | :served => {}
   }
 
