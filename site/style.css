@@ -236,7 +236,7 @@ canvas.guiding { cursor: crosshair }
     inset: auto 0 0;
     translate: none;
     width: auto;
-    height: 54%;
+    min-height: 54%;
     padding-inline: max(20px, 50% - 240px);
     justify-content: safe center;
     border-radius: 18px 18px 0 0;
@@ -278,4 +278,9 @@ canvas.guiding { cursor: crosshair }
   .figures dd { font-size: 1.25rem }
   .speech { padding: 7px 10px; font-size: 1rem }
   .gauges dd { font-size: 1.2rem }
+}
+
+/* Her remarks teach the same things, so this gives way to the button where there's no room for both. */
+@media (orientation: portrait) and (height < 760px), (height < 460px) {
+  .steps + .aside { display: none }
 }

@@ -67,3 +67,48 @@ test "the sound can be turned off, and stays off" {
   tab.reload()
   expect tab.attribute("Sound", "aria-pressed") == "false"
 }
+
+test "a button that's let go during a pause doesn't keep hold of the dough" {
+  tab = open_page()
+  begin_meal(tab)
+  wait(400ms)
+  lump = player.find_lump(tab)
+  point(tab, lump)
+  tab.pointer_down()
+  wait(300ms)
+  tab.press("escape")
+  tab.pointer_up()
+  tab.click("Keep turning")
+  point(tab, middle)
+  wait(300ms)
+  point(tab, bowl)
+  wait(400ms)
+  expect player.is_lump_at(tab, lump) and not player.is_lump_at(tab, middle)
+}
+
+test "the pointer still finds the bowl after the window has changed shape" {
+  tab = open_page()
+  tab.click("Start turning")
+  tab.resize(1000, 460)
+  wait(100ms)
+  tab.point_at(css("#scene"), 604.0, 395.0)
+  wait(500ms)
+  expect player.gauge(tab, "water") == "Wet"
+}
+
+test "each screen's main button is in view on a phone, either way up" {
+  (width, height) = each((375, 667), (844, 390))
+  tab = open_page()
+  tab.resize(width, height)
+  for button in ["Start turning", "Pound another"] {
+    box = tab.bounding_box(button)
+    expect box.y + box.height <= F64(height) and box.x + box.width <= F64(width)
+    tab.click(button)
+    player.serve_now(tab)
+  }
+}
+
+test "pressing things at random breaks nothing" {
+  set_time_limit(120s)
+  open_page().run_random_steps(40)
+}

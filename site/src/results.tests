@@ -14,6 +14,7 @@ test "a meal that's left alone is served after a minute, with every lump" {
   begin_meal(tab)
   wait(60_500ms)
   expect player.remark(tab) == "The soup is ready. Let's see."
+  tab.press("escape")
   wait(1500ms)
   expect tab.texts(css("h1")) == ["Mostly lumps"]
   expect tab.texts(css(".figures dd")) == ["0%", "10", "60.0 s", "31", "0", "0"]

@@ -57,10 +57,12 @@ pub fn start(recipe: Recipe) {
   set_out(recipe, :playing)
 }
 
-// The pointer may be let go during the pause, and that would never be heard.
+// A meal that's over can't be paused, or it could be thrown away before its score was kept.
 pub fn pause() {
-  if @screen != :playing { return }
+  if @screen != :playing or @meal.stage == :served { return }
   @screen = :paused
+
+  // The pointer may be let go during the pause, and that would never be heard.
   @player = Pointer()
 }
 
@@ -109,7 +111,7 @@ pub fn advance(ms: Int) {
     :paused | :served => {}
   }
 
-  if @meal.stage != :served or @screen == :paused { return }
+  if @meal.stage != :served { return }
   @waited_ms += ms
   if @waited_ms < linger_ms { return }
   if @screen == :title { show_title(@meal.recipe) }

@@ -13,7 +13,11 @@ pub const water_radius = 88.0
 pub const resting_place = Vector { x: 30.0, y: 290.0 }
 
 // She can't see just where the fingers are, so a hand anywhere in the mortar counts as underneath.
-pub fn is_in_mortar(point: Vector) -> Bool { point.length() < mortar_radius }
+pub fn is_in_mortar(point: Vector) -> Bool {
+  claim if is_under_pestle(point) or is_on_dough(point) { result }
+
+  point.length() < mortar_radius
+}
 
 pub fn is_on_dough(point: Vector) -> Bool { point.length() < dough_radius }
 
