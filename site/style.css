@@ -156,6 +156,7 @@ canvas.guiding { cursor: crosshair }
   dd { margin: 0; font-size: 1.7rem; font-weight: 700; font-variant-numeric: tabular-nums; line-height: 1.15; white-space: nowrap }
   small { font-size: 0.75rem; font-weight: 400 }
   .low dd { color: #c4261c }
+  .time { --bar: var(--clay) }
   .water { --bar: #2f8fb0 }
 }
 
@@ -227,7 +228,7 @@ canvas.guiding { cursor: crosshair }
   text-align: center;
 
   & > * { margin: 0 }
-  h2 { margin-bottom: 6px; font-size: 1.6rem }
+  h2 { margin-bottom: 6px; font: 700 1.7rem var(--font-heading) }
   button { min-height: 44px }
 }
 

@@ -1,5 +1,6 @@
 // What's shown over the scene during a meal.
 import ./rules/hand { full }
+import ./rules/meal { meal_ms }
 import ./rules/pace { exits_remembered }
 import ./rules/remarks { remark_on }
 import ./rules/vector { Vector }
@@ -17,7 +18,7 @@ pub view Gauges() {
     </div>
     <div class="time" class.low={@seconds_left <= 10}>
       <dt>"Soup in"</dt>
-      <dd>"{@seconds_left} s"</dd>
+      <dd>"{@seconds_left} s"<Bar percent={@seconds_left * 100_000 / meal_ms}/></dd>
     </div>
     <div class="water" class.low={session.meal.hand.is_dry()}>
       <dt>"Hand"</dt>

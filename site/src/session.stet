@@ -125,7 +125,7 @@ fn cook(ms: Int, guide: Guide) {
   events = @meal.advance(ms, guide)
   for event in events {
     @skin.hear(event, @meal.hand.at)
-    @extras.hear(event, @meal.hand.at)
+    @extras.hear(event, @meal.hand.at, @meal.pace.rhythm)
   }
 
   // The demo is silent.

@@ -12,7 +12,7 @@ import ./paint { Pen, at, dot, ring, scatter }
 
 const gravity = 1500.0
 
-type Kind = splash | thud | crumbs(count: Int) | shreds | verdict(Exit)
+type Kind = splash | thud | crumbs(count: Int) | shreds | verdict(exit: Exit, rhythm: Int)
 data Flourish { kind: Kind, place: Vector, born_ms: Int }
 
 pub type Flourishes { all: List<Flourish> = [], pub readonly clock_ms: Int = 0 }
@@ -20,11 +20,11 @@ pub type Flourishes { all: List<Flourish> = [], pub readonly clock_ms: Int = 0 }
 pub fn Flourishes.new() -> Flourishes { Flourishes {} }
 
 table lifetime_ms(kind: Kind) -> Int {
-  :splash     => 600
-  :thud       => 320
-  :crumbs(_)  => 480
-  :shreds     => 300
-  :verdict(_) => 900
+  :splash        => 600
+  :thud          => 320
+  :crumbs(_)     => 480
+  :shreds        => 300
+  :verdict(_, _) => 900
 }
 
 pub fn Flourishes.age(edit self, ms: Int) {
@@ -33,15 +33,15 @@ pub fn Flourishes.age(edit self, ms: Int) {
   @all.retain(flourish => now - flourish.born_ms < lifetime_ms(flourish.kind))
 }
 
-pub fn Flourishes.hear(edit self, event: Event, hand_at: Vector) {
+pub fn Flourishes.hear(edit self, event: Event, hand_at: Vector, rhythm: Int) {
   match event {
     :dipped => @add(:splash, water_bowl)
     :pulled_free => @add(:shreds, hand_at)
-    :checked => @add(:verdict(:late), Vector {})
+    :checked => @add(:verdict(:late, rhythm), Vector {})
     :landed(exit, struck) => {
       @add(:thud, Vector {})
       for lump in struck { @add(:crumbs(5 + lump.size / 2), lump.at) }
-      if exit is some(judged) { @add(:verdict(judged), Vector {}) }
+      if exit is some(judged) { @add(:verdict(judged, rhythm), Vector {}) }
     }
     else => {}
   }
@@ -70,7 +70,7 @@ pub fn Flourishes.draw(self, pen: Pen, tones: Colors) {
       )
       :crumbs(count) => draw_spray(pen, tones.lump, flourish, age_ms, count, 330.0)
       :shreds => draw_spray(pen, tones.light, flourish, age_ms, 5, 90.0)
-      :verdict(exit) => draw_verdict(pen, exit, progress)
+      :verdict(exit, rhythm) => draw_verdict(pen, exit, rhythm, progress)
     }
   }
 
@@ -88,8 +88,9 @@ fn draw_spray(pen: Pen, color: Str, flourish: Flourish, age_ms: Int, count: Int,
   }
 }
 
-fn draw_verdict(pen: Pen, exit: Exit, progress: F64) {
+fn draw_verdict(pen: Pen, exit: Exit, rhythm: Int, progress: F64) {
   (word, color) = match exit {
+    :clean if rhythm > 1 => ("Clean ×{rhythm}", "#0b6d63")
     :clean => ("Clean!", "#0b6d63")
     :close => ("Close", "#a85f00")
     :late => ("Checked", "#b21d14")

@@ -34,9 +34,9 @@ pub fn draw(pen: Pen, meal: Meal, skin: Surface) {
 
   for lump in lumps { draw_swelling(pen, lump, tones) }
 
-  // A lump that the next stroke will hit has a white ring.
+  // A lump that the next stroke will hit has a green ring.
   for lump in lumps.filter(lump => is_under_pestle(lump.at)) {
-    oval(pen, "#ffffff", project(lump.at), radius_of(lump) + 5.0, radius_of(lump) * 0.85 + 5.0)
+    oval(pen, "#2fae9b", project(lump.at), radius_of(lump) + 4.0, radius_of(lump) * 0.85 + 4.0)
   }
 
   // A small lump is drawn over a large one, so that neither is hidden.
