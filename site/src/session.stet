@@ -24,8 +24,8 @@ pub type Screen = title | playing | paused | served
 
 pub var screen = Screen.title
 pub var meal = fresh_meal(:cassava)
-pub var skin = Surface()
-pub var extras = Flourishes()
+pub var dough_surface = Surface()
+pub var effects = Flourishes()
 pub var cut_lumps: List<Lump> = []
 
 // How long ago the meal ended or, once it's served, how long ago that was.
@@ -42,8 +42,8 @@ fn fresh_meal(recipe: Recipe) -> Meal { Meal(recipe, Random.below(1_000_000)) }
 
 fn set_out(recipe: Recipe, next_screen: Screen) {
   @meal = fresh_meal(recipe)
-  @skin = Surface()
-  @extras = Flourishes()
+  @dough_surface = Surface()
+  @effects = Flourishes()
   @demo_turner = Demo(demo_speed)
   @player = Pointer()
   @waited_ms = 0
@@ -119,13 +119,13 @@ pub fn advance(ms: Int) {
 }
 
 fn cook(ms: Int, guide: Guide) {
-  @skin.age(ms)
-  @extras.age(ms)
+  @dough_surface.age(ms)
+  @effects.age(ms)
   last_pulse = music.pulse_of(@meal)
   events = @meal.advance(ms, guide)
   for event in events {
-    @skin.hear(event, @meal.hand.at)
-    @extras.hear(event, @meal.hand.at, @meal.pace.rhythm)
+    @dough_surface.hear(event, @meal.hand.at)
+    @effects.hear(event, @meal.hand.at, @meal.pace.rhythm)
   }
 
   // The demo is silent.

@@ -79,7 +79,7 @@ fn animate(canvas: HTMLCanvasElement) {
     if @is_served {
       serving.draw(pen, session.cut_lumps, colors_of(session.meal.recipe), session.waited_ms)
     } else {
-      scene.draw(pen, session.meal, session.skin, session.extras)
+      scene.draw(pen, session.meal, session.dough_surface, session.effects)
     }
   }
 }

@@ -17,18 +17,18 @@ import ./surface { Flap, Surface }
 const flap_fade_ms = 700.0
 const strand_ms = 270.0
 
-pub fn draw(pen: Pen, meal: Meal, skin: Surface) {
+pub fn draw(pen: Pen, meal: Meal, dough_surface: Surface) {
   tones = colors_of(meal.recipe)
   lumps = meal.dough.remaining()
-  outline = skin.outline(lumps)
+  outline = dough_surface.outline(lumps)
   draw_mound(pen, outline, tones)
 
   pen.save()
   trace_curve(pen, outline.map(point => project(point)))
   pen.clip()
-  draw_creases(pen, skin, tones)
+  draw_creases(pen, dough_surface, tones)
   draw_gloss(pen, meal.smoothness())
-  if skin.flap is some(flap) { draw_flap(pen, flap, tones) }
+  if dough_surface.flap is some(flap) { draw_flap(pen, flap, tones) }
   draw_target(pen, meal, tones)
   pen.restore()
 
@@ -56,9 +56,9 @@ fn draw_mound(pen: Pen, outline: [Vector], tones: Colors) {
   pen.restore()
 }
 
-fn draw_creases(pen: Pen, skin: Surface, tones: Colors) {
-  for i, crease in skin.creases {
-    freshness = 1.0 - F64(skin.creases.size - 1 - i) / 9.0
+fn draw_creases(pen: Pen, dough_surface: Surface, tones: Colors) {
+  for i, crease in dough_surface.creases {
+    freshness = 1.0 - F64(dough_surface.creases.size - 1 - i) / 9.0
     pen.global_alpha = 0.26 * freshness * freshness
     trace_curve(pen, crease.map(point => project(point)))
     stroke(pen, tones.shade, 9.0)
@@ -116,8 +116,8 @@ fn draw_target(pen: Pen, meal: Meal, tones: Colors) {
 }
 
 // The rising pestle draws the dough up after it, until the strand grows too thin to hold.
-pub fn draw_pestle_strand(pen: Pen, meal: Meal, skin: Surface) {
-  stretch = F64(skin.ms_since_blow) / strand_ms
+pub fn draw_pestle_strand(pen: Pen, meal: Meal, dough_surface: Surface) {
+  stretch = F64(dough_surface.ms_since_blow) / strand_ms
   if stretch >= 1.0 { return }
   tones = colors_of(meal.recipe)
   (top, waist) = (-F64(meal.pounder.height()), 36.0 * (1.0 - stretch) - 12.0)

@@ -24,23 +24,23 @@ pub fn begin(pen: Pen, view_from: Camera, pixel_ratio: F64) {
   pen.line_join = :round
 }
 
-pub fn draw(pen: Pen, meal: Meal, skin: Surface, extras: Flourishes) {
+pub fn draw(pen: Pen, meal: Meal, dough_surface: Surface, effects: Flourishes) {
   tones = colors_of(meal.recipe)
-  courtyard.draw_steam(pen, extras.clock_ms, F64(meal.elapsed_ms) / F64(meal_ms))
+  courtyard.draw_steam(pen, effects.clock_ms, F64(meal.elapsed_ms) / F64(meal_ms))
   auntie.draw_body(pen, meal)
 
   // A blow drives the mortar into the ground a little.
-  jolt = 6.0 * (-F64(skin.ms_since_blow) / 70.0).exp()
+  jolt = 6.0 * (-F64(dough_surface.ms_since_blow) / 70.0).exp()
   placed(pen, at(0.0, jolt), 0.0, 1.0, () => {
     vessels.draw_mortar(pen)
     cues.draw_countdown(pen, meal)
-    fufu.draw(pen, meal, skin)
+    fufu.draw(pen, meal, dough_surface)
   })
 
   vessels.draw_water_bowl(pen)
-  cues.draw_call_to_water(pen, meal, extras.clock_ms)
-  turner.draw(pen, meal.hand, skin, tones)
-  fufu.draw_pestle_strand(pen, meal, skin)
+  cues.draw_call_to_water(pen, meal, effects.clock_ms)
+  turner.draw(pen, meal.hand, dough_surface, tones)
+  fufu.draw_pestle_strand(pen, meal, dough_surface)
   auntie.draw_pestle(pen, meal, tones.base)
-  extras.draw(pen, tones)
+  effects.draw(pen, tones)
 }

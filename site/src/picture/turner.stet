@@ -50,9 +50,9 @@ fn fingers() -> List<Finger> {
   ]
 }
 
-pub fn draw(pen: Pen, hand: Hand, dough_skin: Surface, tones: Colors) {
+pub fn draw(pen: Pen, hand: Hand, dough_surface: Surface, tones: Colors) {
   place = project(hand.at)
-  if hand.cling > 0 and not hand.is_gripping and dough_skin.flap is some(flap) {
+  if hand.cling > 0 and not hand.is_gripping and dough_surface.flap is some(flap) {
     draw_web(pen, project(flap.to), place, hand.cling, tones)
   }
 
