@@ -39,6 +39,7 @@ test "someone who goes only by what's drawn can make the fufu smooth" {
   expect player.remark(tab) == "Ayekoo! Not one lump."
   wait(1500ms)
   expect tab.texts(css("h1")) == ["Smooth as silk"]
+  expect tab.name_of(css("#scene")) == "The fufu cut open, showing 0 lumps"
 
   // The first four strokes take 6.4 seconds, and each of the rest takes 1.1.
   tenths = 64 + (strokes - 4) * 11

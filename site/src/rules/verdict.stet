@@ -9,3 +9,8 @@ pub table verdict_on(smoothness: Int) -> Verdict {
   30..=59 => Verdict { title: "A bit of a chew", remark: "Keep the rhythm, and I can hit much harder." }
   else    => Verdict { title: "Mostly lumps", remark: "I can only crush what you bring to the middle." }
 }
+
+expect [100, 99, 85, 84, 60, 59, 30, 29].map(smoothness => verdict_on(smoothness).title) == [
+  "Smooth as silk", "Fit for guests", "Fit for guests", "Fit for family", "Fit for family",
+  "A bit of a chew", "A bit of a chew", "Mostly lumps",
+]
