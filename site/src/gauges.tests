@@ -105,3 +105,34 @@ test "the light on the rim burns down toward the back as the stroke nears" {
   wait(450ms)
   expect player.color(tab, back) == TestColor { r: 255, g: 162, b: 31, a: 255 }
 }
+
+// How full a gauge's bar is drawn, in percent.
+fn bar(tab: BrowserTab, name: Str) -> F64 {
+  whole = tab.bounding_box(css(".{name} .bar")).width
+  (tab.bounding_box(css(".{name} .bar span")).width * 100.0 / whole).round()
+}
+
+test "the bars agree with the figures" {
+  tab = open_page()
+  player.play_first_stroke(tab)
+  point(tab, bowl)
+  wait(4500ms)
+  expect gauge(tab, "time") == "54 s"
+  expect (bar(tab, "smooth"), bar(tab, "time"), bar(tab, "water")) == (1.0, 90.0, 100.0)
+}
+
+fn has_green_ring(tab: BrowserTab, lump: Vector) -> Bool {
+  List.filled_by(40, i => player.color(tab, lump + Vector { x: F64(i) })).any(seen => seen.r < 80)
+}
+
+test "a lump is ringed in green once it's where the pestle will hit it" {
+  tab = open_page()
+  begin_meal(tab)
+  wait(400ms)
+  lump = find_lump(tab)
+  expect not has_green_ring(tab, lump)
+  fold_from(tab, lump)
+  point(tab, outside)
+  wait(400ms)
+  expect has_green_ring(tab, middle)
+}

@@ -104,3 +104,25 @@ test "however the pointer moves, no stroke lands on the hand or its arm" (
     }
   }
 }
+
+test "the same fold clings more in a stickier dish" {
+  var clings = List<F64>()
+  for recipe in Recipe.all {
+    var meal = Meal { ..begun(), recipe }
+    fold_lump(edit meal, 0)
+    clings.push(F64(meal.hand.cling))
+  }
+
+  expect (clings[1] / clings[0]).is_near(1.2, 0.02) and (clings[2] / clings[0]).is_near(1.45, 0.02)
+}
+
+test "her blow grows with four clean exits, and no further" {
+  var meal = begun(), blows = List<Int>()
+  for _ in 0..7 {
+    blows.push(meal.blow())
+    _ = meal.advance(400, Guide { aim: middle, pressed_at: middle })
+    finish_stroke(edit meal)
+  }
+
+  expect blows == [2, 3, 4, 5, 6, 6, 6]
+}
