@@ -8,8 +8,9 @@ pub const face_radius = 196.0
 // Every lump that's left is shown at its size, and about where it lay in the mortar. Those that lay
 // on top of each other are eased apart, so that they can be counted.
 pub fn lumps_on_face(dough: Dough) -> List<Lump> {
-  claim result.size == dough.remaining().size
-  claim every i, lump in dough.remaining() { result[i].size == lump.size }
+  spec left = dough.lumps.filter(lump => lump.size != 0)
+  claim result.size == left.size
+  claim every i, lump in left { result[i].size == lump.size }
 
   var lumps = dough.remaining()
   for _ in 0..60 {

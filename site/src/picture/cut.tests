@@ -17,6 +17,6 @@ test "lumps that have been heaped together are all on the face, and apart" (seed
 }
 
 test "a lump that has room stays where it lay, and one that's gone isn't shown" {
-  dough = Dough([12, 0, 9], 1)
-  expect lumps_on_face(dough) == [dough.lumps[0], dough.lumps[2]]
+  dough = Dough([12, 0, 9, 1], 1)
+  expect lumps_on_face(dough) == [dough.lumps[0], dough.lumps[2], dough.lumps[3]]
 }

@@ -11,6 +11,8 @@ pub data Lump { at: Vector, size: Size }
 
 pub type Dough { pub readonly lumps: List<Lump> }
 
+pub spec fn total_size(lumps: [Lump]) -> Int { lumps.sum(lump => Int(lump.size)) }
+
 // Scatters lumps round the dough. None starts under the pestle, so each has to be brought there.
 pub fn Dough.new(sizes: [Size], seed: Int) -> Dough {
   claim result.lumps.size == sizes.size
@@ -29,9 +31,20 @@ pub fn Dough.new(sizes: [Size], seed: Int) -> Dough {
   Dough { lumps }
 }
 
-pub fn Dough.remaining(self) -> List<Lump> { @lumps.filter(lump => lump.size > 0) }
+pub fn Dough.remaining(self) -> List<Lump> {
+  // However small a lump is, it remains until it has been pounded away.
+  claim identical(result, @lumps.filter(lump => lump.size != 0))
+  claim total_size(result) == total_size(@lumps)
 
-pub fn Dough.lumpiness(self) -> Int { @lumps.sum(lump => Int(lump.size)) }
+  @lumps.filter(lump => lump.size > 0)
+}
+
+pub fn Dough.lumpiness(self) -> Int {
+  claim result == total_size(@lumps) and result >= 0
+  claim (result == 0) == every lump in @lumps { lump.size == 0 }
+
+  @lumps.sum(lump => Int(lump.size))
+}
 
 // Drags the dough that's round `at`.
 pub fn Dough.fold(edit self, at: Vector, by: Vector) {
@@ -39,6 +52,8 @@ pub fn Dough.fold(edit self, at: Vector, by: Vector) {
   claim every i, lump in old @lumps {
     @lumps[i].size == lump.size and identical(@lumps[i].at, Motion.fold(at, by).carry(lump.at))
   }
+
+  claim total_size(@lumps) == total_size(old @lumps)
 
   for edit lump in @lumps { lump.at = Motion.fold(at, by).carry(lump.at) }
 }
@@ -50,6 +65,8 @@ pub fn Dough.strike(edit self, force: Size) {
   claim every i, lump in old @lumps {
     @lumps[i].size == if is_under_pestle(lump.at) { max(lump.size - force, 0) } else { lump.size }
   }
+
+  claim total_size(@lumps) <= total_size(old @lumps)
 
   for edit lump in @lumps {
     if is_under_pestle(lump.at) { lump.size -= min(force, lump.size) }

@@ -34,6 +34,12 @@ test "a blow shrinks just the lumps under the pestle, and drives them out from u
   expect dough.lumps.all(lump => not is_under_pestle(lump.at))
 }
 
+test "a lump of the smallest size remains, and one that's gone doesn't" {
+  dough = dough_with([(0.0, 0.0, 1), (9.0, 0.0, 0), (0.0, 9.0, 2)])
+  expect dough.remaining() == [dough.lumps[0], dough.lumps[2]]
+  expect dough.lumpiness() == 3
+}
+
 test "pounding alone smooths nothing" (seed: Int) {
   var dough = Dough([8, 12, 16, 20, 9, 9, 9], seed)
   for _ in 0..30 { dough.strike(10) }

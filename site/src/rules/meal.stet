@@ -1,6 +1,6 @@
 // One meal, from the first dip of the hand until it's served. This brings the pounder, the hand
 // and the dough together, and knows nothing about the page.
-import ./dough { Dough, Lump }
+import ./dough { Dough, Lump, total_size }
 import ./flow { Motion, handful }
 import ./hand { Guide, Hand }
 import ./pace { Exit, Pace, exit_with }
@@ -51,6 +51,7 @@ pub type Meal {
   // There's always room under the pestle for a hand that's in the mortar.
   claim not @hand.is_underneath() or @pounder.height() >= hand_room
   claim @pounder.beat == @pace.beat()
+  claim total_size(@dough.lumps) <= @recipe.lumpiness()
 
 pub fn Meal.new(recipe: Recipe, seed: Int) -> Meal {
   Meal { recipe, dough: Dough(recipe.lump_sizes(), seed), hand: Hand() }
@@ -63,7 +64,11 @@ pub fn Meal.blow(self) -> Size { gentlest_blow + min(@pace.rhythm, full_rhythm) 
 // The share of the lumps that has been pounded away, in percent. It's rounded down, so that only a
 // dough with no lump at all is 100% smooth.
 pub fn Meal.smoothness(self) -> Int {
-  at_first = @recipe.lump_sizes().sum(size => Int(size))
+  claim 0 <= result <= 100
+  claim (result == 100) == every lump in @dough.lumps { lump.size == 0 }
+  claim if total_size(@dough.lumps) == @recipe.lumpiness() { result == 0 }
+
+  at_first = @recipe.lumpiness()
   (at_first - @dough.lumpiness()) * 100 / at_first
 }
 

@@ -13,3 +13,10 @@ pub fn Recipe.lump_sizes(self) -> List<Size> {
     :cocoyam => [26, 14, 19, 12, 22, 16, 10, 20, 14, 25, 12, 18, 21, 11, 23, 15, 9, 17]
   }
 }
+
+// How much there is to pound away in a fresh dough.
+pub fn Recipe.lumpiness(self) -> Int {
+  claim result > 0
+
+  @lump_sizes().sum(size => Int(size))
+}
