@@ -1,9 +1,10 @@
+import math { tau }
 import test_tabs { BrowserTab, css, wait }
 
 import ./picture/camera { Area, Camera }
 import ./picture/serving { serving_frame }
 import ./player { begin_meal, middle, open_page, outside, play_first_stroke, point, serve_now }
-import ./rules/vector { Vector }
+import ./rules/vector { Vector, polar }
 
 with test_tabs
 
@@ -40,40 +41,72 @@ test "the figures count what was done, and the next meal starts afresh" {
   expect tab.texts(css(".gauges dd")) == ["0%", "60 s", "Dry", "32/min"]
 }
 
-// Counts the separate patches of a lump's color, on a grid over the cut face.
-fn lumps_drawn(tab: BrowserTab) -> Int {
+// Whether the cut face has a lump's color at `place`, which is measured from its middle.
+fn is_lump_on_face(tab: BrowserTab, place: Vector) -> Bool {
   view_from = Camera(serving_frame, Area { width: 650.0, height: 455.4 })
+  pixel = view_from.to_window(place + Vector { x: -84.0, y: -34.0 })
+  tab.color_at(css("#scene"), pixel.x, pixel.y).b < 120
+}
+
+// Finds the middle of each separate patch of a lump's color, on a grid over the cut face.
+fn lumps_drawn(tab: BrowserTab) -> List<Vector> {
   var found = List<Vector>()
   for row in -11..=11 {
     for column in -13..=13 {
       place = Vector { x: F64(column) * 12.0, y: F64(row) * 12.0 }
       if place.x.hypot(place.y / 0.88) > 160.0 { continue }
-      pixel = view_from.to_window(place + Vector { x: -84.0, y: -34.0 })
-      if tab.color_at(css("#scene"), pixel.x, pixel.y).b < 120 { found.push(place) }
+      if is_lump_on_face(tab, place) { found.push(place) }
     }
   }
 
-  var count = 0
+  var middles = List<Vector>()
   while found.pop() is some(first) {
-    var patch: List<Vector> = [first]
+    var patch: List<Vector> = [first], total = Vector {}, count = 0.0
     while patch.pop() is some(place) {
       patch.append(found.filter(other => other.distance_to(place) < 18.0))
       found.retain(other => other.distance_to(place) >= 18.0)
+      total += place
+      count += 1.0
     }
 
-    count += 1
+    middles.push(total / count)
   }
 
-  count
+  middles
 }
 
-test "the cut face shows as many lumps as the figures say" {
+// Measures the patch round `inside` along 12 rays, and gives the radius of a circle as large.
+fn radius_drawn(tab: BrowserTab, inside: Vector) -> F64 {
+  var squares = 0.0
+  for ray in 0..12 {
+    direction = polar(F64(ray) * tau / 12.0, 1.0)
+
+    // A lump is drawn a little flattened.
+    outward = Vector { x: direction.x, y: direction.y * 0.85 }
+    var reach = 16.0
+    for stride in [8.0, 4.0, 2.0, 1.0, 0.5] {
+      reach += if is_lump_on_face(tab, inside + outward * reach) { stride } else { -stride }
+    }
+
+    squares += reach * reach
+  }
+
+  (squares / 12.0).sqrt()
+}
+
+test "the cut face shows as many lumps as the figures say, each at its size" {
   set_time_limit(120s)
   tab = open_page()
   tab.click("Start turning")
   serve_now(tab)
   wait(2s)
-  expect lumps_drawn(tab) == 10
+  radii = lumps_drawn(tab).map(place => radius_drawn(tab, place)).sorted()
+  expect radii.size == 10
+
+  // A lump's outline is ragged, and its corners are rounded off, so it measures a little small.
+  for i, size in [8, 9, 10, 10, 12, 13, 14, 16, 18, 20] {
+    expect 0.85 < radii[i] / (4.0 + 0.9 * F64(size)) < 1.05
+  }
 }
 
 test "a best is kept for its own dish, through a worse meal and a reload" {

@@ -28,6 +28,11 @@ pub var dough_surface = Surface()
 pub var effects = Flourishes()
 pub var cut_lumps: List<Lump> = []
 
+// The cut is of the dough that was made, just as the player left it.
+tested claim if @screen == :served {
+  @cut_lumps.map(lump => lump.size) == @meal.dough.remaining().map(lump => lump.size)
+}
+
 // How long ago the meal ended or, once it's served, how long ago that was.
 pub var waited_ms = 0
 

@@ -18,6 +18,14 @@ const flap_fade_ms = 700.0
 const strand_ms = 270.0
 
 pub fn draw(pen: Pen, meal: Meal, dough_surface: Surface) {
+  // As many lumps are drawn as are left, and each is one of the dough's, drawn where it lies.
+  claim draw_lump.calls.size == meal.dough.lumps.count(lump => lump.size != 0)
+  claim before draw_lump(_, center, drawn) {
+    drawn.size != 0
+      and identical(center, project(drawn.at))
+      and any lump in meal.dough.lumps { identical(lump, drawn) }
+  }
+
   tones = colors_of(meal.recipe)
   lumps = meal.dough.remaining()
   outline = dough_surface.outline(lumps)

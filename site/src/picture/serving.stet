@@ -33,6 +33,10 @@ pub fn draw_cloth(pen: Pen) {
 }
 
 pub fn draw(pen: Pen, lumps: [Lump], tones: Colors, age_ms: Int) {
+  // Every frame draws each lump once, just as it was given, and draws no other.
+  claim draw_lump.calls.size == lumps.size
+  claim before draw_lump(_, _, lump) { identical(lumps.get(draw_lump.calls.size), some(lump)) }
+
   draw_bowl(pen, tones)
   placed(pen, face_center, 0.0, 1.0, () => draw_far_half(pen, lumps, tones))
 
