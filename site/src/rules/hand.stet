@@ -1,7 +1,10 @@
 // The turner's hand. It follows the player's pointer as fast as the dough lets it.
 import ./pounder { Step }
-import ./vector { Vector }
-import ./yard { is_in_mortar, is_in_water, is_on_dough, mortar_radius, resting_place, within_reach }
+import ./vector { Vector, rounding }
+import ./yard {
+  is_in_mortar, is_in_water, is_on_dough, is_within_reach, mortar_radius, resting_place,
+  within_reach,
+}
 
 // Wetness and cling are measured in ten-thousandths.
 pub const full = 10_000
@@ -36,6 +39,7 @@ pub type Hand {
   // The press whose place the hand has already got to.
   reached_press: Vector? = none,
 }
+  claim is_within_reach(@at)
 
 pub fn Hand.new() -> Hand {
   claim not result.is_underneath()
@@ -44,6 +48,13 @@ pub fn Hand.new() -> Hand {
 }
 
 pub fn Hand.is_underneath(self) -> Bool { is_in_mortar(@at) }
+
+// The arm runs straight from the hand toward the turner. Once the hand is out of the mortar, all of
+// the arm is more than twice the pestle's radius from where it lands.
+pub proof fn arm_is_clear(hand: Hand, on_arm: Vector) {
+  require on_arm.x == hand.at.x and hand.at.y <= on_arm.y and on_arm.is_modest()
+  claim hand.is_underneath() or on_arm.length() > 2.0 * yard.pestle_radius
+}
 
 pub fn Hand.is_dry(self) -> Bool { @wetness < full / 4 }
 
@@ -55,9 +66,15 @@ pub proof fn cling_slows_but_never_traps(less: Level, more: Level) {
   claim top_speed(more) >= 300
 }
 
+// Whether a hand that went from `before` to `after` in `ms` was no faster than its cling allowed.
+pub spec fn keeps_to_speed(before: Hand, after: Hand, ms: Step) -> Bool {
+  before.at.distance_to(after.at) <= F64(top_speed(before.cling) * ms) / 1000.0 + rounding
+}
+
 // Moves for one step. If the hand is gripping afterward, it took the dough with it.
 pub fn Hand.follow(edit self, guide: Guide, step: Step, is_pestle_down: Bool) {
   claim if is_pestle_down and not old @is_underneath() { not @is_underneath() }
+  claim if not is_pestle_down { keeps_to_speed(old self, self, step) }
 
   target = @choose_target(guide)
   @is_gripping = @reached_press is not none and is_on_dough(@at) and @cling < full
@@ -81,8 +98,11 @@ fn Hand.choose_target(edit self, guide: Guide) -> Vector {
 }
 
 fn Hand.move_toward(edit self, target: Vector, step: Step, is_pestle_down: Bool) {
-  eased = (target - @at) * (1.0 - (-F64(step) / lag_ms).exp())
-  var next = @at + eased.limited_to(F64(top_speed(@cling) * step) / 1000.0)
+  proved require is_within_reach(target)
+  claim if not is_pestle_down { keeps_to_speed(old self, self, step) }
+
+  eased = (target - @at) * share_closed_in(step)
+  var next = shifted(@at, eased, F64(top_speed(@cling) * step) / 1000.0)
 
   // A hand that comes too early slides round the rim until the pestle has lifted.
   if is_pestle_down and is_in_mortar(next) {
@@ -92,6 +112,36 @@ fn Hand.move_toward(edit self, target: Vector, step: Step, is_pestle_down: Bool)
 
   @at = next
 }
+
+// Moves `by`, but no further than `longest`, and not out of reach.
+fn shifted(place: Vector, by: Vector, longest: F64) -> Vector {
+  proved require is_within_reach(place) and by.is_modest() and 0.1 <= longest <= 100.0
+  claim is_within_reach(result)
+  claim place.distance_to(result) <= longest + rounding
+
+  stride = by.limited_to(longest)
+  next = within_reach(place + stride)
+  prove (next.x - place.x).abs() <= stride.x.abs() + 1e-11
+  prove (next.y - place.y).abs() <= stride.y.abs() + 1e-11
+  proof no_longer(next - place, stride, longest)
+  next
+}
+
+proof fn no_longer(short: Vector, long: Vector, longest: F64) {
+  require long.x.abs() <= 101.0 and long.y.abs() <= 101.0 and 0.1 <= longest <= 100.0
+  require long.length() <= longest + rounding / 10.0
+  require short.x.abs() <= long.x.abs() + 1e-11 and short.y.abs() <= long.y.abs() + 1e-11
+  claim short.length() <= longest + rounding
+
+  prove short.x * short.x <= long.x * long.x + 1e-8
+  prove short.y * short.y <= long.y * long.y + 1e-8
+  prove long.x * long.x + long.y * long.y <= longest * longest + longest * 3e-7
+  prove short.x * short.x + short.y * short.y <= longest * longest + longest * 6e-7
+}
+
+type Share = F64 where 0.0 <= it <= 1.0
+
+fn share_closed_in(step: Step) -> Share { 1.0 - (-F64(step) / lag_ms).exp() }
 
 // Dragging dough dries the hand, and makes more of the dough cling to it.
 pub fn Hand.gather(edit self, distance: F64, lumps_held: Int, stickiness: F64) {

@@ -81,3 +81,41 @@ test "the hand can't reach behind the mortar" {
   guide_for(edit hand, Guide { aim: Vector { y: -400.0 } }, 1000)
   expect hand.is_underneath()
 }
+
+fn place_in_dough(x: i8, y: i8) -> Vector { Vector { x: F64(x), y: F64(y) } }
+
+// The claims only put a limit on the speed, which a hand that never moved would keep to.
+test "a hand with far to go moves at its top speed" (x: i8, y: i8, cling: Level, step: Step) {
+  var hand = Hand { at: place_in_dough(x, y), cling }
+  hand.follow(Guide { aim: water_bowl }, step, false)
+  speed = hand.at.distance_to(place_in_dough(x, y)) * 1000.0 / F64(step)
+
+  // A top speed is a whole number.
+  expect speed.is_near(2600.0 / (1.0 + F64(cling) / 1500.0), 1.0)
+}
+
+// The longest way out is 380 units, which takes 1.13 s at a crawl.
+test "however much clings to it, a hand that's sent out gets out" (x: i8, y: i8, cling: Level) {
+  var hand = Hand { at: place_in_dough(x, y), cling }
+  guide_for(edit hand, Guide {}, 1140)
+  expect not hand.is_underneath()
+}
+
+// This is the one move that `keeps_to_speed` leaves out. It ends half a unit outside the rim.
+test "a hand that slides round the rim hardly outruns a free one" (moves: List<(i8, i8, Step)>) {
+  var hand = Hand()
+  for (x, y, step) in moves {
+    for _ in 0..20 {
+      before = hand.at
+      hand.follow(Guide { aim: place_in_dough(x, y) * 3.0 }, step, true)
+      expect before.distance_to(hand.at) <= 2.6 * F64(step) + 0.5
+    }
+  }
+}
+
+test "a pointer that's nowhere doesn't lose the hand" {
+  var hand = Hand()
+  guide_for(edit hand, Guide { aim: Vector { x: F64.nan(), y: F64.infinity() } }, 100)
+  guide_for(edit hand, Guide { aim: water_bowl }, 600)
+  expect is_in_water(hand.at)
+}

@@ -2,7 +2,7 @@
 // and the dough together, and knows nothing about the page.
 import ./dough { Dough, Lump, total_size }
 import ./flow { Motion, handful }
-import ./hand { Guide, Hand }
+import ./hand { Guide, Hand, keeps_to_speed }
 import ./pace { Exit, Pace, exit_with }
 import ./pounder { Pounder, Step, hand_room, longest_step_ms }
 import ./recipe { Recipe }
@@ -104,6 +104,11 @@ fn Meal.step(edit self, step: Step, guide: Guide, edit events: List<Event>) {
   // A check costs the rhythm, and never brings a quicker beat.
   claim if is_due and @hand.is_underneath() {
     @pace.rhythm == 0 and @pounder.beat >= old @pounder.beat
+  }
+
+  // A hand that's in the mortar, or free to enter it, goes no faster than its cling allows.
+  claim if old @hand.is_underneath() or not old @pounder.is_down() {
+    keeps_to_speed(old @hand, @hand, step)
   }
 
   // No lump comes, goes or grows, and none shrinks unless a stroke lands.

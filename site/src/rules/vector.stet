@@ -25,7 +25,18 @@ pub fn Vector.with_length(self, length: F64) -> Vector {
   if @length() == 0.0 { Vector { x: length } } else { self * (length / @length()) }
 }
 
+// Rounding may carry a point this much too far, which is a millionth of a pixel or so.
+pub const rounding = 1e-6
+
+// Proofs about rounding need a range, and this one is far larger than the yard.
+pub spec fn Vector.is_modest(self) -> Bool { @x.abs() <= 1e4 and @y.abs() <= 1e4 }
+
 pub fn Vector.limited_to(self, length: F64) -> Vector {
+  claim if @is_modest() and 0.1 <= length <= 1e4 { result.length() <= length + rounding / 10.0 }
+  claim if @is_modest() and 0.1 <= length <= 1e4 {
+    max(result.x.abs(), result.y.abs()) <= length + 0.5
+  }
+
   if @length() > length { @with_length(length) } else { self }
 }
 

@@ -28,5 +28,17 @@ pub fn is_in_water(point: Vector) -> Bool { point.distance_to(water_bowl) < wate
 // The turner can't reach past the dough, or an arm could lie under the pestle with its hand outside
 // the mortar.
 pub fn within_reach(point: Vector) -> Vector {
-  Vector { x: point.x.clamp(-520.0, 520.0), y: point.y.clamp(-150.0, 430.0) }
+  claim is_within_reach(result)
+  claim if is_within_reach(point) { result == point }
+
+  Vector { x: kept_between(point.x, -520.0, 520.0), y: kept_between(point.y, -150.0, 430.0) }
+}
+
+pub spec fn is_within_reach(point: Vector) -> Bool {
+  -520.0 <= point.x <= 520.0 and -150.0 <= point.y <= 430.0
+}
+
+// Unlike `clamp`, this lets no NaN through, which would lose the hand for good.
+fn kept_between(value: F64, low: F64, high: F64) -> F64 {
+  value.max_ignoring_nan(low).min_ignoring_nan(high)
 }
