@@ -75,6 +75,11 @@ pub spec fn keeps_to_speed(before: Hand, after: Hand, ms: Step) -> Bool {
 pub fn Hand.follow(edit self, guide: Guide, step: Step, is_pestle_down: Bool) {
   claim if is_pestle_down and not old @is_underneath() { not @is_underneath() }
   claim if not is_pestle_down { keeps_to_speed(old self, self, step) }
+  claim if @is_underneath() {
+    @cling == old @cling and @wetness == old @wetness
+  } else {
+    @cling == 0
+  }
 
   target = @choose_target(guide)
   @is_gripping = @reached_press is not none and is_on_dough(@at) and @cling < full
@@ -143,13 +148,32 @@ type Share = F64 where 0.0 <= it <= 1.0
 
 fn share_closed_in(step: Step) -> Share { 1.0 - (-F64(step) / lag_ms).exp() }
 
+// How much dough sticks to a hand that drags it this far.
+pub fn cling_from(distance: F64, wetness: Level, lumps_held: Int, stickiness: F64) -> Level {
+  dryness = F64(full - wetness) / F64(full)
+  rate = wet_cling + (dry_cling - wet_cling) * dryness + cling_per_lump * F64(lumps_held)
+  (distance * rate * stickiness).round().to_int_clamped(0, full)
+}
+
+// One more lump, one more unit of drag, or a hand that's a tenth drier: each makes more dough
+// cling. The ranges cover any step that moves the hand by a unit or more, in any dish.
+pub proof fn greed_clings(distance: F64, wetness: Level, lumps_held: Int, stickiness: F64) {
+  require 1.0 <= distance <= 27.0 and 0 <= lumps_held <= 50 and 1.0 <= stickiness <= 1.5
+
+  spec cling = cling_from(distance, wetness, lumps_held, stickiness)
+  claim cling_from(distance, wetness, lumps_held + 1, stickiness) > cling
+  claim cling_from(distance + 1.0, wetness, lumps_held, stickiness) > cling
+  claim if wetness >= 1000 {
+    cling_from(distance, wetness - 1000, lumps_held, stickiness) > cling
+  }
+}
+
 // Dragging dough dries the hand, and makes more of the dough cling to it.
 pub fn Hand.gather(edit self, distance: F64, lumps_held: Int, stickiness: F64) {
   claim @cling >= old @cling and @wetness <= old @wetness
+  claim @cling == min(old @cling + cling_from(distance, old @wetness, lumps_held, stickiness), full)
   claim identical(@at, old @at)
 
-  dryness = F64(full - @wetness) / F64(full)
-  rate = wet_cling + (dry_cling - wet_cling) * dryness + cling_per_lump * F64(lumps_held)
-  @cling += (distance * rate * stickiness).round().to_int_clamped(0, full - @cling)
+  @cling = min(@cling + cling_from(distance, @wetness, lumps_held, stickiness), full)
   @wetness -= (distance * drying).round().to_int_clamped(0, @wetness)
 }

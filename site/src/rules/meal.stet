@@ -2,7 +2,7 @@
 // and the dough together, and knows nothing about the page.
 import ./dough { Dough, Lump, total_size }
 import ./flow { Motion, handful }
-import ./hand { Guide, Hand, keeps_to_speed }
+import ./hand { Guide, Hand, cling_from, full, keeps_to_speed }
 import ./pace { Exit, Pace, exit_with }
 import ./pounder { Pounder, Step, hand_room, longest_step_ms }
 import ./recipe { Recipe }
@@ -111,6 +111,11 @@ fn Meal.step(edit self, step: Step, guide: Guide, edit events: List<Event>) {
     keeps_to_speed(old @hand, @hand, step)
   }
 
+  // Until the hand is out, its cling changes only by a fold.
+  claim if @hand.is_underneath() {
+    @hand.cling == if @hand.is_gripping { cling_after(old self, @hand.at) } else { old @hand.cling }
+  }
+
   // No lump comes, goes or grows, and none shrinks unless a stroke lands.
   claim @dough.lumps.size == old @dough.lumps.size
   claim every i, lump in old @dough.lumps { @dough.lumps[i].size <= lump.size }
@@ -126,7 +131,31 @@ fn Meal.step(edit self, step: Step, guide: Guide, edit events: List<Event>) {
   }
 }
 
+// The cling once the hand has dragged the dough to `place`, with each lump that's in its handful.
+spec fn cling_after(meal: Meal, place: Vector) -> Int {
+  from = meal.hand.at
+  held = meal.dough.lumps.count(lump => lump.size != 0 and lump.at.distance_to(from) <= handful)
+  gathered = cling_from(from.distance_to(place), meal.hand.wetness, held, meal.recipe.stickiness)
+  min(meal.hand.cling + gathered, full)
+}
+
 fn Meal.move_hand(edit self, step: Step, guide: Guide, edit events: List<Event>) {
+  claim identical(self, Meal {
+    ..old self,
+    hand: @hand,
+    dough: @dough,
+    has_folded: @has_folded,
+    clear_ms: @clear_ms,
+  })
+
+  claim if not old @pounder.is_down() { keeps_to_speed(old @hand, @hand, step) }
+  claim if @hand.is_underneath() {
+    @hand.cling == if @hand.is_gripping { cling_after(old self, @hand.at) } else { old @hand.cling }
+  }
+
+  claim @dough.lumps.size == old @dough.lumps.size
+  claim every i, lump in old @dough.lumps { @dough.lumps[i].size == lump.size }
+
   before = copy @hand
   @hand.follow(guide, step, @pounder.is_down())
   @clear_ms = if @hand.is_underneath() { 0 } else { @clear_ms + step }
@@ -135,6 +164,8 @@ fn Meal.move_hand(edit self, step: Step, guide: Guide, edit events: List<Event>)
 
   by = @hand.at - before.at
   lumps_held = @dough.remaining().count(lump => lump.at.distance_to(before.at) <= handful)
+  prove lumps_held
+    == @dough.lumps.count(lump => lump.size != 0 and lump.at.distance_to(before.at) <= handful)
   @dough.fold(before.at, by)
   @hand.gather(by.length(), lumps_held, @recipe.stickiness)
   @has_folded = true

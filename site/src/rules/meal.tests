@@ -126,3 +126,31 @@ test "her blow grows with four clean exits, and no further" {
 
   expect blows == [2, 3, 4, 5, 6, 6, 6]
 }
+
+// Drags lump 0 to the middle of a dough with 80 places, of which only `left` have a lump. Lumps 2
+// and 78 lie beside it, and lump 40 is across the mortar.
+fn meal_after_fold(left: [Int]) -> Meal {
+  sizes = List.filled_by(80, i => if left.has(i) { Size(9) } else { 0 })
+  var meal = Meal { ..begun(), dough: Dough(sizes, 1) }
+  fold_lump(edit meal, 0)
+  meal
+}
+
+fn retreat_ms(take meal: Meal) -> Int {
+  started_ms = meal.elapsed_ms
+  while meal.hand.is_underneath() { _ = meal.advance(1, Guide {}) }
+  meal.elapsed_ms - started_ms
+}
+
+test "a big handful clings more than a small one, and is slower to retreat from" {
+  (small, big) = (meal_after_fold([0]), meal_after_fold([0, 2, 78]))
+
+  // Each lump adds 3 for every unit of the drag.
+  dragged = Dough(List.filled(80, Size(9)), 1).lumps[0].at.length()
+  expect (F64(big.hand.cling - small.hand.cling) / dragged).is_near(6.0, 0.6)
+  expect retreat_ms(big) >= retreat_ms(small) + 20
+}
+
+test "a lump that isn't in the handful adds no cling" {
+  expect meal_after_fold([0, 40]).hand.cling == meal_after_fold([0]).hand.cling
+}

@@ -23,7 +23,11 @@ pub fn is_on_dough(point: Vector) -> Bool { point.length() < dough_radius }
 
 pub fn is_under_pestle(point: Vector) -> Bool { point.length() <= pestle_radius }
 
-pub fn is_in_water(point: Vector) -> Bool { point.distance_to(water_bowl) < water_radius }
+pub fn is_in_water(point: Vector) -> Bool {
+  claim if result and is_within_reach(point) { not is_in_mortar(point) }
+
+  point.distance_to(water_bowl) < water_radius
+}
 
 // The turner can't reach past the dough, or an arm could lie under the pestle with its hand outside
 // the mortar.
