@@ -13,6 +13,16 @@ pub type Dough { pub readonly lumps: List<Lump> }
 
 pub spec fn total_size(lumps: [Lump]) -> Int { lumps.sum(lump => Int(lump.size)) }
 
+// These two say what becomes of a lump, for the claims about a whole meal.
+pub spec fn Lump.folded(self, at: Vector, by: Vector) -> Lump {
+  Lump { at: Motion.fold(at, by).carry(@at), size: @size }
+}
+
+pub spec fn Lump.struck(self, force: Size) -> Lump {
+  size = if is_under_pestle(@at) { max(@size - force, 0) } else { @size }
+  Lump { at: Motion.blow.carry(@at), size }
+}
+
 // Scatters lumps round the dough. None starts under the pestle, so each has to be brought there.
 pub fn Dough.new(sizes: [Size], seed: Int) -> Dough {
   claim result.lumps.size == sizes.size

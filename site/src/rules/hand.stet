@@ -75,6 +75,7 @@ pub spec fn keeps_to_speed(before: Hand, after: Hand, ms: Step) -> Bool {
 pub fn Hand.follow(edit self, guide: Guide, step: Step, is_pestle_down: Bool) {
   claim if is_pestle_down and not old @is_underneath() { not @is_underneath() }
   claim if not is_pestle_down { keeps_to_speed(old self, self, step) }
+  claim if @is_gripping { guide.pressed_at is not none and is_on_dough(old @at) }
   claim if @is_underneath() {
     @cling == old @cling and @wetness == old @wetness
   } else {

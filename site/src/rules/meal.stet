@@ -52,6 +52,17 @@ pub type Meal {
   claim not @hand.is_underneath() or @pounder.height() >= hand_room
   claim @pounder.beat == @pace.beat()
   claim total_size(@dough.lumps) <= @recipe.lumpiness()
+  claim every method { shrinks_only_when_struck(old self, self) }
+
+// No lump comes, goes or grows, and none loses more than 6 for each stroke that lands.
+spec fn shrinks_only_when_struck(before: Meal, after: Meal) -> Bool {
+  strokes = after.tally.strokes - before.tally.strokes
+  strokes >= 0
+    and after.dough.lumps.size == before.dough.lumps.size
+    and every i, lump in before.dough.lumps {
+      0 <= lump.size - after.dough.lumps[i].size <= 6 * strokes
+    }
+}
 
 pub fn Meal.new(recipe: Recipe, seed: Int) -> Meal {
   Meal { recipe, dough: Dough(recipe.lump_sizes(), seed), hand: Hand() }
@@ -59,7 +70,11 @@ pub fn Meal.new(recipe: Recipe, seed: Int) -> Meal {
 
 pub fn Meal.ms_left(self) -> Int { max(meal_ms - @elapsed_ms, 0) }
 
-pub fn Meal.blow(self) -> Size { gentlest_blow + min(@pace.rhythm, full_rhythm) }
+pub fn Meal.blow(self) -> Size {
+  claim result == min(2 + @pace.rhythm, 6)
+
+  gentlest_blow + min(@pace.rhythm, full_rhythm)
+}
 
 // The share of the lumps that has been pounded away, in percent. It's rounded down, so that only a
 // dough with no lump at all is 100% smooth.
@@ -123,12 +138,24 @@ fn Meal.step(edit self, step: Step, guide: Guide, edit events: List<Event>) {
     every i, lump in old @dough.lumps { @dough.lumps[i].size == lump.size }
   }
 
+  // A gripping hand takes the lumps with it, and then a stroke that lands takes her blow off those
+  // under the pestle. With neither, they stay just as they were.
+  claim every i, lump in old @dough.lumps {
+    moved = moved_by_hand(lump, old @hand, @hand)
+    has_landed = is_due and not @hand.is_underneath()
+    identical(@dough.lumps[i], if has_landed { moved.struck(old @blow()) } else { moved })
+  }
+
   @move_hand(step, guide, edit events)
   match @stage {
     :waiting => @begin_once_wet(edit events)
     :pounding => @swing(step, edit events)
     :served => {}
   }
+}
+
+spec fn moved_by_hand(lump: Lump, before: Hand, after: Hand) -> Lump {
+  if after.is_gripping { lump.folded(before.at, after.at - before.at) } else { lump }
 }
 
 // The cling once the hand has dragged the dough to `place`, with each lump that's in its handful.
@@ -154,7 +181,9 @@ fn Meal.move_hand(edit self, step: Step, guide: Guide, edit events: List<Event>)
   }
 
   claim @dough.lumps.size == old @dough.lumps.size
-  claim every i, lump in old @dough.lumps { @dough.lumps[i].size == lump.size }
+  claim every i, lump in old @dough.lumps {
+    identical(@dough.lumps[i], moved_by_hand(lump, old @hand, @hand))
+  }
 
   before = copy @hand
   @hand.follow(guide, step, @pounder.is_down())
@@ -188,6 +217,22 @@ fn Meal.begin_once_wet(edit self, edit events: List<Event>) {
 }
 
 fn Meal.swing(edit self, step: Step, edit events: List<Event>) {
+  spec lands = old @pounder.is_due(step) and not old @hand.is_underneath()
+  spec is_checked = old @pounder.is_due(step) and old @hand.is_underneath()
+  claim identical(@hand, old @hand) and @dough.lumps.size == old @dough.lumps.size
+  claim @tally.strokes == old @tally.strokes + if lands { 1 } else { 0 }
+  claim if lands {
+    every i, lump in old @dough.lumps { identical(@dough.lumps[i], lump.struck(old @blow())) }
+  } else {
+    identical(@dough, old @dough)
+  }
+
+  claim if is_checked {
+    @pounder.is_holding and @pace.rhythm == 0 and @pounder.beat >= old @pounder.beat
+  }
+
+  claim if not lands and not is_checked { identical(@pace, old @pace) }
+
   @elapsed_ms += step
   match @pounder.advance(step, @hand.is_underneath()) {
     :underway => {}

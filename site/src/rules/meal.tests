@@ -53,6 +53,16 @@ test "a hand that only waves over the dough makes no exit" {
   expect meal.pace.recent.is_empty() and meal.tally == Tally { strokes: 1 }
 }
 
+test "an open hand moves no lump, and a stroke then only spreads them" {
+  var meal = begun()
+  at_first = meal.dough.lumps
+  for lump in at_first { _ = meal.advance(100, Guide { aim: lump.at }) }
+  expect meal.dough.lumps == at_first
+  finish_stroke(edit meal)
+  for i, lump in meal.dough.lumps { expect lump.size == at_first[i].size }
+  expect meal.dough.lumps[0].at.length() > at_first[0].at.length() + 5.0
+}
+
 test "a hand that stays in costs the stroke, the rhythm and the time that she waits" {
   var meal = begun()
   fold_lump(edit meal, 0)
