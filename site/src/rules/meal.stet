@@ -6,6 +6,7 @@ import ./hand { Guide, Hand, cling_from, full, keeps_to_speed }
 import ./pace { Exit, Pace, exit_with }
 import ./pounder { Pounder, Step, hand_room, longest_step_ms }
 import ./recipe { Recipe }
+import ./replay { explanations_join, is_explained, is_quiet, quiet_explains_itself }
 import ./vector { Vector }
 import ./yard { is_in_water, is_under_pestle }
 
@@ -94,17 +95,42 @@ pub fn Meal.serve(edit self) {
 }
 
 pub fn Meal.advance(edit self, ms: Int, guide: Guide) -> List<Event> {
+  // However long the time is, every lump ends up where the events say and at the size they say.
+  claim is_explained(old self, self, result)
+
+  // Unless the player presses, nothing but a stroke disturbs a lump.
+  claim if guide.pressed_at is none and @tally.strokes == old @tally.strokes {
+    identical(@dough, old @dough)
+  }
+
+  claim if old @stage == :served { identical(self, old self) and result.is_empty() }
+
+  // All of the time is played, in steps that go by the player's guide.
+  claim before Meal.step(_, _, given) { identical(given, guide) }
+  claim if old @stage == :pounding and @stage == :pounding {
+    @elapsed_ms == old @elapsed_ms + max(ms, 0)
+  }
+
   var events = List<Event>(), left = ms
   while left > 0 and @stage != :served {
+    invariant is_explained(old self, self, events)
+    invariant if ms > 0 { 0 <= left <= ms } else { left == ms }
+    invariant if old @stage == :pounding {
+      @stage != :waiting and @elapsed_ms == old @elapsed_ms + ms - left
+    }
+
     step = min(left, longest_step_ms)
-    @step(step, guide, edit events)
+    spec midway = self
+    news = @step(step, guide)
+    proof explanations_join(old self, midway, self, events, news)
+    events.append(news)
     left -= step
   }
 
   events
 }
 
-fn Meal.step(edit self, step: Step, guide: Guide, edit events: List<Event>) {
+fn Meal.step(edit self, step: Step, guide: Guide) -> List<Event> {
   // A stroke that comes due is checked if the hand is underneath, and otherwise it lands.
   spec is_due = old @stage == :pounding and old @pounder.is_due(step)
   claim if is_due and @hand.is_underneath() {
@@ -146,12 +172,20 @@ fn Meal.step(edit self, step: Step, guide: Guide, edit events: List<Event>) {
     identical(@dough.lumps[i], if has_landed { moved.struck(old @blow()) } else { moved })
   }
 
-  @move_hand(step, guide, edit events)
-  match @stage {
-    :waiting => @begin_once_wet(edit events)
-    :pounding => @swing(step, edit events)
-    :served => {}
+  claim is_explained(old self, self, result)
+  claim if @hand.is_gripping { guide.pressed_at is not none }
+  claim if old @stage == :pounding { @elapsed_ms == old @elapsed_ms + step and @stage != :waiting }
+
+  by_hand = @move_hand(step, guide)
+  spec midway = self
+  by_pounder: List<Event> = match @stage {
+    :waiting => @begin_once_wet()
+    :pounding => @swing(step)
+    :served => []
   }
+
+  proof explanations_join(old self, midway, self, by_hand, by_pounder)
+  by_hand + by_pounder
 }
 
 spec fn moved_by_hand(lump: Lump, before: Hand, after: Hand) -> Lump {
@@ -166,7 +200,9 @@ spec fn cling_after(meal: Meal, place: Vector) -> Int {
   min(meal.hand.cling + gathered, full)
 }
 
-fn Meal.move_hand(edit self, step: Step, guide: Guide, edit events: List<Event>) {
+fn Meal.move_hand(edit self, step: Step, guide: Guide) -> List<Event> {
+  claim is_explained(old self, self, result)
+  claim if @hand.is_gripping { guide.pressed_at is not none }
   claim identical(self, Meal {
     ..old self,
     hand: @hand,
@@ -188,8 +224,9 @@ fn Meal.move_hand(edit self, step: Step, guide: Guide, edit events: List<Event>)
   before = copy @hand
   @hand.follow(guide, step, @pounder.is_down())
   @clear_ms = if @hand.is_underneath() { 0 } else { @clear_ms + step }
-  events.append(hand_events(before, @hand))
-  if not @hand.is_gripping { return }
+  events = hand_events(before, @hand)
+  proof quiet_explains_itself(old self, events)
+  if not @hand.is_gripping { return events }
 
   by = @hand.at - before.at
   lumps_held = @dough.remaining().count(lump => lump.at.distance_to(before.at) <= handful)
@@ -198,10 +235,12 @@ fn Meal.move_hand(edit self, step: Step, guide: Guide, edit events: List<Event>)
   @dough.fold(before.at, by)
   @hand.gather(by.length(), lumps_held, @recipe.stickiness)
   @has_folded = true
-  events.push(:flowed(:fold(before.at, by)))
+  events + [:flowed(:fold(before.at, by))]
 }
 
 fn hand_events(before: Hand, after: Hand) -> List<Event> {
+  claim is_quiet(result)
+
   var events = List<Event>()
   if is_in_water(after.at) and not is_in_water(before.at) { events.push(:dipped) }
   if after.is_gripping and not before.is_gripping { events.push(:gripped) }
@@ -210,13 +249,13 @@ fn hand_events(before: Hand, after: Hand) -> List<Event> {
   events
 }
 
-fn Meal.begin_once_wet(edit self, edit events: List<Event>) {
-  if @hand.is_dry() { return }
+fn Meal.begin_once_wet(edit self) -> List<Event> {
+  if @hand.is_dry() { return [] }
   @stage = :pounding
-  events.push(:began)
+  [:began]
 }
 
-fn Meal.swing(edit self, step: Step, edit events: List<Event>) {
+fn Meal.swing(edit self, step: Step) -> List<Event> {
   spec lands = old @pounder.is_due(step) and not old @hand.is_underneath()
   spec is_checked = old @pounder.is_due(step) and old @hand.is_underneath()
   claim identical(@hand, old @hand) and @dough.lumps.size == old @dough.lumps.size
@@ -232,10 +271,12 @@ fn Meal.swing(edit self, step: Step, edit events: List<Event>) {
   }
 
   claim if not lands and not is_checked { identical(@pace, old @pace) }
+  claim is_explained(old self, self, result)
+  claim @elapsed_ms == old @elapsed_ms + step and (@stage == old @stage or @stage == :served)
 
   @elapsed_ms += step
-  match @pounder.advance(step, @hand.is_underneath()) {
-    :underway => {}
+  events: List<Event> = match @pounder.advance(step, @hand.is_underneath()) {
+    :underway => []
     :landed => {
       struck = @dough.remaining().filter(lump => is_under_pestle(lump.at))
       exit = if @has_folded { some(exit_with(@clear_ms)) } else { none }
@@ -243,20 +284,21 @@ fn Meal.swing(edit self, step: Step, edit events: List<Event>) {
       @tally.strokes += 1
       if exit is some(judged) { note_exit(judged, edit @pace, edit @pounder, edit @tally) }
       @has_folded = false
-      events.append([:flowed(:blow), :landed(exit, struck)])
+      [:flowed(:blow), :landed(exit, struck)]
     }
     :checked => {
       note_exit(:late, edit @pace, edit @pounder, edit @tally)
-      events.push(:checked)
+      [:checked]
     }
     :resumed => {
       // Whatever the hand did while she waited earns it no clean exit.
       @has_folded = false
-      events.push(:resumed)
+      [:resumed]
     }
   }
 
   if @ms_left() == 0 or @dough.lumpiness() == 0 { @serve() }
+  events
 }
 
 fn note_exit(exit: Exit, edit pace: Pace, edit pounder: Pounder, edit tally: Tally) {

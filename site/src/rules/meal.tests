@@ -164,3 +164,17 @@ test "a big handful clings more than a small one, and is slower to retreat from"
 test "a lump that isn't in the handful adds no cling" {
   expect meal_after_fold([0, 40]).hand.cling == meal_after_fold([0]).hand.cling
 }
+
+test "a slow screen's long frames play just as many short ones would" (
+  moves: List<(i8, i8, Bool, u8)>,
+) {
+  var at_once = begun(), bit_by_bit = begun()
+  for (x, y, is_pressed, ticks) in moves {
+    aim = Vector { x: F64(x), y: F64(y) } * 3.0
+    guide = Guide { aim, pressed_at: if is_pressed { some(aim * 0.5) } else { none } }
+    var events = List<Event>()
+    for _ in 0..ticks { events.append(bit_by_bit.advance(10, guide)) }
+    expect at_once.advance(Int(ticks) * 10, guide) == events
+    expect at_once == bit_by_bit
+  }
+}
