@@ -53,6 +53,8 @@ pub type Meal {
   claim not @hand.is_underneath() or @pounder.height() >= hand_room
   claim @pounder.beat == @pace.beat()
   claim total_size(@dough.lumps) <= @recipe.lumpiness()
+  // No meal outlasts its minute.
+  claim 0 <= @elapsed_ms <= 60_000 and (@elapsed_ms < 60_000 or @stage == :served)
   claim every method { shrinks_only_when_struck(old self, self) }
 
 // No lump comes, goes or grows, and none loses more than 6 for each stroke that lands.
@@ -69,7 +71,7 @@ pub fn Meal.new(recipe: Recipe, seed: Int) -> Meal {
   Meal { recipe, dough: Dough(recipe.lump_sizes(), seed), hand: Hand() }
 }
 
-pub fn Meal.ms_left(self) -> Int { max(meal_ms - @elapsed_ms, 0) }
+pub fn Meal.ms_left(self) -> Int { meal_ms - @elapsed_ms }
 
 pub fn Meal.blow(self) -> Size {
   claim result == min(2 + @pace.rhythm, 6)
@@ -119,7 +121,7 @@ pub fn Meal.advance(edit self, ms: Int, guide: Guide) -> List<Event> {
       @stage != :waiting and @elapsed_ms == old @elapsed_ms + ms - left
     }
 
-    step = min(left, longest_step_ms)
+    step = min(min(left, @ms_left()), longest_step_ms)
     spec midway = self
     news = @step(step, guide)
     proof explanations_join(old self, midway, self, events, news)
@@ -131,6 +133,8 @@ pub fn Meal.advance(edit self, ms: Int, guide: Guide) -> List<Event> {
 }
 
 fn Meal.step(edit self, step: Step, guide: Guide) -> List<Event> {
+  proved require step <= @ms_left()
+
   // A stroke that comes due is checked if the hand is underneath, and otherwise it lands.
   spec is_due = old @stage == :pounding and old @pounder.is_due(step)
   claim if is_due and @hand.is_underneath() {
@@ -174,7 +178,16 @@ fn Meal.step(edit self, step: Step, guide: Guide) -> List<Event> {
 
   claim is_explained(old self, self, result)
   claim if @hand.is_gripping { guide.pressed_at is not none }
-  claim if old @stage == :pounding { @elapsed_ms == old @elapsed_ms + step and @stage != :waiting }
+
+  // The clock starts once the hand is wet. It then runs even while she holds a stroke, until the
+  // minute is up or the last lump has gone.
+  claim if old @stage == :waiting {
+    @elapsed_ms == old @elapsed_ms and @stage == if @hand.is_dry() { :waiting } else { :pounding }
+  }
+
+  claim if old @stage == :pounding {
+    @elapsed_ms == old @elapsed_ms + step and @stage == stage_once_begun(self)
+  }
 
   by_hand = @move_hand(step, guide)
   spec midway = self
@@ -186,6 +199,11 @@ fn Meal.step(edit self, step: Step, guide: Guide) -> List<Event> {
 
   proof explanations_join(old self, midway, self, by_hand, by_pounder)
   by_hand + by_pounder
+}
+
+spec fn stage_once_begun(meal: Meal) -> Stage {
+  is_smooth = every lump in meal.dough.lumps { lump.size == 0 }
+  if is_smooth or meal.elapsed_ms == 60_000 { :served } else { :pounding }
 }
 
 spec fn moved_by_hand(lump: Lump, before: Hand, after: Hand) -> Lump {
@@ -250,12 +268,16 @@ fn hand_events(before: Hand, after: Hand) -> List<Event> {
 }
 
 fn Meal.begin_once_wet(edit self) -> List<Event> {
+  proved require @stage == :waiting
+
   if @hand.is_dry() { return [] }
   @stage = :pounding
   [:began]
 }
 
 fn Meal.swing(edit self, step: Step) -> List<Event> {
+  proved require @stage == :pounding and step <= @ms_left()
+
   spec lands = old @pounder.is_due(step) and not old @hand.is_underneath()
   spec is_checked = old @pounder.is_due(step) and old @hand.is_underneath()
   claim identical(@hand, old @hand) and @dough.lumps.size == old @dough.lumps.size
@@ -272,9 +294,8 @@ fn Meal.swing(edit self, step: Step) -> List<Event> {
 
   claim if not lands and not is_checked { identical(@pace, old @pace) }
   claim is_explained(old self, self, result)
-  claim @elapsed_ms == old @elapsed_ms + step and (@stage == old @stage or @stage == :served)
+  claim @elapsed_ms == old @elapsed_ms + step and @stage == stage_once_begun(self)
 
-  @elapsed_ms += step
   events: List<Event> = match @pounder.advance(step, @hand.is_underneath()) {
     :underway => []
     :landed => {
@@ -297,7 +318,8 @@ fn Meal.swing(edit self, step: Step) -> List<Event> {
     }
   }
 
-  if @ms_left() == 0 or @dough.lumpiness() == 0 { @serve() }
+  @elapsed_ms += step
+  if @elapsed_ms == meal_ms or @dough.lumpiness() == 0 { @stage = :served }
   events
 }
 

@@ -178,3 +178,13 @@ test "a slow screen's long frames play just as many short ones would" (
     expect at_once == bit_by_bit
   }
 }
+
+test "a stroke that's due just after the minute doesn't land, however the frames fall" {
+  var meal = begun()
+  _ = meal.advance(meal.ms_left() - 2140, Guide { aim: middle })
+  while meal.pounder.is_holding { _ = meal.advance(1, Guide {}) }
+  expect meal.pounder.ms_to_fall() == meal.ms_left() + 7
+  _ = meal.advance(meal.ms_left() - 1, Guide {})
+  _ = meal.advance(16, Guide {})
+  expect meal.elapsed_ms == 60_000 and meal.tally.strokes == 0
+}
