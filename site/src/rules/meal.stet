@@ -151,6 +151,21 @@ fn Meal.step(edit self, step: Step, guide: Guide) -> List<Event> {
     @pace.rhythm == 0 and @pounder.beat >= old @pounder.beat
   }
 
+  // Only an exit changes her pace, and each is judged by how long the hand has been out.
+  claim @clear_ms == if @hand.is_underneath() { 0 } else { old @clear_ms + step }
+  claim if is_due {
+    is_judged(old @pace, self, old @has_folded or @hand.is_gripping)
+  }
+
+  // A fold counts toward the next exit, unless it was made while she held a stroke.
+  claim if old @stage == :pounding {
+    starts_afresh = (is_due or old @pounder.is_holding) and not @hand.is_underneath()
+    @has_folded == ((old @has_folded or @hand.is_gripping) and not starts_afresh)
+  }
+
+  // Until it's due, a stroke keeps time. She holds a checked one just until the hand is out.
+  claim if old @stage == :pounding and not is_due { keeps_time(old @pounder, self, step) }
+
   // A hand that's in the mortar, or free to enter it, goes no faster than its cling allows.
   claim if old @hand.is_underneath() or not old @pounder.is_down() {
     keeps_to_speed(old @hand, @hand, step)
@@ -201,6 +216,19 @@ fn Meal.step(edit self, step: Step, guide: Guide) -> List<Event> {
   by_hand + by_pounder
 }
 
+// Whether the pace has gone from `earlier` to what it should be, once a stroke has come due.
+spec fn is_judged(earlier: Pace, meal: Meal, has_folded: Bool) -> Bool {
+  if meal.hand.is_underneath() { return meal.pace.follows(earlier, :late) }
+  if not has_folded { return identical(meal.pace, earlier) }
+  meal.pace.follows(earlier, if meal.clear_ms >= 200 { :clean } else { :close })
+}
+
+spec fn keeps_time(earlier: Pounder, meal: Meal, step: Step) -> Bool {
+  passed = if earlier.is_holding { 0 } else { step }
+  meal.pounder.ms_to_fall() == earlier.ms_to_fall() - passed
+    and meal.pounder.is_holding == (earlier.is_holding and meal.hand.is_underneath())
+}
+
 spec fn stage_once_begun(meal: Meal) -> Stage {
   is_smooth = every lump in meal.dough.lumps { lump.size == 0 }
   if is_smooth or meal.elapsed_ms == 60_000 { :served } else { :pounding }
@@ -229,6 +257,8 @@ fn Meal.move_hand(edit self, step: Step, guide: Guide) -> List<Event> {
     clear_ms: @clear_ms,
   })
 
+  claim @has_folded == (old @has_folded or @hand.is_gripping)
+  claim @clear_ms == if @hand.is_underneath() { 0 } else { old @clear_ms + step }
   claim if not old @pounder.is_down() { keeps_to_speed(old @hand, @hand, step) }
   claim if @hand.is_underneath() {
     @hand.cling == if @hand.is_gripping { cling_after(old self, @hand.at) } else { old @hand.cling }
@@ -292,7 +322,15 @@ fn Meal.swing(edit self, step: Step) -> List<Event> {
     @pounder.is_holding and @pace.rhythm == 0 and @pounder.beat >= old @pounder.beat
   }
 
-  claim if not lands and not is_checked { identical(@pace, old @pace) }
+  claim if lands or is_checked {
+    is_judged(old @pace, self, old @has_folded)
+  } else {
+    identical(@pace, old @pace) and keeps_time(old @pounder, self, step)
+  }
+
+  claim @clear_ms == old @clear_ms
+  claim @has_folded
+    == (old @has_folded and not lands and (@hand.is_underneath() or not old @pounder.is_holding))
   claim is_explained(old self, self, result)
   claim @elapsed_ms == old @elapsed_ms + step and @stage == stage_once_begun(self)
 

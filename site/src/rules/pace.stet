@@ -30,6 +30,10 @@ pub type Pace { pub readonly recent: List<Exit> = [], pub readonly rhythm: Int =
 pub fn Pace.new() -> Pace { Pace {} }
 
 pub fn Pace.beat(self) -> Beat {
+  spec clean = @recent.count(exit => exit == :clean)
+  spec late = @recent.count(exit => exit == :late)
+  claim result == min(1900 - 200 * clean + 300 * late, 2300)
+
   (opening_beat_ms + @recent.sum(exit => exit.nudge_ms)).clamp(quickest_beat_ms, slowest_beat_ms)
 }
 
@@ -40,6 +44,7 @@ pub fn Pace.remember(edit self, exit: Exit) {
   claim @recent == (old @recent)[forgotten..] + [exit]
   claim if exit == :clean { @beat() <= old @beat() and @rhythm == old @rhythm + 1 }
   claim if exit == :close { @rhythm == old @rhythm }
+  claim @follows(old self, exit)
 
   // She never hurries someone whose hand she has just had to spare.
   claim if exit == :late { @beat() >= old @beat() and @rhythm == 0 }
@@ -51,6 +56,18 @@ pub fn Pace.remember(edit self, exit: Exit) {
     :close => {}
     :late => @rhythm = 0
   }
+}
+
+// Whether this is the pace that `earlier` becomes with one more exit.
+pub spec fn Pace.follows(self, earlier: Pace, exit: Exit) -> Bool {
+  exits = earlier.recent + [exit]
+  rhythm = match exit {
+    :clean => earlier.rhythm + 1
+    :close => earlier.rhythm
+    :late => 0
+  }
+
+  @recent == exits[max(exits.size - 4, 0)..] and @rhythm == rhythm
 }
 
 // Two turners whose last few exits match get the same beat, whatever they did before.

@@ -61,6 +61,10 @@ pub fn Pounder.advance(edit self, step: Step, is_hand_underneath: Bool) -> Strok
   claim (result == :resumed) == (old @is_holding and not is_hand_underneath)
   claim @is_holding == (result == :checked or (old @is_holding and is_hand_underneath))
 
+  // A stroke comes due when its beat is up, and one that lands starts the next beat.
+  claim old @is_due(step) == (not old @is_holding and old @elapsed_ms + step >= @beat)
+  claim if result == :landed { @ms_to_fall() == @beat }
+
   // The pestle never comes down on a hand.
   claim if is_hand_underneath and not old @is_down() { not @is_down() }
 
