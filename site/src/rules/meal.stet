@@ -2,7 +2,10 @@
 // and the dough together, and knows nothing about the page.
 import ./dough { Dough, Lump, total_size }
 import ./flow { Motion, handful }
-import ./hand { Guide, Hand, cling_from, full, keeps_to_speed }
+import ./hand { Guide, Hand, keeps_to_speed }
+import ./laws {
+  cling_after, is_judged, keeps_time, moved_by_hand, shrinks_only_when_struck, stage_once_begun,
+}
 import ./pace { Exit, Pace, exit_with }
 import ./pounder { Pounder, Step, hand_room, longest_step_ms }
 import ./recipe { Recipe }
@@ -47,25 +50,15 @@ pub type Meal {
   // These two are how the exit is judged: whether the hand has gripped the dough during this
   // stroke, and how long it has been out of the mortar.
   pub readonly has_folded: Bool = false,
-  clear_ms: Int = 0,
+  pub readonly clear_ms: Int = 0,
 }
   // There's always room under the pestle for a hand that's in the mortar.
   claim not @hand.is_underneath() or @pounder.height() >= hand_room
   claim @pounder.beat == @pace.beat()
   claim total_size(@dough.lumps) <= @recipe.lumpiness()
+  claim every method { shrinks_only_when_struck(old self, self) }
   // No meal outlasts its minute.
   claim 0 <= @elapsed_ms <= 60_000 and (@elapsed_ms < 60_000 or @stage == :served)
-  claim every method { shrinks_only_when_struck(old self, self) }
-
-// No lump comes, goes or grows, and none loses more than 6 for each stroke that lands.
-spec fn shrinks_only_when_struck(before: Meal, after: Meal) -> Bool {
-  strokes = after.tally.strokes - before.tally.strokes
-  strokes >= 0
-    and after.dough.lumps.size == before.dough.lumps.size
-    and every i, lump in before.dough.lumps {
-      0 <= lump.size - after.dough.lumps[i].size <= 6 * strokes
-    }
-}
 
 pub fn Meal.new(recipe: Recipe, seed: Int) -> Meal {
   Meal { recipe, dough: Dough(recipe.lump_sizes(), seed), hand: Hand() }
@@ -132,6 +125,7 @@ pub fn Meal.advance(edit self, ms: Int, guide: Guide) -> List<Event> {
   events
 }
 
+// The rules of the game are stated here. `move_hand` and `swing` each claim their part of them.
 fn Meal.step(edit self, step: Step, guide: Guide) -> List<Event> {
   proved require step <= @ms_left()
 
@@ -214,36 +208,6 @@ fn Meal.step(edit self, step: Step, guide: Guide) -> List<Event> {
 
   proof explanations_join(old self, midway, self, by_hand, by_pounder)
   by_hand + by_pounder
-}
-
-// Whether the pace has gone from `earlier` to what it should be, once a stroke has come due.
-spec fn is_judged(earlier: Pace, meal: Meal, has_folded: Bool) -> Bool {
-  if meal.hand.is_underneath() { return meal.pace.follows(earlier, :late) }
-  if not has_folded { return identical(meal.pace, earlier) }
-  meal.pace.follows(earlier, if meal.clear_ms >= 200 { :clean } else { :close })
-}
-
-spec fn keeps_time(earlier: Pounder, meal: Meal, step: Step) -> Bool {
-  passed = if earlier.is_holding { 0 } else { step }
-  meal.pounder.ms_to_fall() == earlier.ms_to_fall() - passed
-    and meal.pounder.is_holding == (earlier.is_holding and meal.hand.is_underneath())
-}
-
-spec fn stage_once_begun(meal: Meal) -> Stage {
-  is_smooth = every lump in meal.dough.lumps { lump.size == 0 }
-  if is_smooth or meal.elapsed_ms == 60_000 { :served } else { :pounding }
-}
-
-spec fn moved_by_hand(lump: Lump, before: Hand, after: Hand) -> Lump {
-  if after.is_gripping { lump.folded(before.at, after.at - before.at) } else { lump }
-}
-
-// The cling once the hand has dragged the dough to `place`, with each lump that's in its handful.
-spec fn cling_after(meal: Meal, place: Vector) -> Int {
-  from = meal.hand.at
-  held = meal.dough.lumps.count(lump => lump.size != 0 and lump.at.distance_to(from) <= handful)
-  gathered = cling_from(from.distance_to(place), meal.hand.wetness, held, meal.recipe.stickiness)
-  min(meal.hand.cling + gathered, full)
 }
 
 fn Meal.move_hand(edit self, step: Step, guide: Guide) -> List<Event> {

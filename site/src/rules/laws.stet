@@ -1,0 +1,50 @@
+// The rules that a meal's claims refer to, for proofs only. The figures that README.md gives are
+// written out, so that a slip in one of the code's constants doesn't change them too.
+import ./dough { Lump }
+import ./flow { handful }
+import ./hand { Hand, cling_from, full }
+import ./meal { Meal, Stage }
+import ./pace { Pace }
+import ./pounder { Pounder, Step }
+import ./vector { Vector }
+
+// No lump comes, goes or grows, and none loses more than 6 for each stroke that lands.
+pub spec fn shrinks_only_when_struck(before: Meal, after: Meal) -> Bool {
+  strokes = after.tally.strokes - before.tally.strokes
+  strokes >= 0
+    and after.dough.lumps.size == before.dough.lumps.size
+    and every i, lump in before.dough.lumps {
+      0 <= lump.size - after.dough.lumps[i].size <= 6 * strokes
+    }
+}
+
+// Whether the pace has gone from `earlier` to what it should be, once a stroke has come due.
+pub spec fn is_judged(earlier: Pace, meal: Meal, has_folded: Bool) -> Bool {
+  if meal.hand.is_underneath() { return meal.pace.follows(earlier, :late) }
+  if not has_folded { return identical(meal.pace, earlier) }
+  meal.pace.follows(earlier, if meal.clear_ms >= 200 { :clean } else { :close })
+}
+
+// Whether the stroke is nearer by just the step, unless she was holding it for the hand.
+pub spec fn keeps_time(earlier: Pounder, meal: Meal, step: Step) -> Bool {
+  passed = if earlier.is_holding { 0 } else { step }
+  meal.pounder.ms_to_fall() == earlier.ms_to_fall() - passed
+    and meal.pounder.is_holding == (earlier.is_holding and meal.hand.is_underneath())
+}
+
+pub spec fn stage_once_begun(meal: Meal) -> Stage {
+  is_smooth = every lump in meal.dough.lumps { lump.size == 0 }
+  if is_smooth or meal.elapsed_ms == 60_000 { :served } else { :pounding }
+}
+
+pub spec fn moved_by_hand(lump: Lump, before: Hand, after: Hand) -> Lump {
+  if after.is_gripping { lump.folded(before.at, after.at - before.at) } else { lump }
+}
+
+// The cling once the hand has dragged the dough to `place`, with each lump that's in its handful.
+pub spec fn cling_after(meal: Meal, place: Vector) -> Int {
+  from = meal.hand.at
+  held = meal.dough.lumps.count(lump => lump.size != 0 and lump.at.distance_to(from) <= handful)
+  gathered = cling_from(from.distance_to(place), meal.hand.wetness, held, meal.recipe.stickiness)
+  min(meal.hand.cling + gathered, full)
+}
