@@ -53,3 +53,13 @@ test "a second finger doesn't rescue a hand that the first holds in the mortar" 
   wait(1600ms)
   expect player.remark(tab) == "Ei! Take your hand out."
 }
+
+test "a flick that overshoots the mortar doesn't leave the hand in it" {
+  tab = begun_with_a_tap()
+  touch(tab, Vector { y: 110.0 })
+  slide(tab, Vector { y: -260.0 })
+  wait(200ms)
+  tab.finger_up()
+  wait(1400ms)
+  expect gauge(tab, "beat") == "35/min"
+}

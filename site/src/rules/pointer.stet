@@ -1,7 +1,7 @@
 // Turns a mouse, a pen or a finger into a guide for the hand.
 import ./hand { Guide, Hand }
 import ./vector { Vector }
-import ./yard { is_in_mortar, is_on_dough, resting_place }
+import ./yard { is_in_mortar, is_on_dough, resting_place, within_reach }
 
 // A quick drag can be over before the hand has caught up, so the hand gets this long to finish it.
 const follow_through_ms = 250
@@ -31,17 +31,38 @@ pub fn Pointer.move(edit self, id: Int, place: Vector) {
 
 // A finger can't guide the hand once it has lifted, so the hand then leaves the mortar by itself.
 pub fn Pointer.release(edit self, id: Int, is_finger: Bool) {
-  if @contact != :down(id) { return }
-  next_aim = if is_finger and is_in_mortar(@guide.aim) { resting_place } else { @guide.aim }
-  if is_on_dough(@guide.aim) {
-    @contact = :finishing(next_aim, follow_through_ms)
-  } else {
-    @let_go(next_aim)
+  spec is_ignored = old @contact is :down(holder) and holder != id
+  claim if is_ignored { identical(self, old self) } else { @contact is not :down(_) }
+  claim if is_finger and not is_ignored { not is_in_mortar(within_reach(@last_aim())) }
+
+  match @contact {
+    :down(holder) if holder != id => {}
+    :down(_) if is_on_dough(@guide.aim) => {
+      @contact = :finishing(aim_once_lifted(@guide.aim, is_finger), follow_through_ms)
+    }
+
+    // A second finger takes over the aim once the first has lifted, and may be the last to go.
+    :finishing(next_aim, ms_left) => {
+      @contact = :finishing(aim_once_lifted(next_aim, is_finger), ms_left)
+    }
+    :down(_) | :up => @let_go(aim_once_lifted(@guide.aim, is_finger))
   }
+}
+
+// An aim that's behind the mortar is out of reach, and would leave the hand inside.
+fn aim_once_lifted(aim: Vector, is_finger: Bool) -> Vector {
+  if is_finger and is_in_mortar(within_reach(aim)) { resting_place } else { aim }
+}
+
+// Where the hand is sent once it has finished its fold.
+spec fn Pointer.last_aim(self) -> Vector {
+  if @contact is :finishing(next_aim, _) { next_aim } else { @guide.aim }
 }
 
 // Call this before each frame's move.
 pub fn Pointer.keep_up(edit self, hand: Hand, ms: Int) {
+  claim identical(@last_aim(), old @last_aim())
+
   :finishing(next_aim, ms_left) = @contact else return
   is_done = hand.is_gripping and hand.at.distance_to(@guide.aim) < near_enough
   if is_done or ms_left <= 0 {

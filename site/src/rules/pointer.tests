@@ -56,3 +56,53 @@ test "a second finger neither steers the hand nor opens it" {
   pointer.release(2, true)
   expect pointer.guide == Guide { aim: lump, pressed_at: lump }
 }
+
+test "a finger that lifts behind the mortar, where the hand can't follow, still sends it out" {
+  var pointer = Pointer()
+  pointer.press(1, lump)
+  pointer.move(1, Vector { y: -260.0 })
+  pointer.release(1, true)
+  expect pointer.guide == Guide { aim: resting_place }
+}
+
+test "a second finger that outstays the first sends the hand out when it lifts" {
+  is_fold_over = each(false, true)
+  var pointer = Pointer()
+  pointer.press(1, lump)
+  pointer.press(2, lump)
+  pointer.release(1, true)
+  if is_fold_over { _ = let_go_place(edit pointer) }
+  pointer.move(2, Vector {})
+  pointer.release(2, true)
+  _ = let_go_place(edit pointer)
+  expect pointer.guide == Guide { aim: resting_place }
+}
+
+type Finger = first | second | third
+data Touch { finger: Finger, x: i8, y: i8, lifts: Bool, frames: Int where 0 <= it <= 30 }
+
+fn play_frames(edit pointer: Pointer, edit hand: Hand, frames: Int) {
+  for _ in 0..frames {
+    pointer.keep_up(hand, 10)
+    hand.follow(pointer.guide, 10, false)
+  }
+}
+
+test "whatever the fingers did, the hand leaves once they've all lifted" (touches: List<Touch>) {
+  var pointer = Pointer(), hand = Hand(), down = Set<Int>()
+  for touch in touches {
+    (id, place) = (Int(touch.finger), Vector { x: F64(touch.x), y: F64(touch.y) } * 3.0)
+    if down.has(id) { pointer.move(id, place) } else { pointer.press(id, place) }
+    _ = down.add(id)
+    if touch.lifts {
+      pointer.release(id, true)
+      _ = down.swap_remove(id)
+    }
+
+    play_frames(edit pointer, edit hand, touch.frames)
+  }
+
+  for id in down { pointer.release(id, true) }
+  play_frames(edit pointer, edit hand, 100)
+  expect not hand.is_underneath() and not hand.is_gripping
+}
