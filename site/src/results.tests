@@ -122,6 +122,16 @@ test "a best is kept for its own dish, through a worse meal and a reload" {
   expect tab.texts(css(".dish:first-of-type .best")) == ["1%"]
 }
 
+test "a meal doesn't undo the bests that another tab saved while it was being made" {
+  tab = open_page()
+  play_first_stroke(tab)
+  theirs = `{"cassava": {"smoothness": 40, "ms": 60000}, "yam": {"smoothness": 100, "ms": 41000}}`
+  tab.store(:local, "bests", "\{\"by_dish\": {theirs}}", is_heard: each(true, false))
+  serve_now(tab)
+  tab.reload()
+  expect tab.texts(css(".best")) == ["40%", "100% in 41.0 s"]
+}
+
 test "the demo's meals set no record" {
   set_time_limit(120s)
   tab = open_page()

@@ -36,5 +36,16 @@ pub fn Bests.record(edit self, recipe: Recipe, score: Score) {
     @by_dish.get(dish) is some(now) and (now == best or (dish == recipe.name and now.beats(best)))
   }
 
+  // These say it by the figures, in case `beats` is wrong. A best gives way only to a smoother
+  // dough, or to a quicker one when both have no lumps, and then it always does.
+  claim if old @with_dish(recipe) is some(best) {
+    is_quicker = score.smoothness == 100 and best.smoothness == 100 and score.ms < best.ms
+    @with_dish(recipe) == if score.smoothness > best.smoothness or is_quicker { score } else { best }
+  }
+
+  claim if old @with_dish(recipe) is none {
+    @with_dish(recipe) == if score.smoothness > 0 { some(score) } else { none }
+  }
+
   if @is_beaten_by(recipe, score) { @by_dish[recipe.name] = score }
 }
