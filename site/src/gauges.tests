@@ -50,6 +50,16 @@ test "a lump that's dragged to the middle is drawn there, and is smaller only af
   expect remark(tab) == "Good. I'm starting to trust that hand."
 }
 
+test "the dough's edge is drawn in with a fold" {
+  tab = open_page()
+  begin_meal(tab)
+  wait(400ms)
+  edge = Vector { x: -160.0 }
+  expect player.color(tab, edge).r > 200
+  fold_from(tab, edge)
+  expect player.color(tab, edge).r < 120
+}
+
 test "a hand that stays is spared, however long it stays, and she then goes slower" {
   tab = open_page()
   begin_meal(tab)

@@ -33,9 +33,14 @@ pub fn draw_cloth(pen: Pen) {
 }
 
 pub fn draw(pen: Pen, lumps: [Lump], tones: Colors, age_ms: Int) {
-  // Every frame draws each lump once, just as it was given, and draws no other.
+  require lumps.all(lump => lump.size > 0)
+
+  // Every frame draws each lump once, at the size and the place that it was given, and no other.
   claim draw_lump.calls.size == lumps.size
-  claim before draw_lump(_, _, lump) { identical(lumps.get(draw_lump.calls.size), some(lump)) }
+  claim before draw_lump(_, center, lump) {
+    identical(lumps.get(draw_lump.calls.size), some(lump))
+      and identical(center, at(lump.at.x, lump.at.y * face_squash))
+  }
 
   draw_bowl(pen, tones)
   placed(pen, face_center, 0.0, 1.0, () => draw_far_half(pen, lumps, tones))

@@ -17,6 +17,18 @@ test "a fold dents the edge and draws out a flap, and a blow flattens both" {
   expect surface.outline([])[0].x > 160.0 and surface.flap is none
 }
 
+test "a crease goes wherever a lump on it would" {
+  motion = each(Motion.fold(Vector { x: 100.0 }, Vector { x: -20.0 }), Motion.blow)
+  var surface = Surface()
+  at_first = surface.creases
+  surface.hear(:flowed(motion), Vector {})
+  for i, crease in at_first {
+    expect surface.creases[i] == crease.map(point => motion.carry(point))
+  }
+
+  expect surface.creases[2] != at_first[2]
+}
+
 test "a dent never leaves a lump outside the dough" {
   expect folded_from_the_right().outline([Lump { at: Vector { x: 130.0 }, size: 20 }])[0].x > 150.0
 }

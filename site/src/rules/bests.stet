@@ -40,7 +40,8 @@ pub fn Bests.record(edit self, recipe: Recipe, score: Score) {
   // dough, or to a quicker one when both have no lumps, and then it always does.
   claim if old @with_dish(recipe) is some(best) {
     is_quicker = score.smoothness == 100 and best.smoothness == 100 and score.ms < best.ms
-    @with_dish(recipe) == if score.smoothness > best.smoothness or is_quicker { score } else { best }
+    @with_dish(recipe)
+      == if score.smoothness > best.smoothness or is_quicker { score } else { best }
   }
 
   claim if old @with_dish(recipe) is none {

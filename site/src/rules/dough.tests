@@ -1,3 +1,4 @@
+import ./recipe { Recipe }
 import ./yard
 
 fn dough_with(lumps: [(F64, F64, Size)]) -> Dough {
@@ -18,6 +19,12 @@ test "a fold brings a handful to the middle, and leaves the far side alone" {
   expect dough.lumps[1].at.distance_to(Vector { y: 30.0 }) < 0.001
   expect dough.lumps[2].at == Vector { x: -125.0 }
   expect dough.lumpiness() == 41
+}
+
+test "a handful reaches 40 from the hand, and the dough beyond it lags behind" {
+  var dough = dough_with([(40.0, 0.0, 9), (45.0, 0.0, 9)])
+  dough.fold(Vector {}, Vector { x: -10.0 })
+  expect dough.lumps[0].at.x == 30.0 and dough.lumps[1].at.x > 35.0
 }
 
 test "the dough beside a fold flows the other way" {
@@ -55,4 +62,13 @@ test "no lump leaves the dough" (seed: Int, drags: List<(i8, i8, i8, i8, Bool)>)
   }
 
   expect dough.lumps.all(lump => lump.at.length() + F64(lump.size) < yard.dough_radius)
+}
+
+test "nor does any dish's lump that's pushed at the wall" (recipe: Recipe, seed: Int) {
+  var dough = Dough(recipe.lump_sizes(), seed)
+  for i in 0..dough.lumps.size {
+    from = dough.lumps[i].at
+    drag(edit dough, from, from.with_length(yard.mortar_radius))
+    expect dough.lumps.all(lump => lump.at.length() + F64(lump.size) < yard.dough_radius)
+  }
 }

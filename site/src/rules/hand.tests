@@ -47,6 +47,13 @@ test "a hand that's too full can't grip" {
   expect not hand.is_gripping
 }
 
+test "a hand with any room left can grip, right out to the dough's edge" {
+  edge = Vector { x: 171.0 }
+  var hand = Hand { at: edge, cling: full - 1 }
+  hand.follow(Guide { aim: edge, pressed_at: edge }, 10, false)
+  expect hand.is_gripping
+}
+
 test "the hand takes hold where the press was, though the pointer has moved on" {
   press = Vector { x: -110.0 }
   var hand = Hand(), gripped_at = resting_place

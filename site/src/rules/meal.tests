@@ -79,6 +79,25 @@ test "a hand that stays in costs the stroke, the rhythm and the time that she wa
   expect meal.tally == Tally { strokes: 2, clean_exits: 1, checks: 1, best_rhythm: 1 }
 }
 
+test "the best run of clean exits doesn't span a check" {
+  var meal = begun()
+  for is_late in [false, false, true, false] {
+    _ = meal.advance(if is_late { 3000 } else { 400 }, Guide { aim: middle, pressed_at: middle })
+    _ = meal.advance(300, Guide {})
+    finish_stroke(edit meal)
+  }
+
+  expect meal.tally == Tally { strokes: 4, clean_exits: 3, checks: 1, best_rhythm: 2 }
+}
+
+test "a stroke tells the page which lumps it struck, as they were before the blow" {
+  var meal = begun()
+  fold_lump(edit meal, 0)
+  wait_until(edit meal, 10, Guide {})
+  folded_in = meal.dough.lumps[0]
+  expect meal.advance(10, Guide {}) == [:flowed(:blow), :landed(:clean, [folded_in])]
+}
+
 test "the meal is served when the time is up, and nothing changes after that" {
   var meal = begun()
   _ = meal.advance(59_999, Guide {})
