@@ -127,6 +127,8 @@ fn shifted(place: Vector, by: Vector, longest: F64) -> Vector {
 
   stride = by.limited_to(longest)
   next = within_reach(place + stride)
+
+  // Keeping within reach can only shorten the stride along each axis.
   prove (next.x - place.x).abs() <= stride.x.abs() + 1e-11
   prove (next.y - place.y).abs() <= stride.y.abs() + 1e-11
   proof no_longer(next - place, stride, longest)
@@ -138,11 +140,6 @@ proof fn no_longer(short: Vector, long: Vector, longest: F64) {
   require long.length() <= longest + rounding / 10.0
   require short.x.abs() <= long.x.abs() + 1e-11 and short.y.abs() <= long.y.abs() + 1e-11
   claim short.length() <= longest + rounding
-
-  prove short.x * short.x <= long.x * long.x + 1e-8
-  prove short.y * short.y <= long.y * long.y + 1e-8
-  prove long.x * long.x + long.y * long.y <= longest * longest + longest * 3e-7
-  prove short.x * short.x + short.y * short.y <= longest * longest + longest * 6e-7
 }
 
 type Share = F64 where 0.0 <= it <= 1.0

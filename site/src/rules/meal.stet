@@ -108,6 +108,7 @@ pub fn Meal.advance(edit self, ms: Int, guide: Guide) -> List<Event> {
 
   var events = List<Event>(), left = ms
   while left > 0 and @stage != :served {
+    // The events so far explain the steps so far, and each step's are joined on below.
     invariant is_explained(old self, self, events)
     invariant if ms > 0 { 0 <= left <= ms } else { left == ms }
     invariant if old @stage == :pounding {

@@ -41,26 +41,9 @@ pub spec fn is_quiet(events: [Event]) -> Bool {
   every event in events { event is not (:flowed(_) | :landed(_, _) | :checked) }
 }
 
-proof fn quiet_changes_nothing(lump: Lump, rhythm: Int, events: [Event]) {
-  require is_quiet(events)
-  claim rhythm_after(rhythm, events) == rhythm
-  claim identical(lump_after(lump, rhythm, events), lump)
-
-  if events.size > 0 {
-    quiet_changes_nothing(lump, rhythm, events[..events.size - 1])
-  }
-}
-
 pub proof fn quiet_explains_itself(meal: Meal, events: [Event]) {
   require is_quiet(events)
   claim is_explained(meal, meal, events)
-
-  quiet_changes_nothing(Lump { at: vector.Vector {}, size: 0 }, meal.pace.rhythm, events)
-  prove every lump in meal.dough.lumps {
-    identical(lump_after(lump, meal.pace.rhythm, events), lump)
-  } by {
-    quiet_changes_nothing(lump, meal.pace.rhythm, events)
-  }
 }
 
 proof fn replays_in_parts(lump: Lump, rhythm: Int, first: [Event], second: [Event]) {
@@ -73,10 +56,6 @@ proof fn replays_in_parts(lump: Lump, rhythm: Int, first: [Event], second: [Even
 
   if second.size > 0 {
     replays_in_parts(lump, rhythm, first, second[..second.size - 1])
-    prove identical(
-      (first + second)[..first.size + second.size - 1],
-      first + second[..second.size - 1],
-    )
   }
 }
 
