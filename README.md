@@ -37,24 +37,35 @@ It's written in Stet, whose pages are experimental, and it has been tried only i
 
 ## The rules that it keeps
 
+A meal is played in steps of at most 10 ms. What's proved holds for every step, whatever the pointer
+does, unless the code panics.
+
 | Rule | Proved | Only tested |
 |-|-|-|
-| She always checks the stroke if the hand is underneath | A stroke that comes due is held if the hand is in the mortar, and lands if it isn't. While the hand is in the mortar, the pestle is at least a hand's height up | That the arm is clear too |
-| A check costs the rhythm | It sets the rhythm to 0, and never quickens the beat | How much slower and gentler she gets |
-| She sets her pace from the last few exits | She remembers just the last four, and her beat depends on nothing else. It stays between 1.1 and 2.3 s, and a clean exit never slows it | How an exit is judged, and how much each one moves the beat |
-| Lumps move with the dough | A fold or a blow puts every lump just where the dough's flow carries it | The shape of that flow, that it follows the hand, and that no lump leaves the dough |
-| Lumps shrink only when struck | No lump is added or grows, and none shrinks unless a stroke lands. A blow takes its force off just the lumps under the pestle | How strong the blow is, and how far the pestle reaches |
-| A greedy fold slows the retreat | Folding never lessens the cling, more cling never raises the hand's top speed, and that speed never falls below a crawl | How much a fold clings, and how long the retreat takes |
-| The cut shows the remaining lumps | The list that's drawn has each remaining lump at its size, and no others | That they're apart, and on the cut face |
-| A best is kept | Recording a score never drops a best or makes it worse | Which score is the better, and saving it |
+| She always checks the stroke if the hand is underneath | A stroke that comes due is held if the hand is in the mortar, and lands if it isn't. She holds it just until the hand is out. While the hand is in the mortar, the pestle is at least a hand's height up. Once it's out, an arm that runs straight from it toward the turner is clear of the pestle too | How long the stroke after a check takes |
+| A check costs the rhythm | It sets the rhythm to 0, so her next blow is her gentlest, and it never quickens the beat | That the music drops out |
+| She sets her pace from the last few exits | Each exit is judged as above, and nothing else changes her pace. She remembers just the last four, and her beat is the sum that's given above. A clean exit never slows it, and a stroke never comes sooner than it promised to | The counts of clean exits and of the best run |
+| Lumps move with the dough | A gripping hand folds the dough by just its own movement. A fold or a blow puts every lump where the dough's flow carries it, and with neither, no lump moves. Over any stretch of time, the lumps end up where the flows that the page is told of would take them | The shape of that flow, when a press takes hold, that the creases and the edge follow the flow, and that no lump leaves the dough |
+| Lumps shrink only when struck | No lump is added or grows, and none shrinks unless a stroke lands. A stroke takes 2 plus the rhythm, and at most 6, off just the lumps under the pestle | How far the pestle reaches |
+| A greedy fold slows the retreat | A fold adds to the cling by its length, the hand's dryness and the lumps in the handful, and only leaving the mortar takes any off. In a step that drags a unit or more, one more lump, one more unit or a hand that's a tenth drier adds more, until the hand is full. A hand in the mortar goes no faster than its top speed, but for rounding. More cling never raises that speed, or takes it below a crawl | How much each of those clings, how wide a handful is, how the hand dries, how much the cling slows it, and that it does reach its top speed and get out. The speed of a hand that slides round the rim, which may gain half a unit in a step |
+| A meal lasts a minute | The clock starts once the hand is wet, and runs through a check. The meal ends by itself just when the minute is up or the last lump goes, and time then changes nothing. It's 100% smooth just when no lump is left | The other percentages, the pause, and serving early |
+| The cut shows the remaining lumps | The cut's list has each lump that isn't gone, at its size, and no others. Each frame of the cut asks for each lump in the list that it's given to be drawn once, at that size and place. In the mortar, as many are drawn as are left, and each is one of the dough's | That the page gives it the list for the meal that was made, how large a lump's picture is, and that the lumps are apart and on the cut face |
+| The hand leaves when a finger lifts | Unless another finger holds it, the hand is aimed at a place outside the mortar once its fold is done | That the fold does end, and the hand gets there |
+| A best is kept | A score replaces its dish's best just when it's smoother, or quicker with both at 100%. No best is lost, and no other changes | Which score the page records, saving it, and another tab's bests |
 
-Nothing that's drawn is proved. Page tests read back the gauges, the results and the canvas's pixels,
-and one plays a whole meal going only by what's drawn. The tests run the code that makes the sounds,
-but nobody has listened to them. The difficulty was tuned against a scripted player, and not people.
+Two things are checked as it runs: that the cut is given no lump that's gone, and that the hand's
+easing never carries it past the pointer.
+
+The proofs stop at the page's edge. None covers how the pointer and the clock reach the meal, what a
+view shows, or the pixels. Page tests read back the gauges, the results and the canvas, one measures
+each lump on the cut face, and one plays a whole meal going only by what's drawn. Nothing checks the
+drawn arm, which leans a little. The tests run the code that makes the sounds, but nobody has listened
+to them. The difficulty was tuned against a scripted player, and not people.
 
 ## The code
 
-- `site/src/rules/` has the game, with no vars or views. Start at `meal.stet`.
+- `site/src/rules/` has the game, with no vars or views. Start at `meal.stet`, where `Meal.step` states
+  the rules. `laws.stet` and `replay.stet` are only for its proofs.
 - `site/src/picture/` draws it. Start at `scene.stet`.
 - `session.stet` holds the page's state, `stage.stet` has the canvases and the pointer, and
   `speaker.stet` makes the sounds. The other files in `site/src/` are views and page tests.
