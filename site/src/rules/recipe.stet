@@ -6,6 +6,11 @@ pub table Recipe | title: Str | character: Str | soup: Str        | stickiness: 
   cocoyam        | "Cocoyam"  | "Very sticky"  | "palm nut soup"  | 1.45
 }
 
+// The proof that greed clings, in hand.stet, is for the dishes in these ranges.
+claim every recipe: Recipe {
+  1.0 <= recipe.stickiness <= 1.5 and recipe.lump_sizes().size <= 50
+}
+
 pub fn Recipe.lump_sizes(self) -> List<Size> {
   match self {
     :cassava => [18, 10, 14, 9, 20, 12, 10, 16, 8, 13]
