@@ -207,3 +207,17 @@ test "a stroke that's due just after the minute doesn't land, however the frames
   _ = meal.advance(16, Guide {})
   expect meal.elapsed_ms == 60_000 and meal.tally.strokes == 0
 }
+
+test "a press on the bowl, just after a fold, leaves the lump in the ring" {
+  var meal = begun()
+  fold_lump(edit meal, 0)
+  folded = copy meal.dough
+  _ = meal.advance(600, Guide { aim: water_bowl, pressed_at: water_bowl })
+  expect is_under_pestle(meal.dough.lumps[0].at) and meal.dough == folded
+}
+
+test "a hand that crosses the mortar to a press on the bowl takes no dough with it" {
+  var meal = begun()
+  _ = meal.advance(600, Guide { aim: Vector { x: -230.0, y: -100.0 } })
+  expect meal.advance(600, Guide { aim: water_bowl, pressed_at: water_bowl }) == [:dipped]
+}
