@@ -82,6 +82,14 @@ pub fn Hand.follow(edit self, guide: Guide, step: Step, is_pestle_down: Bool) {
     @cling == 0
   }
 
+  // It takes hold only once it has been to the place that was pressed, so it drags nothing there.
+  claim if @is_gripping { @reached_press is not none }
+  claim if @reached_press is some(press) {
+    has_just_arrived = old @at.distance_to(within_reach(press)) <= 10.0
+    (has_just_arrived and identical(guide.pressed_at, some(press)))
+      or (old @reached_press == press and guide.pressed_at == press)
+  }
+
   target = @choose_target(guide)
   @is_gripping = @reached_press is not none and is_on_dough(@at) and @cling < full
   @move_toward(target, step, is_pestle_down)
