@@ -98,13 +98,13 @@ pub fn Hand.follow(edit self, guide: Guide, step: Step, is_pestle_down: Bool) {
   if is_in_water(@at) { @wetness = min(@wetness + wetting_per_ms * step, full) }
 }
 
-// After a press on the dough, the hand goes there first. Otherwise a quick player's drag would be
-// under way before the hand arrived, and it would miss the lump.
+// After a press, the hand goes there first, and stays open on the way. Otherwise it would drag
+// whatever dough it was over, and a quick player's drag would miss its lump.
 fn Hand.choose_target(edit self, guide: Guide) -> Vector {
   if @reached_press != guide.pressed_at { @reached_press = none }
   if guide.pressed_at is some(press) and @reached_press is none {
     place = within_reach(press)
-    if is_on_dough(place) and @at.distance_to(place) > grip_distance { return place }
+    if @at.distance_to(place) > grip_distance { return place }
     @reached_press = press
   }
 
