@@ -81,10 +81,10 @@ test "a second finger that outstays the first sends the hand out when it lifts" 
 type Finger = first | second | third
 data Touch { finger: Finger, x: i8, y: i8, lifts: Bool, frames: Int where 0 <= it <= 30 }
 
-fn play_frames(edit pointer: Pointer, edit hand: Hand, frames: Int) {
+fn play_frames(edit pointer: Pointer, edit hand: Hand, frames: Int, is_pestle_down: Bool = false) {
   for _ in 0..frames {
     pointer.keep_up(hand, 10)
-    hand.follow(pointer.guide, 10, false)
+    hand.follow(pointer.guide, 10, is_pestle_down)
   }
 }
 
@@ -105,4 +105,27 @@ test "whatever the fingers did, the hand leaves once they've all lifted" (touche
   for id in down { pointer.release(id, true) }
   play_frames(edit pointer, edit hand, 100)
   expect not hand.is_underneath() and not hand.is_gripping
+}
+
+// Until the hand is wet, the pestle stays down.
+test "before she begins, a hand at the back of the mortar comes round it to the bowl" {
+  var pointer = Pointer(), hand = Hand()
+  for place in [
+    Vector { x: -200.0, y: -200.0 },
+    Vector { x: 250.0, y: -100.0 },
+    water_bowl + Vector { x: 60.0 },
+  ] {
+    pointer.move(1, place)
+    play_frames(edit pointer, edit hand, 100, is_pestle_down: true)
+  }
+
+  expect not hand.is_dry()
+}
+
+test "before she begins, a finger that slides from the dough to the bowl wets the hand" {
+  var pointer = Pointer(), hand = Hand()
+  pointer.press(1, lump)
+  pointer.move(1, water_bowl)
+  play_frames(edit pointer, edit hand, 100, is_pestle_down: true)
+  expect not hand.is_dry()
 }
