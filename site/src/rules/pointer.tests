@@ -129,3 +129,25 @@ test "before she begins, a finger that slides from the dough to the bowl wets th
   play_frames(edit pointer, edit hand, 100, is_pestle_down: true)
   expect not hand.is_dry()
 }
+
+data Gesture { x: i8, y: i8, is_held: Bool, is_hurried: Bool }
+
+test "wherever it has been, the hand gets to a pointer that's outside the mortar" (
+  gestures: List<Gesture>,
+  is_pestle_down: Bool,
+) {
+  var pointer = Pointer(), hand = Hand(), was_held = false
+  for gesture in gestures {
+    place = Vector { x: F64(gesture.x), y: F64(gesture.y) } * 3.0
+    pointer.move(1, place)
+    if gesture.is_held and not was_held { pointer.press(1, place) }
+    if was_held and not gesture.is_held { pointer.release(1, false) }
+    was_held = gesture.is_held
+
+    frames = if gesture.is_hurried { 5 } else { 150 }
+    play_frames(edit pointer, edit hand, frames, is_pestle_down: is_pestle_down)
+    if not gesture.is_hurried and not is_in_mortar(within_reach(place)) {
+      expect hand.at.distance_to(within_reach(place)) < 1.0
+    }
+  }
+}
