@@ -20,6 +20,9 @@ const lag_ms = 24.0
 // It takes hold once it's this near the place that was pressed.
 const grip_distance = 10.0
 
+// It can't pass behind the mortar, so it heads for this place when it has to go round.
+const way_round = Vector { y: mortar_radius + 60.0 }
+
 const wetting_per_ms = 60
 
 // These are for each unit of distance that the dough is dragged.
@@ -115,7 +118,8 @@ fn Hand.move_toward(edit self, target: Vector, step: Step, is_pestle_down: Bool)
   proved require is_within_reach(target)
   claim if not is_pestle_down { keeps_to_speed(old self, self, step) }
 
-  eased = (target - @at) * share_closed_in(step)
+  goal = if is_pestle_down and is_across_mortar(@at, target) { way_round } else { target }
+  eased = (goal - @at) * share_closed_in(step)
   var next = shifted(@at, eased, F64(top_speed(@cling) * step) / 1000.0)
 
   // A hand that comes too early slides round the rim until the pestle has lifted.
@@ -125,6 +129,13 @@ fn Hand.move_toward(edit self, target: Vector, step: Step, is_pestle_down: Bool)
   }
 
   @at = next
+}
+
+// Whether `target` is outside the mortar on its other side, with the mortar in the way.
+fn is_across_mortar(place: Vector, target: Vector) -> Bool {
+  if place.x * target.x >= 0.0 or is_in_mortar(target) { return false }
+  at_center_line = place.toward(target, place.x / (place.x - target.x))
+  is_in_mortar(at_center_line)
 }
 
 // Moves `by`, but no further than `longest`, and not out of reach.

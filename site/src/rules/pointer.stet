@@ -50,8 +50,10 @@ pub fn Pointer.release(edit self, id: Int, is_finger: Bool) {
 }
 
 // An aim that's behind the mortar is out of reach, and would leave the hand inside.
+fn leads_into_mortar(aim: Vector) -> Bool { is_in_mortar(within_reach(aim)) }
+
 fn aim_once_lifted(aim: Vector, is_finger: Bool) -> Vector {
-  if is_finger and is_in_mortar(within_reach(aim)) { resting_place } else { aim }
+  if is_finger and leads_into_mortar(aim) { resting_place } else { aim }
 }
 
 // Where the hand is sent once it has finished its fold.
@@ -62,6 +64,14 @@ spec fn Pointer.last_aim(self) -> Vector {
 // Call this before each frame's move.
 pub fn Pointer.keep_up(edit self, hand: Hand, ms: Int) {
   claim identical(@last_aim(), old @last_aim())
+
+  // Once the pointer and the hand are both outside, a press in the mortar is called off, or the
+  // hand would still try to get in to it. The button counts as pressed where it is now.
+  if @contact is :down(_) and @guide.pressed_at is some(press) and leads_into_mortar(press) {
+    if not leads_into_mortar(@guide.aim) and not hand.is_underneath() {
+      @guide.pressed_at = @guide.aim
+    }
+  }
 
   :finishing(next_aim, ms_left) = @contact else return
   is_done = hand.is_gripping and hand.at.distance_to(@guide.aim) < near_enough
