@@ -112,3 +112,26 @@ test "pressing things at random breaks nothing" {
   set_time_limit(120s)
   open_page().run_random_steps(40)
 }
+
+// The page hears no move from a mouse that's flicked out of the window, or a pen that's lifted
+// away.
+test "a pointer that goes straight from the dough to off the picture isn't checked" {
+  tab = open_page()
+  begin_meal(tab)
+  point(tab, middle)
+  wait(500ms)
+  tab.hover("Sound")
+  wait(2s)
+  expect player.gauge(tab, "beat") == "32/min"
+}
+
+test "a pause just before the stroke doesn't get a hand that's beside the mortar checked" {
+  tab = open_page()
+  begin_meal(tab)
+  point(tab, Vector { x: -230.0, y: -40.0 })
+  wait(1800ms)
+  tab.press("escape")
+  tab.press("escape")
+  wait(500ms)
+  expect player.gauge(tab, "beat") == "32/min"
+}
