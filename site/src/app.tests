@@ -2,6 +2,7 @@ import test_tabs { BrowserTab, css, wait }
 
 import ./player { begin_meal, bowl, color, middle, open_page, point }
 import ./rules/vector { Vector }
+import ./rules/yard { resting_place }
 
 with test_tabs
 
@@ -113,8 +114,7 @@ test "pressing things at random breaks nothing" {
   open_page().run_random_steps(40)
 }
 
-// The page hears no move from a mouse that's flicked out of the window, or a pen that's lifted
-// away.
+// The page hears no move from a mouse that's flicked out of the window, or a pen that's lifted.
 test "a pointer that goes straight from the dough to off the picture isn't checked" {
   tab = open_page()
   begin_meal(tab)
@@ -134,4 +134,35 @@ test "a pause just before the stroke doesn't get a hand that's beside the mortar
   tab.press("escape")
   wait(500ms)
   expect player.gauge(tab, "beat") == "32/min"
+}
+
+// This looks for the skin of the middle finger.
+fn is_hand_at(tab: BrowserTab, place: Vector) -> Bool {
+  seen = color(tab, place + Vector { x: -5.0, y: 24.0 })
+  (seen.r, seen.g, seen.b) == (152, 90, 56)
+}
+
+type Loss = off_the_picture | escape | hidden_tab
+
+test "however the pointer is lost, a hand in the mortar leaves, and one outside stays put" {
+  set_time_limit(120s)
+  (place, is_outside) = each((middle, false), (Vector { x: 300.0 }, true))
+  tab = open_page()
+  begin_meal(tab)
+  point(tab, place)
+  wait(500ms)
+  expect is_hand_at(tab, place)
+  match each(Loss.off_the_picture, Loss.escape, Loss.hidden_tab) {
+    :off_the_picture => tab.hover("Sound")
+    :escape => for _ in 0..2 { tab.press("escape") }
+    :hidden_tab => {
+      tab.hide()
+      tab.show()
+      tab.press("escape")
+    }
+  }
+
+  wait(300ms)
+  expect is_hand_at(tab, place) == is_outside
+  expect is_outside or is_hand_at(tab, resting_place)
 }
