@@ -68,7 +68,7 @@ pub fn pause() {
   @screen = :paused
 
   // The pointer may be let go during the pause, and that would never be heard.
-  @player = Pointer()
+  @player.release_all()
 }
 
 pub fn resume() {
@@ -101,7 +101,7 @@ pub fn press(id: Int, place: Vector) { @player.press(id, place) }
 
 pub fn move(id: Int, place: Vector) { @player.move(id, place) }
 
-pub fn release(id: Int, is_finger: Bool) { @player.release(id, is_finger) }
+pub fn release(id: Int, is_gone: Bool) { @player.release(id, is_gone) }
 
 pub fn advance(ms: Int) {
   match @screen {

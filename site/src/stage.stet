@@ -107,6 +107,7 @@ pub view Stage() {
     on.pointermove={session.move(event.id, place_of(event))}
     on.pointerup={session.release(event.id, event.touch)}
     on.pointercancel={session.release(event.id, event.touch)}
+    on.pointerleave={session.release(event.id, true)}
     on.contextmenu.prevent={}
     on.mount={await animate(element)}
   ></canvas>

@@ -29,31 +29,40 @@ pub fn Pointer.move(edit self, id: Int, place: Vector) {
   }
 }
 
-// A finger can't guide the hand once it has lifted, so the hand then leaves the mortar by itself.
-pub fn Pointer.release(edit self, id: Int, is_finger: Bool) {
+// A pointer is gone if it's a finger that has lifted, or if it has left the picture. It can't guide
+// the hand any more, so the hand then leaves the mortar by itself.
+pub fn Pointer.release(edit self, id: Int, is_gone: Bool) {
   spec is_ignored = old @contact is :down(holder) and holder != id
   claim if is_ignored { identical(self, old self) } else { @contact is not :down(_) }
-  claim if is_finger and not is_ignored { not is_in_mortar(within_reach(@last_aim())) }
+  claim if is_gone and not is_ignored { not is_in_mortar(within_reach(@last_aim())) }
 
   match @contact {
     :down(holder) if holder != id => {}
     :down(_) if is_on_dough(@guide.aim) => {
-      @contact = :finishing(aim_once_lifted(@guide.aim, is_finger), follow_through_ms)
+      @contact = :finishing(aim_once_lifted(@guide.aim, is_gone), follow_through_ms)
     }
 
     // A second finger takes over the aim once the first has lifted, and may be the last to go.
     :finishing(next_aim, ms_left) => {
-      @contact = :finishing(aim_once_lifted(next_aim, is_finger), ms_left)
+      @contact = :finishing(aim_once_lifted(next_aim, is_gone), ms_left)
     }
-    :down(_) | :up => @let_go(aim_once_lifted(@guide.aim, is_finger))
+    :down(_) | :up => @let_go(aim_once_lifted(@guide.aim, is_gone))
   }
+}
+
+// Treats every pointer as gone.
+pub fn Pointer.release_all(edit self) {
+  claim @contact is :up and not is_in_mortar(within_reach(@guide.aim))
+  claim is_in_mortar(within_reach(old @guide.aim)) or identical(@guide.aim, old @guide.aim)
+
+  @let_go(aim_once_lifted(@guide.aim, true))
 }
 
 // An aim that's behind the mortar is out of reach, and would leave the hand inside.
 fn leads_into_mortar(aim: Vector) -> Bool { is_in_mortar(within_reach(aim)) }
 
-fn aim_once_lifted(aim: Vector, is_finger: Bool) -> Vector {
-  if is_finger and leads_into_mortar(aim) { resting_place } else { aim }
+fn aim_once_lifted(aim: Vector, is_gone: Bool) -> Vector {
+  if is_gone and leads_into_mortar(aim) { resting_place } else { aim }
 }
 
 // Where the hand is sent once it has finished its fold.
