@@ -122,6 +122,19 @@ test "a best is kept for its own dish, through a worse meal and a reload" {
   expect tab.texts(css(".dish:first-of-type .best")) == ["1%"]
 }
 
+test "a best is kept though the tab is left as soon as the meal ends" {
+  set_time_limit(120s)
+  tab = open_page()
+  play_first_stroke(tab)
+  tab.set_frame_rate(10)
+  wait(58_300ms)
+  expect player.remark(tab) == "The soup is ready. Let's see."
+  tab.hide()
+  wait(1m)
+  tab.reload()
+  expect tab.texts(css(".best")) == ["1%"]
+}
+
 test "a meal doesn't undo the bests that another tab saved while it was being made" {
   tab = open_page()
   play_first_stroke(tab)
