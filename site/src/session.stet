@@ -40,6 +40,12 @@ live saved_bests = storage.slot("bests", Bests {})
 pub live best_scores = @saved_bests.value
 pub var is_new_best = false
 
+// From the moment that the player's meal is over, its score has been counted.
+tested claim if @screen != :title and @meal.stage == :served {
+  score = Score { smoothness: @meal.smoothness(), ms: @meal.elapsed_ms }
+  not @best_scores.is_beaten_by(@meal.recipe, score)
+}
+
 var demo_turner = Demo(demo_speed)
 var player = Pointer()
 
