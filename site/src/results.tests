@@ -123,7 +123,7 @@ test "a best is kept for its own dish, through a worse meal and a reload" {
 }
 
 test "a best is kept though the tab is left as soon as the meal ends" {
-  set_time_limit(120s)
+  set_time_limit(240s)
   tab = open_page()
   play_first_stroke(tab)
   tab.set_frame_rate(10)

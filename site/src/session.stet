@@ -68,7 +68,7 @@ pub fn start(recipe: Recipe) {
   set_out(recipe, :playing)
 }
 
-// A meal that's over can't be paused, or it could be thrown away before its score was kept.
+// A meal that's over can't be paused, or it could be served and scored a second time.
 pub fn pause() {
   if @screen != :playing or @meal.stage == :served { return }
   @screen = :paused
@@ -85,6 +85,10 @@ pub fn resume() {
 pub fn serve() {
   @meal.serve()
   record_score()
+  show_cut()
+}
+
+fn show_cut() {
   @cut_lumps = lumps_on_face(@meal.dough)
   @waited_ms = 0
   @screen = :served
@@ -116,8 +120,10 @@ pub fn advance(ms: Int) {
       cook(ms, @demo_turner.guide)
     }
     :playing => {
+      was_over = @meal.stage == :served
       @player.keep_up(@meal.hand, ms)
       cook(ms, @player.guide)
+      if @meal.stage == :served and not was_over { record_score() }
     }
     :paused | :served => {}
   }
@@ -126,7 +132,7 @@ pub fn advance(ms: Int) {
   @waited_ms += ms
   if @waited_ms < linger_ms { return }
   if @screen == :title { show_title(@meal.recipe) }
-  if @screen == :playing { serve() }
+  if @screen == :playing { show_cut() }
 }
 
 fn cook(ms: Int, guide: Guide) {

@@ -45,7 +45,8 @@ test "someone who goes only by what's drawn can make the fufu smooth" {
   tenths = 64 + (strokes - 4) * 11
   time = "{tenths / 10}.{tenths % 10} s"
   expect tab.texts(css(".figures dd")) == ["100%", "0", time, "{strokes}", "{strokes}", "0"]
-  expect tab.has_text(css(".aside"), "You made {strokes} clean exits without a check.")
+  praise = "Your best yet! You made {strokes} clean exits without a check."
+  expect tab.texts(css(".aside")) == [praise]
   tab.click("Change dish")
   expect tab.texts(css(".best")) == ["100% in {time}"]
 }
