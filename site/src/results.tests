@@ -141,6 +141,7 @@ test "a meal doesn't undo the bests that another tab saved while it was being ma
   theirs = `{"cassava": {"smoothness": 40, "ms": 60000}, "yam": {"smoothness": 100, "ms": 41000}}`
   tab.store(:local, "bests", "\{\"by_dish\": {theirs}}", is_heard: each(true, false))
   serve_now(tab)
+  expect tab.texts(css(".aside")) == ["Your best is 40%."]
   tab.reload()
   expect tab.texts(css(".best")) == ["40%", "100% in 41.0 s"]
 }
