@@ -146,6 +146,18 @@ test "a meal doesn't undo the bests that another tab saved while it was being ma
   expect tab.texts(css(".best")) == ["40%", "100% in 41.0 s"]
 }
 
+test "a best that can't be saved is reported, and still counts until the page is closed" {
+  tab = open_page()
+  tab.set_storage_full(true)
+  play_first_stroke(tab)
+  serve_now(tab)
+  expect tab.has_text(css("body"), "couldn't be saved")
+  tab.click("Dismiss")
+  tab.click("Pound another")
+  serve_now(tab)
+  expect tab.texts(css(".aside")) == ["Your best is 1%."]
+}
+
 test "the demo's meals set no record" {
   set_time_limit(120s)
   tab = open_page()

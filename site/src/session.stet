@@ -95,6 +95,8 @@ fn show_cut() {
 }
 
 fn record_score() {
+  // A tab that was frozen hasn't heard what the others saved.
+  @saved_bests.read_again()
   (recipe, score) = (@meal.recipe, Score { smoothness: @meal.smoothness(), ms: @meal.elapsed_ms })
   @is_new_best = @best_scores.is_beaten_by(recipe, score)
   if @is_new_best { @saved_bests.change(it => it.record(recipe, score)) }
