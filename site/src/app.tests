@@ -38,6 +38,18 @@ test "Escape pauses the stroke, and Escape again goes on with it" {
   expect is_pestle_raised(tab)
 }
 
+test "Escape that's held down pauses or resumes just once" {
+  repeats = each(1, 2)
+  tab = open_page()
+  tab.click("Start turning")
+  for is_paused in [true, false] {
+    tab.key_down("escape")
+    for _ in 0..repeats { tab.key_repeat("escape") }
+    tab.key_up("escape")
+    expect tab.is_visible("Taking a breath") == is_paused
+  }
+}
+
 test "leaving the tab pauses a meal, but not the first screen" {
   tab = open_page()
   tab.hide()
