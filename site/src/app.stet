@@ -10,7 +10,7 @@ import ./title { Title }
 
 view Page() {
   // Escape's default would close the dialog that it has just opened.
-  <main class="light" on.keydown.escape.prevent={session.pause()}>
+  <main class="light" on.keydown.escape.prevent={if not event.repeat { session.pause() }}>
     <Stage/>
     match session.screen {
       :title => <Title/>
@@ -40,7 +40,13 @@ view Page() {
 }
 
 view Pause() {
-  <dialog.Dialog class="pause" aria-label="Paused" on.close={session.resume()}>
+  // The Escape that opened this may still be held down.
+  <dialog.Dialog
+    class="pause"
+    aria-label="Paused"
+    on.keydown.escape={if event.repeat { event.prevent_default() }}
+    on.close={session.resume()}
+  >
     <h2>"Taking a breath"</h2>
     <button class="primary" autofocus on.click={session.resume()}>"Keep turning"</button>
     <button on.click={session.serve()}>"Serve it as it is"</button>
