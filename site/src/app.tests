@@ -121,6 +121,16 @@ test "each screen's main button is in view on a phone, either way up" {
   }
 }
 
+test "nothing spills out of the gauges or a panel on a phone" {
+  tab = open_page()
+  tab.resize(568, 320)
+  expect not tab.overflows_horizontally(css(".panel"))
+  tab.click("Start turning")
+  expect not tab.overflows_horizontally(css(".gauges"))
+  player.serve_now(tab)
+  expect not tab.overflows_horizontally(css(".panel"))
+}
+
 test "pressing things at random breaks nothing" {
   set_time_limit(120s)
   open_page().run_random_steps(40)
