@@ -122,8 +122,11 @@ test "each screen's main button is in view on a phone, either way up" {
 }
 
 test "nothing spills out of the gauges or a panel on a phone" {
+  set_time_limit(120s)
+  (short, long) = each((320, 568), (360, 640), (390, 844))
+  (width, height) = each((short, long), (long, short))
   tab = open_page()
-  tab.resize(568, 320)
+  tab.resize(width, height)
   expect not tab.overflows_horizontally(css(".panel"))
   tab.click("Start turning")
   expect not tab.overflows_horizontally(css(".gauges"))
