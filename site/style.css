@@ -281,6 +281,15 @@ canvas.guiding { cursor: crosshair }
   .gauges dd { font-size: 1.2rem }
 }
 
+@media (aspect-ratio > 3/2) and (width < 700px) {
+  .gauges { gap: 10px; padding: 10px }
+}
+
+@media (orientation: landscape) and (width < 700px) {
+  .panel { padding-inline: 12px }
+  .choices button { padding-inline: 8px }
+}
+
 /* Her remarks teach the same things, so this gives way to the button where there's no room for both. */
 @media (orientation: portrait) and (height < 760px), (height < 460px) {
   .steps + .aside { display: none }
