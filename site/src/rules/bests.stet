@@ -36,6 +36,11 @@ pub fn Bests.record(edit self, recipe: Recipe, score: Score) {
     @by_dish.get(dish) is some(now) and (now == best or (dish == recipe.name and now.beats(best)))
   }
 
+  // No other dish's best changes, and none gains one.
+  claim every dish: Text {
+    dish == recipe.name or @by_dish.get(dish) == (old @by_dish).get(dish)
+  }
+
   // These say it by the figures, in case `beats` is wrong. A best gives way only to a smoother
   // dough, or to a quicker one when both have no lumps, and then it always does.
   claim if old @with_dish(recipe) is some(best) {

@@ -32,6 +32,11 @@ pub spec fn keeps_time(earlier: Pounder, meal: Meal, step: Step) -> Bool {
     and meal.pounder.is_holding == (earlier.is_holding and meal.hand.is_underneath())
 }
 
+// A checked stroke starts again from where she held it, which saves the 130 ms of lifting it there.
+pub spec fn starts_a_beat(pounder: Pounder) -> Bool {
+  pounder.ms_to_fall() == pounder.beat - if pounder.is_holding { 130 } else { 0 }
+}
+
 pub spec fn stage_once_begun(meal: Meal) -> Stage {
   is_smooth = every lump in meal.dough.lumps { lump.size == 0 }
   if is_smooth or meal.elapsed_ms == 60_000 { :served } else { :pounding }

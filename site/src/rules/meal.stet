@@ -5,9 +5,10 @@ import ./flow { Motion, handful }
 import ./hand { Guide, Hand, keeps_to_speed }
 import ./laws {
   cling_after, is_judged, keeps_time, moved_by_hand, shrinks_only_when_struck, stage_once_begun,
+  starts_a_beat,
 }
 import ./pace { Exit, Pace, exit_with }
-import ./pounder { Pounder, Step, hand_room, longest_step_ms }
+import ./pounder { Pounder, Step, longest_step_ms }
 import ./recipe { Recipe }
 import ./replay { explanations_join, is_explained, is_quiet, quiet_explains_itself }
 import ./vector { Vector }
@@ -53,7 +54,7 @@ pub type Meal {
   pub readonly clear_ms: Int = 0,
 }
   // There's always room under the pestle for a hand that's in the mortar.
-  claim not @hand.is_underneath() or @pounder.height() >= hand_room
+  claim not @hand.is_underneath() or @pounder.height() >= 70
   claim @pounder.beat == @pace.beat()
   claim total_size(@dough.lumps) <= @recipe.lumpiness()
   claim every method { shrinks_only_when_struck(old self, self) }
@@ -136,7 +137,10 @@ fn Meal.step(edit self, step: Step, guide: Guide) -> List<Event> {
     @pounder.is_holding and @tally.strokes == old @tally.strokes
   }
 
-  claim if is_due and not @hand.is_underneath() { @tally.strokes == old @tally.strokes + 1 }
+  claim if is_due and not @hand.is_underneath() {
+    not @pounder.is_holding and @tally.strokes == old @tally.strokes + 1
+  }
+
   claim if not is_due {
     @tally.strokes == old @tally.strokes and identical(@pace, old @pace)
   }
@@ -160,6 +164,9 @@ fn Meal.step(edit self, step: Step, guide: Guide) -> List<Event> {
 
   // Until it's due, a stroke keeps time. She holds a checked one just until the hand is out.
   claim if old @stage == :pounding and not is_due { keeps_time(old @pounder, self, step) }
+
+  // The next stroke then has its whole beat.
+  claim if is_due { starts_a_beat(@pounder) }
 
   // A hand that's in the mortar, or free to enter it, goes no faster than its cling allows.
   claim if old @hand.is_underneath() or not old @pounder.is_down() {
@@ -283,12 +290,13 @@ fn Meal.swing(edit self, step: Step) -> List<Event> {
     identical(@dough, old @dough)
   }
 
+  claim if lands { not @pounder.is_holding }
   claim if is_checked {
     @pounder.is_holding and @pace.rhythm == 0 and @pounder.beat >= old @pounder.beat
   }
 
   claim if lands or is_checked {
-    is_judged(old @pace, self, old @has_folded)
+    is_judged(old @pace, self, old @has_folded) and starts_a_beat(@pounder)
   } else {
     identical(@pace, old @pace) and keeps_time(old @pounder, self, step)
   }

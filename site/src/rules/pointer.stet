@@ -74,6 +74,11 @@ spec fn Pointer.last_aim(self) -> Vector {
 pub fn Pointer.keep_up(edit self, hand: Hand, ms: Int) {
   claim identical(@last_aim(), old @last_aim())
 
+  // The time for finishing a fold runs down, and then the hand opens.
+  claim if old @contact is :finishing(_, had_ms) {
+    @contact is :up or (@contact is :finishing(_, has_ms) and had_ms > 0 and has_ms == had_ms - ms)
+  }
+
   // Once the pointer and the hand are both outside, a press in the mortar is called off, or the
   // hand would still try to get in to it. The button counts as pressed where it is now.
   if @contact is :down(_) and @guide.pressed_at is some(press) and leads_into_mortar(press) {
