@@ -1,7 +1,7 @@
-import test_tabs { BrowserTab, css, wait }
+import test_tabs { BrowserTab, TestColor, css, wait }
 
 import ./player { begin_meal, bowl, color, middle, open_page, point }
-import ./rules/vector { Vector }
+import ./rules/vector { Vector, polar }
 import ./rules/yard { resting_place }
 
 with test_tabs
@@ -190,4 +190,23 @@ test "however the pointer is lost, a hand in the mortar leaves, and one outside 
   wait(300ms)
   expect is_hand_at(tab, place) == is_outside
   expect is_outside or is_hand_at(tab, resting_place)
+}
+
+fn colors_round_pestle(tab: BrowserTab) -> List<TestColor> {
+  List.filled_by(24, i => color(tab, polar(F64(i) * 0.262, 66.0)))
+}
+
+// The pestle stays down until the hand is wet, so the hand stops just outside the rim.
+test "the drawn arm, which leans, is clear of the pestle wherever the hand is on the rim" {
+  set_time_limit(120s)
+  tab = open_page()
+  tab.click("Start turning")
+  wait(100ms)
+  untouched = colors_round_pestle(tab)
+  for i in 0..=8 {
+    place = polar(-0.84 + F64(i) * 0.6025, 201.0)
+    point(tab, place)
+    wait(500ms)
+    expect is_hand_at(tab, place) and colors_round_pestle(tab) == untouched
+  }
 }

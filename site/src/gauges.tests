@@ -31,6 +31,15 @@ test "the clock waits for a wet hand, and stops during a pause" {
   expect gauge(tab, "time") == "57 s"
 }
 
+test "a frame that comes late takes only a tenth of a second from the meal" {
+  tab = open_page()
+  begin_meal(tab)
+  wait(400ms)
+  tab.set_frame_rate(2)
+  wait(20s)
+  expect gauge(tab, "time") == "56 s"
+}
+
 test "a lump that's dragged to the middle is drawn there, and is smaller only after the stroke" {
   tab = open_page()
   begin_meal(tab)

@@ -25,6 +25,10 @@ test "the bowl wets the hand, and folding dries it" {
   expect hand.wetness == 8300 and hand.cling == 1600
 }
 
+test "a hand is dry when it's less than a quarter wet" {
+  expect Hand { wetness: 2499 }.is_dry() and not Hand { wetness: 2500 }.is_dry()
+}
+
 test "a greedy fold slows the retreat, and so does a dry hand" {
   expect retreat_ms(0.0, full) == 80
   expect retreat_ms(100.0, full) == 160
