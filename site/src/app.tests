@@ -6,6 +6,8 @@ import ./rules/yard { resting_place }
 
 with test_tabs
 
+const skin = TestColor { r: 152, g: 90, b: 56, a: 255 }
+
 fn is_pestle_raised(tab: BrowserTab) -> Bool { tab.color_at(css("#scene"), 312.0, 410.0).a == 255 }
 
 fn is_hand_in_bowl(tab: BrowserTab) -> Bool {
@@ -109,6 +111,19 @@ test "the pointer still finds the bowl after the window has changed shape" {
   expect player.gauge(tab, "water") == "Wet"
 }
 
+test "the hand is drawn at the pointer in a window with more dots than a canvas has" {
+  set_time_limit(120s)
+  (width, height, x, y) = each((5000, 460, 2604.0, 395.0), (325, 5070, 267.0, 2735.0))
+  tab = open_page()
+  tab.click("Start turning")
+  tab.resize(width, height, pixel_ratio: 2.0)
+  wait(100ms)
+  tab.point_at(css("#scene"), x, y)
+  wait(300ms)
+  expect player.gauge(tab, "water") == "Wet"
+  expect tab.color_at(css("#scene"), x - 3.0, y + 8.0) == skin
+}
+
 test "each screen's main button is in view on a phone, either way up" {
   (width, height) = each((375, 667), (844, 390))
   tab = open_page()
@@ -163,8 +178,7 @@ test "a pause just before the stroke doesn't get a hand that's beside the mortar
 
 // This looks for the skin of the middle finger.
 fn is_hand_at(tab: BrowserTab, place: Vector) -> Bool {
-  seen = color(tab, place + Vector { x: -5.0, y: 24.0 })
-  (seen.r, seen.g, seen.b) == (152, 90, 56)
+  color(tab, place + Vector { x: -5.0, y: 24.0 }) == skin
 }
 
 type Loss = off_the_picture | escape | hidden_tab
