@@ -15,6 +15,9 @@ const longest_frame_ms = 100
 // In a narrow window, the gauges are a strip along the top.
 const gauges_height = 70.0
 
+// Not every browser can make a canvas with more dots than this along a side.
+const longest_canvas = 8192
+
 data Viewport { width: F64, height: F64, pixel_ratio: F64 }
 
 var viewport = measure()
@@ -46,12 +49,13 @@ fn place_of(event: PointerEvent) -> Vector { @view_from.to_yard(Vector { x: even
 
 fn measure() -> Viewport {
   (width, height) = Window.size()
+  finest_ratio = F64(longest_canvas) / F64(max(width, height))
 
   // More than two dots to a pixel costs a phone frames, and can hardly be seen.
   Viewport {
     width: F64(width),
     height: F64(height),
-    pixel_ratio: min(window.device_pixel_ratio, 2.0),
+    pixel_ratio: min(window.device_pixel_ratio, min(finest_ratio, 2.0)),
   }
 }
 
@@ -85,8 +89,8 @@ fn animate(canvas: HTMLCanvasElement) {
 }
 
 pub view Stage() {
-  live width = (@viewport.width * @viewport.pixel_ratio).to_int_clamped(1, 8192)
-  live height = (@viewport.height * @viewport.pixel_ratio).to_int_clamped(1, 8192)
+  live width = (@viewport.width * @viewport.pixel_ratio).to_int_clamped(1, longest_canvas)
+  live height = (@viewport.height * @viewport.pixel_ratio).to_int_clamped(1, longest_canvas)
 
   // A new key replaces the backdrop, which is then painted afresh.
   <canvas
