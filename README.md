@@ -19,11 +19,26 @@ It's written in Stet, whose pages are experimental, and it has been tried only i
     stet prove
     stet release        # writes the site to site/dist
 
+## Questions for the owner
+
+- **Should slipping out over the far rim count?** The hand can't reach behind the mortar, so a mouse
+  that leaves that way leaves the hand on the dough, and she checks. It could go to the nearer side
+  instead, but would then cross the mortar whenever the mouse passed behind it.
+- **Should a clean exit need a real fold?** A click on the dough's edge, with no drag, earns one. So
+  four clicks bring her quickest beat and hardest blow at no risk. It could need a shortest drag.
+- **Should it be playable by keyboard?** The brief names only the pointer. The menus work by keyboard,
+  but the hand doesn't. The arrow keys could steer it, with Space to grip.
+
 ## Where the brief was silent
 
 - A hand anywhere inside the mortar counts as underneath. It can't reach behind the mortar, so its
   arm is never under the pestle while the hand is outside.
-- While the pestle is down in the dough, a hand that comes early waits at the rim, at no cost.
+- While the pestle is down in the dough, a hand that comes early waits at the rim, at no cost. If
+  it's bound for the other side, it goes round the front.
+- After a press, the hand goes to that place before it takes hold. A press in the mortar is called
+  off once the pointer and the hand are both outside.
+- If the pointer leaves the picture, or the game is paused, a hand that's aimed into the mortar is
+  sent out, as when a finger lifts. Any other keeps its aim.
 - She holds a checked stroke until the hand is out, and the clock keeps running.
 - An exit is *clean* if the hand gripped the dough and was out 200 ms before the stroke landed,
   *close* if it had less to spare, and *late* if she had to check. Sitting out a stroke, say to wet
@@ -42,25 +57,25 @@ does, unless the code panics.
 
 | Rule | Proved | Only tested |
 |-|-|-|
-| She always checks the stroke if the hand is underneath | A stroke that comes due is held if the hand is in the mortar, and lands if it isn't. She holds it just until the hand is out. While the hand is in the mortar, the pestle is at least a hand's height up. Once it's out, an arm that runs straight from it toward the turner is clear of the pestle too | How long the stroke after a check takes |
+| She always checks the stroke if the hand is underneath | A stroke that comes due is held if the hand is in the mortar, and lands if it isn't. She holds it just until the hand is out. While the hand is in the mortar, the pestle is at least a hand's height up. Once it's out, an arm that runs straight from it toward the turner is clear of the pestle too | That the arm as it's drawn, which leans a little, is clear too |
 | A check costs the rhythm | It sets the rhythm to 0, so her next blow is her gentlest, and it never quickens the beat | That the music drops out |
-| She sets her pace from the last few exits | Each exit is judged as above, and nothing else changes her pace. She remembers just the last four, and her beat is the sum that's given above. A clean exit never slows it, and a stroke never comes sooner than it promised to | The counts of clean exits and of the best run |
-| Lumps move with the dough | A gripping hand folds the dough by just its own movement. A fold or a blow puts every lump where the dough's flow carries it, and with neither, no lump moves. Over any stretch of time, the lumps end up where the flows that the page is told of would take them | The shape of that flow, when a press takes hold, that the creases and the edge follow the flow, and that no lump leaves the dough |
+| She sets her pace from the last few exits | Each exit is judged as above, and nothing else changes her pace. She remembers just the last four, and her beat is the sum that's given above. A clean exit never slows it. Each stroke comes due a whole beat after the last one landed, or 130 ms less than that after she resumes | The counts of clean exits and of the best run |
+| Lumps move with the dough | The hand grips only once it has been to the place that was pressed, or as near as it can reach. A gripping hand folds the dough by just its own movement. A fold or a blow puts every lump where the dough's flow carries it, and with neither, no lump moves. Over any stretch of time, the lumps end up where the flows that the page is told of would take them | The shape of that flow, that a press does take hold, that the creases and the edge follow the flow, and that no lump leaves the dough |
 | Lumps shrink only when struck | No lump is added or grows, and none shrinks unless a stroke lands. A stroke takes 2 plus the rhythm, and at most 6, off just the lumps under the pestle | How far the pestle reaches |
 | A greedy fold slows the retreat | A fold adds to the cling by its length, the hand's dryness and the lumps in the handful, and only leaving the mortar takes any off. In a step that drags a unit or more, one more lump, one more unit or a hand that's a tenth drier adds more, until the hand is full. A hand in the mortar goes no faster than its top speed, but for rounding. More cling never raises that speed, or takes it below a crawl | How much each of those clings, how wide a handful is, how the hand dries, how much the cling slows it, and that it does reach its top speed and get out. The speed of a hand that slides round the rim, which may gain half a unit in a step |
 | A meal lasts a minute | The clock starts once the hand is wet, and runs through a check. The meal ends by itself just when the minute is up or the last lump goes, and time then changes nothing. It's 100% smooth just when no lump is left | The other percentages, the pause, and serving early |
 | The cut shows the remaining lumps | The cut's list has each lump that isn't gone, at its size, and no others. Each frame of the cut asks for each lump in the list that it's given to be drawn once, at that size and place. In the mortar, as many are drawn as are left, and each is one of the dough's | That the page gives it the list for the meal that was made, how large a lump's picture is, and that the lumps are apart and on the cut face |
-| The hand leaves when a finger lifts | Unless another finger holds it, the hand is aimed at a place outside the mortar once its fold is done | That the fold does end, and the hand gets there |
-| A best is kept | A score replaces its dish's best just when it's smoother, or quicker with both at 100%. No best is lost, and no other changes | Which score the page records, saving it, and another tab's bests |
+| The hand leaves when a finger lifts | Unless another finger holds it, the hand is aimed at a place outside the mortar once its fold is done. The time for that fold runs down with each frame, and the hand then opens | That the hand gets there, or to any other place outside that it's aimed at. That the page does the same at a pause, and when the pointer leaves the picture |
+| A best is kept | A score replaces its dish's best just when it's smoother, or quicker with both at 100%. No best is lost, and no other changes | Which score the page records, saving it as soon as the meal ends, and another tab's bests |
 
 Two things are checked as it runs: that the cut is given no lump that's gone, and that the hand's
 easing never carries it past the pointer.
 
 The proofs stop at the page's edge. None covers how the pointer and the clock reach the meal, what a
 view shows, or the pixels. Page tests read back the gauges, the results and the canvas, one measures
-each lump on the cut face, and one plays a whole meal going only by what's drawn. Nothing checks the
-drawn arm, which leans a little. The tests run the code that makes the sounds, but nobody has listened
-to them. The difficulty was tuned against a scripted player, and not people.
+each lump on the cut face, and one plays a whole meal going only by what's drawn. They use a mouse and
+fingers, but no pen. The tests run the code that makes the sounds, but nobody has listened to them.
+The difficulty was tuned against a scripted player, and not people.
 
 ## The code
 
