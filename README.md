@@ -19,30 +19,30 @@ It's written in Stet, whose pages are experimental, and it has been tried only i
     stet prove
     stet release        # writes the site to site/dist
 
-## Questions for the owner
-
-- **Should slipping out over the far rim count?** The hand can't reach behind the mortar, so a mouse
-  that leaves that way leaves the hand on the dough, and she checks. It could go to the nearer side
-  instead, but would then cross the mortar whenever the mouse passed behind it.
-- **Should a clean exit need a real fold?** A click on the dough's edge, with no drag, earns one. So
-  four clicks bring her quickest beat and hardest blow at no risk. It could need a shortest drag.
-- **Should it be playable by keyboard?** The brief names only the pointer. The menus work by keyboard,
-  but the hand doesn't. The arrow keys could steer it, with Space to grip.
-
 ## Where the brief was silent
 
 - A hand anywhere inside the mortar counts as underneath. It can't reach behind the mortar, so its
   arm is never under the pestle while the hand is outside.
-- While the pestle is down in the dough, a hand that comes early waits at the rim, at no cost. If
-  it's bound for the other side, it goes round the front.
+- Whenever the pointer is outside the mortar, in any direction, the hand leaves. If the pointer is
+  behind the mortar, the hand leaves by the side that the pointer is on, or by the right if it's dead
+  center. That exit is slowed by cling, and judged like any other. If the press is still held, the
+  hand first drags as far as it can reach. It then opens, and drags no dough on its way out.
+- A hand that's outside stays outside while the pointer does. While the pointer is behind the mortar,
+  the hand waits on the side where it is. To get to the other side, it goes round the front. The one
+  exception is a quick flick that has ended before the hand arrives, whose fold is still carried out.
+- While the pestle is down in the dough, a hand that comes early waits at the rim, at no cost.
 - After a press, the hand goes to that place before it takes hold. A press in the mortar is called
   off once the pointer and the hand are both outside.
 - If the pointer leaves the picture, or the game is paused, a hand that's aimed into the mortar is
   sent out, as when a finger lifts. Any other keeps its aim.
 - She holds a checked stroke until the hand is out, and the clock keeps running.
-- An exit is *clean* if the hand gripped the dough and was out 200 ms before the stroke landed,
-  *close* if it had less to spare, and *late* if she had to check. Sitting out a stroke, say to wet
-  the hand, is no exit, and changes nothing.
+- An exit is *clean* if the hand made a real fold and was out 200 ms before the stroke landed, and
+  *close* if it had less to spare. It's *late* if she had to check, however little the hand dragged.
+- A real fold is 30 units or more, along the gripping hand's path, since the last stroke landed or
+  she resumed. Several drags add up. (The mortar is 400 units across.) A shorter drag still moves the
+  dough, clings and dries the hand, but a hand that's then out in time has sat the stroke out.
+- Sitting out a stroke, say to wet the hand, is no exit. The stroke lands, and her beat, the rhythm
+  and the count of clean exits stay as they were.
 - Her beat is 1.9 s, less 0.2 s for each clean exit among the last four, plus 0.3 s for each late one,
   and at most 2.3 s.
 - The rhythm is the number of clean exits since the last check. A blow takes 2 off the size of each
