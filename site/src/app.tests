@@ -181,6 +181,18 @@ fn is_hand_at(tab: BrowserTab, place: Vector) -> Bool {
   color(tab, place + Vector { x: -5.0, y: 24.0 }) == skin
 }
 
+test "a mouse that carries on over the far rim makes a clean exit, by the side that it's on" {
+  (pointer, side) = each((Vector { y: -330.0 }, 1.0), (Vector { x: -120.0, y: -260.0 }, -1.0))
+  tab = open_page()
+  begin_meal(tab)
+  wait(400ms)
+  player.fold_from(tab, Vector { y: 100.0 })
+  point(tab, pointer)
+  wait(1100ms)
+  expect player.gauge(tab, "beat") == "35/min"
+  expect is_hand_at(tab, Vector { x: side * 230.0 })
+}
+
 type Loss = off_the_picture | escape | hidden_tab
 
 test "however the pointer is lost, a hand in the mortar leaves, and one outside stays put" {

@@ -1,0 +1,42 @@
+// A meal that's played with a pointer, as the page plays it, but with nothing drawn.
+import ./meal { Meal }
+import ./pointer { Pointer }
+import ./vector { Vector }
+import ./yard { water_bowl }
+
+pub const middle = Vector {}
+
+pub data Game { meal: Meal, pointer: Pointer = Pointer() }
+
+// A cassava meal whose first stroke has just started, with the hand still in the water.
+pub fn begun() -> Game {
+  var game = Game { meal: Meal(:cassava, 1) }
+  game.move(water_bowl)
+  while game.meal.stage == :waiting { game.play(1) }
+  game
+}
+
+// Lets the time pass, in frames of 16 ms at most.
+pub fn Game.play(edit self, ms: Int) {
+  for start in 0..ms by 16 {
+    frame_ms = min(ms - start, 16)
+    @pointer.keep_up(@meal.hand, frame_ms)
+    _ = @meal.advance(frame_ms, @pointer.guide)
+  }
+}
+
+pub fn Game.finish_stroke(edit self) { @play(@meal.pounder.ms_to_fall()) }
+
+pub fn Game.move(edit self, place: Vector) { @pointer.move(1, place) }
+
+pub fn Game.press(edit self, place: Vector) { @pointer.press(1, place) }
+
+pub fn Game.release(edit self, is_finger: Bool = false) { @pointer.release(1, is_finger) }
+
+// Presses, moves at once, and lets go after `ms`.
+pub fn Game.drag(edit self, from: Vector, to: Vector, ms: Int) {
+  @press(from)
+  @move(to)
+  @play(ms)
+  @release()
+}

@@ -1,0 +1,79 @@
+// Leaving the mortar, from the pointer's events to her verdict.
+import ./game { Game, begun, middle }
+import ./vector { Vector }
+
+const front = Vector { y: 100.0 }
+const far_behind = Vector { y: -330.0 }
+
+fn after_a_fold() -> Game {
+  var game = begun()
+  game.play(400)
+  game.drag(front, middle, 500)
+  game
+}
+
+// Plays until the hand is out, and returns where it crossed the rim.
+fn way_out(edit game: Game) -> Vector {
+  while game.meal.hand.is_underneath() and not game.meal.pounder.is_holding { game.play(1) }
+  expect not game.meal.hand.is_underneath()
+  game.meal.hand.at
+}
+
+test "with the pointer behind the mortar, the hand makes a clean exit by the pointer's side" {
+  (pointer, side) = each(
+    (far_behind, 1.0),
+    (Vector { x: -120.0, y: -260.0 }, -1.0),
+    (Vector { x: -1.0, y: -201.0 }, -1.0),
+  )
+
+  var game = after_a_fold()
+  game.move(pointer)
+  expect way_out(edit game).x * side > 130.0
+  game.finish_stroke()
+  expect game.meal.tally.strokes == 1 and game.meal.pace.recent == [:clean]
+  expect game.meal.pace.strokes_a_minute() == 35
+}
+
+test "a pointer that stops short of the far rim leaves the hand in, and she checks" {
+  var game = after_a_fold()
+  game.move(Vector { y: -190.0 })
+  game.finish_stroke()
+  expect game.meal.tally.checks == 1 and game.meal.pace.strokes_a_minute() == 27
+}
+
+test "a press that's held over the far rim drags to the end of the hand's reach, and no more" {
+  var game = begun()
+  game.play(200)
+  game.press(front)
+  game.play(each(0, 400))
+  game.move(far_behind)
+  while not game.meal.hand.is_gripping { game.play(1) }
+  for _ in 0..600 {
+    if game.meal.hand.is_gripping { game.play(1) }
+  }
+
+  expect not game.meal.hand.is_gripping
+  expect game.meal.hand.at.distance_to(Vector { y: -150.0 }) < 2.0
+
+  // It stays open, wherever outside the pointer goes next.
+  dough = copy game.meal.dough
+  game.move(each(far_behind, Vector { x: -100.0, y: -220.0 }, Vector { y: 260.0 }))
+  game.play(game.meal.pounder.ms_to_fall() - 1)
+  expect game.meal.dough == dough
+  game.finish_stroke()
+  expect game.meal.pace.recent == [:clean]
+}
+
+test "a flick that's over within a frame is carried out, and the hand then leaves" {
+  var game = begun()
+  game.move(each(Vector { y: 260.0 }, Vector { x: -260.0, y: -100.0 }))
+  game.play(700)
+  dough = copy game.meal.dough
+  game.drag(Vector { x: 100.0 }, middle, 0)
+  game.move(far_behind)
+  while game.pointer.guide.pressed_at is not none { game.play(10) }
+  expect game.meal.dough != dough and game.meal.hand.at.length() < 30.0
+  expect way_out(edit game).x > 130.0
+  game.finish_stroke()
+  expect game.meal.pace.recent == [:clean]
+}
