@@ -6,7 +6,7 @@ import ./yard { water_bowl }
 
 pub const middle = Vector {}
 
-pub data Game { meal: Meal, pointer: Pointer = Pointer() }
+pub data Game { meal: Meal, pointer: Pointer = Pointer(), is_button_down: Bool = false }
 
 // A cassava meal whose first stroke has just started, with the hand still in the water.
 pub fn begun() -> Game {
@@ -29,9 +29,15 @@ pub fn Game.finish_stroke(edit self) { @play(@meal.pounder.ms_to_fall()) }
 
 pub fn Game.move(edit self, place: Vector) { @pointer.move(1, place) }
 
-pub fn Game.press(edit self, place: Vector) { @pointer.press(1, place) }
+pub fn Game.press(edit self, place: Vector) {
+  @is_button_down = true
+  @pointer.press(1, place)
+}
 
-pub fn Game.release(edit self, is_finger: Bool = false) { @pointer.release(1, is_finger) }
+pub fn Game.release(edit self, is_finger: Bool = false) {
+  @is_button_down = false
+  @pointer.release(1, is_finger)
+}
 
 // Presses, moves at once, and lets go after `ms`.
 pub fn Game.drag(edit self, from: Vector, to: Vector, ms: Int) {

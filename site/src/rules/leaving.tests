@@ -1,6 +1,9 @@
 // Leaving the mortar, from the pointer's events to her verdict.
+import math { tau }
+
 import ./game { Game, begun, middle }
-import ./vector { Vector }
+import ./vector { Vector, polar }
+import ./yard { is_in_mortar }
 
 const front = Vector { y: 100.0 }
 const far_behind = Vector { y: -330.0 }
@@ -41,6 +44,13 @@ test "a pointer that stops short of the far rim leaves the hand in, and she chec
   expect game.meal.tally.checks == 1 and game.meal.pace.strokes_a_minute() == 27
 }
 
+test "a pointer that's exactly on the rim is outside, so the hand leaves" {
+  var game = after_a_fold()
+  game.move(each(Vector { x: 200.0 }, Vector { y: 200.0 }, Vector { x: -160.0, y: -120.0 }))
+  game.finish_stroke()
+  expect game.meal.pace.recent == [:clean]
+}
+
 test "a press that's held over the far rim drags to the end of the hand's reach, and no more" {
   var game = begun()
   game.play(200)
@@ -76,4 +86,39 @@ test "a flick that's over within a frame is carried out, and the hand then leave
   expect way_out(edit game).x > 130.0
   game.finish_stroke()
   expect game.meal.pace.recent == [:clean]
+}
+
+data Gesture { x: i8, y: i8, is_held: Bool, ms: u8 }
+type Gestures = List<Gesture> where it.size <= 20
+
+fn perform(edit game: Game, gesture: Gesture) {
+  place = Vector { x: F64(gesture.x), y: F64(gesture.y) } * 3.0
+  game.move(place)
+  if gesture.is_held and not game.is_button_down { game.press(place) }
+  if not gesture.is_held and game.is_button_down { game.release() }
+}
+
+// The pointer ends in any direction, from the rim itself outward. A hand that's full of dough takes
+// 1.2 s to cross the mortar, which it may do once for a press and once to leave.
+test "whatever went before, a pointer outside the mortar brings the hand out for good" (
+  gestures: Gestures,
+  direction: u8,
+  beyond_rim: u8,
+) {
+  var game = begun()
+  game.play(200)
+  game.drag(front, middle, 300)
+  for gesture in gestures {
+    perform(edit game, gesture)
+    game.play(gesture.ms)
+  }
+
+  pointer = polar(F64(direction) * tau / 256.0, 200.0 + F64(beyond_rim))
+  if is_in_mortar(pointer) { return }
+  game.move(pointer)
+  game.play(2700)
+  for _ in 0..130 {
+    expect not game.meal.hand.is_underneath() and not game.meal.pounder.is_holding
+    game.play(16)
+  }
 }
