@@ -2,8 +2,8 @@
 import ./pounder { Step }
 import ./vector { Vector, rounding }
 import ./yard {
-  is_in_mortar, is_in_water, is_on_dough, is_within_reach, mortar_radius, resting_place,
-  within_reach,
+  far_reach, is_behind_mortar, is_in_mortar, is_in_water, is_on_dough, is_within_reach,
+  mortar_radius, resting_place, within_reach,
 }
 
 // Wetness and cling are measured in ten-thousandths.
@@ -17,11 +17,17 @@ const halving_cling = 1500
 // The hand closes most of the gap to the pointer in this time, which smooths a jerky mouse.
 const lag_ms = 24.0
 
+// Easing alone would never quite get it there, so it closes a gap this small at once.
+const last_gap = 0.5
+
 // It takes hold once it's this near the place that was pressed.
 const grip_distance = 10.0
 
 // It can't pass behind the mortar, so it heads for this place when it has to go round.
 const way_round = Vector { y: mortar_radius + 60.0 }
+
+// While the pointer is behind the mortar, the hand keeps this far from the middle.
+const standoff = mortar_radius + 30.0
 
 const wetting_per_ms = 60
 
@@ -34,6 +40,13 @@ const cling_per_lump = 3.0
 // What the player asks of the hand. `pressed_at` is where the pointer went down, while it's down.
 pub data Guide { aim: Vector = resting_place, pressed_at: Vector? = none }
 
+// A press outside the mortar can't lead the hand behind it, or away from a pointer that's there.
+fn Guide.press_to_go_to(self) -> Vector? {
+  press = try @pressed_at
+  if is_in_mortar(press) or is_in_mortar(@aim) { return press }
+  if is_behind_mortar(press) or is_behind_mortar(@aim) { none } else { press }
+}
+
 pub type Hand {
   pub readonly at: Vector = resting_place,
   pub readonly wetness: Level = 0,
@@ -41,6 +54,8 @@ pub type Hand {
   pub readonly is_gripping: Bool = false,
   // The press whose place the hand has already got to.
   reached_press: Vector? = none,
+  // It has given up on a pointer that went behind the mortar, and is open until that comes back in.
+  has_given_up: Bool = false,
 }
   claim is_within_reach(@at)
 
@@ -94,24 +109,41 @@ pub fn Hand.follow(edit self, guide: Guide, step: Step, is_pestle_down: Bool) {
   }
 
   target = @choose_target(guide)
-  @is_gripping = @reached_press is not none and is_on_dough(@at) and @cling < full
+  @is_gripping = @can_drag() and is_on_dough(@at)
   @move_toward(target, step, is_pestle_down)
 
   if not @is_underneath() { @cling = 0 }
   if is_in_water(@at) { @wetness = min(@wetness + wetting_per_ms * step, full) }
 }
 
+fn Hand.can_drag(self) -> Bool {
+  @reached_press is not none and not @has_given_up and @cling < full
+}
+
 // After a press, the hand goes there first, and stays open on the way. Otherwise it would drag
 // whatever dough it was over, and a quick player's drag would miss its lump.
 fn Hand.choose_target(edit self, guide: Guide) -> Vector {
   if @reached_press != guide.pressed_at { @reached_press = none }
-  if guide.pressed_at is some(press) and @reached_press is none {
+  if guide.press_to_go_to() is some(press) and @reached_press is none {
     place = within_reach(press)
     if @at.distance_to(place) > grip_distance { return place }
     @reached_press = press
+    @has_given_up = false
   }
 
-  within_reach(guide.aim)
+  if is_in_mortar(guide.aim) { @has_given_up = false }
+  if is_behind_mortar(guide.aim) {
+    @target_for_aim_behind(guide.aim)
+  } else {
+    within_reach(guide.aim)
+  }
+}
+
+// The hand drags toward the pointer as far as it can reach, and then leaves by the pointer's side.
+fn Hand.target_for_aim_behind(edit self, aim: Vector) -> Vector {
+  if @can_drag() and @is_underneath() and @at.y > far_reach + 1.0 { return within_reach(aim) }
+  @has_given_up = true
+  Vector { x: if aim.x < 0.0 { -standoff } else { standoff }, y: @at.y }
 }
 
 fn Hand.move_toward(edit self, target: Vector, step: Step, is_pestle_down: Bool) {
@@ -119,7 +151,8 @@ fn Hand.move_toward(edit self, target: Vector, step: Step, is_pestle_down: Bool)
   claim if not is_pestle_down { keeps_to_speed(old self, self, step) }
 
   goal = if is_pestle_down and is_across_mortar(@at, target) { way_round } else { target }
-  eased = (goal - @at) * share_closed_in(step)
+  gap = goal - @at
+  eased = if gap.length() < last_gap { gap } else { gap * share_closed_in(step) }
   var next = shifted(@at, eased, F64(top_speed(@cling) * step) / 1000.0)
 
   // A hand that comes too early slides round the rim until the pestle has lifted.

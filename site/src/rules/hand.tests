@@ -87,10 +87,10 @@ test "the hand waits at the rim while the pestle is down" {
   expect hand.is_underneath()
 }
 
-test "the hand can't reach behind the mortar" {
-  var hand = Hand()
+test "the hand can't reach behind the mortar, and doesn't stay in it instead" {
+  var hand = Hand { at: Vector { y: -140.0 } }
   guide_for(edit hand, Guide { aim: Vector { y: -400.0 } }, 1000)
-  expect hand.is_underneath()
+  expect hand.at.y >= -150.0 and not hand.is_underneath()
 }
 
 fn place_in_dough(x: i8, y: i8) -> Vector { Vector { x: F64(x), y: F64(y) } }

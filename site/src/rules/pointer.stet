@@ -34,7 +34,7 @@ pub fn Pointer.move(edit self, id: Int, place: Vector) {
 pub fn Pointer.release(edit self, id: Int, is_gone: Bool) {
   spec is_ignored = old @contact is :down(holder) and holder != id
   claim if is_ignored { identical(self, old self) } else { @contact is not :down(_) }
-  claim if is_gone and not is_ignored { not is_in_mortar(within_reach(@last_aim())) }
+  claim if is_gone and not is_ignored { not is_in_mortar(@last_aim()) }
 
   match @contact {
     :down(holder) if holder != id => {}
@@ -52,17 +52,14 @@ pub fn Pointer.release(edit self, id: Int, is_gone: Bool) {
 
 // Treats every pointer as gone.
 pub fn Pointer.release_all(edit self) {
-  claim @contact is :up and not is_in_mortar(within_reach(@guide.aim))
-  claim is_in_mortar(within_reach(old @guide.aim)) or identical(@guide.aim, old @guide.aim)
+  claim @contact is :up and not is_in_mortar(@guide.aim)
+  claim is_in_mortar(old @guide.aim) or identical(@guide.aim, old @guide.aim)
 
   @let_go(aim_once_lifted(@guide.aim, true))
 }
 
-// An aim that's behind the mortar is out of reach, and would leave the hand inside.
-fn leads_into_mortar(aim: Vector) -> Bool { is_in_mortar(within_reach(aim)) }
-
 fn aim_once_lifted(aim: Vector, is_gone: Bool) -> Vector {
-  if is_gone and leads_into_mortar(aim) { resting_place } else { aim }
+  if is_gone and is_in_mortar(aim) { resting_place } else { aim }
 }
 
 // Where the hand is sent once it has finished its fold.
@@ -95,6 +92,9 @@ pub fn Pointer.keep_up(edit self, hand: Hand, ms: Int) {
     @contact = :finishing(next_aim, ms_left - ms)
   }
 }
+
+// A drag that starts or ends behind the mortar does so at the far end of the hand's reach.
+fn leads_into_mortar(place: Vector) -> Bool { is_in_mortar(within_reach(place)) }
 
 fn Pointer.let_go(edit self, aim: Vector) {
   @guide = Guide { aim }

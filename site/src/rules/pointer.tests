@@ -57,12 +57,15 @@ test "a second finger neither steers the hand nor opens it" {
   expect pointer.guide == Guide { aim: lump, pressed_at: lump }
 }
 
-test "a finger that lifts behind the mortar, where the hand can't follow, still sends it out" {
-  var pointer = Pointer()
+test "a finger that lifts behind the mortar sends the hand out by that side, as a mouse would" {
+  var pointer = Pointer(), hand = Hand()
   pointer.press(1, lump)
-  pointer.move(1, Vector { y: -260.0 })
+  play_frames(edit pointer, edit hand, 30)
+  pointer.move(1, Vector { x: -20.0, y: -260.0 })
   pointer.release(1, true)
-  expect pointer.guide == Guide { aim: resting_place }
+  expect pointer.guide == Guide { aim: Vector { x: -20.0, y: -260.0 } }
+  play_frames(edit pointer, edit hand, 30)
+  expect hand.at.x < -200.0
 }
 
 test "a second finger that outstays the first sends the hand out when it lifts" {

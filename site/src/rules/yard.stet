@@ -31,15 +31,22 @@ pub fn is_in_water(point: Vector) -> Bool {
 
 // The turner can't reach past the dough, or an arm could lie under the pestle with its hand outside
 // the mortar.
+pub const far_reach = -150.0
+
 pub fn within_reach(point: Vector) -> Vector {
   claim is_within_reach(result)
   claim if is_within_reach(point) { result == point }
 
-  Vector { x: kept_between(point.x, -520.0, 520.0), y: kept_between(point.y, -150.0, 430.0) }
+  Vector { x: kept_between(point.x, -520.0, 520.0), y: kept_between(point.y, far_reach, 430.0) }
 }
 
 pub spec fn is_within_reach(point: Vector) -> Bool {
   -520.0 <= point.x <= 520.0 and -150.0 <= point.y <= 430.0
+}
+
+// Whether the point is outside the mortar, though the nearest that the hand could get is inside.
+pub fn is_behind_mortar(point: Vector) -> Bool {
+  not is_in_mortar(point) and is_in_mortar(within_reach(point))
 }
 
 // Unlike `clamp`, this lets no NaN through, which would lose the hand for good.
