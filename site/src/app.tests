@@ -193,6 +193,20 @@ test "a mouse that carries on over the far rim makes a clean exit, by the side t
   expect is_hand_at(tab, Vector { x: side * 230.0 })
 }
 
+test "a mouse that passes behind the mortar as the stroke falls isn't checked" {
+  (left, right) = (Vector { x: -260.0, y: -100.0 }, Vector { x: 260.0, y: -100.0 })
+  tab = open_page()
+  begin_meal(tab)
+  point(tab, left)
+  wait(1450ms)
+  point(tab, Vector { y: -300.0 })
+  wait(300ms)
+  expect is_hand_at(tab, left)
+  point(tab, right)
+  wait(800ms)
+  expect is_hand_at(tab, right) and player.gauge(tab, "beat") == "32/min"
+}
+
 type Loss = off_the_picture | escape | hidden_tab
 
 test "however the pointer is lost, a hand in the mortar leaves, and one outside stays put" {

@@ -88,6 +88,33 @@ test "a flick that's over within a frame is carried out, and the hand then leave
   expect game.meal.pace.recent == [:clean]
 }
 
+const left = Vector { x: -260.0, y: -100.0 }
+const right = Vector { x: 260.0, y: -100.0 }
+
+fn play_outside(edit game: Game, ms: Int) {
+  for _ in 0..ms / 10 {
+    game.play(10)
+    expect not game.meal.hand.is_underneath()
+  }
+}
+
+test "a mouse that passes behind the mortar never brings the hand in, at any moment of the beat" {
+  (from, to) = each((left, right), (right, left))
+  var at_rest = begun()
+  at_rest.move(from)
+  at_rest.finish_stroke()
+  for _ in 0..1900 by 7 {
+    var game = copy at_rest
+    game.move(Vector { y: -300.0 })
+    play_outside(edit game, 300)
+    expect game.meal.hand.at == from
+    game.move(to)
+    play_outside(edit game, 700)
+    expect game.meal.hand.at == to and game.meal.tally.checks == 0
+    at_rest.play(7)
+  }
+}
+
 data Gesture { x: i8, y: i8, is_held: Bool, ms: u8 }
 type Gestures = List<Gesture> where it.size <= 20
 
