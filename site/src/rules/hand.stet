@@ -89,9 +89,16 @@ pub spec fn keeps_to_speed(before: Hand, after: Hand, ms: Step) -> Bool {
   before.at.distance_to(after.at) <= F64(top_speed(before.cling) * ms) / 1000.0 + rounding
 }
 
+// Whether the pointer is outside the mortar, with no press in it that the hand has yet to get to.
+pub spec fn Hand.is_called_out(self, guide: Guide) -> Bool {
+  is_awaited = guide.pressed_at is some(press) and is_in_mortar(press) and @reached_press != press
+  not is_in_mortar(guide.aim) and not is_awaited
+}
+
 // Moves for one step. If the hand is gripping afterward, it took the dough with it.
 pub fn Hand.follow(edit self, guide: Guide, step: Step, is_pestle_down: Bool) {
   claim if is_pestle_down and not old @is_underneath() { not @is_underneath() }
+  claim if old @is_called_out(guide) and not old @is_underneath() { not @is_underneath() }
   claim if not is_pestle_down { keeps_to_speed(old self, self, step) }
   claim if @is_gripping { guide.pressed_at is not none and is_on_dough(old @at) }
   claim if @is_underneath() {

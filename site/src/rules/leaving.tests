@@ -118,8 +118,10 @@ test "a mouse that passes behind the mortar never brings the hand in, at any mom
 data Gesture { x: i8, y: i8, is_held: Bool, ms: u8 }
 type Gestures = List<Gesture> where it.size <= 20
 
+fn Gesture.place(self) -> Vector { Vector { x: F64(@x), y: F64(@y) } * 3.0 }
+
 fn perform(edit game: Game, gesture: Gesture) {
-  place = Vector { x: F64(gesture.x), y: F64(gesture.y) } * 3.0
+  place = gesture.place()
   game.move(place)
   if gesture.is_held and not game.is_button_down { game.press(place) }
   if not gesture.is_held and game.is_button_down { game.release() }
@@ -147,5 +149,27 @@ test "whatever went before, a pointer outside the mortar brings the hand out for
   for _ in 0..130 {
     expect not game.meal.hand.is_underneath() and not game.meal.pounder.is_holding
     game.play(16)
+  }
+}
+
+// A fold may be owed for a moment after the button goes down or up in the mortar.
+test "a hand that's outside stays out while the pointer does, and on its side if that's behind" (
+  gestures: Gestures,
+) {
+  var game = begun(), owed_ms = 0
+  for gesture in gestures {
+    place = gesture.place()
+    if is_in_mortar(place) and gesture.is_held != game.is_button_down { owed_ms = 500 }
+    perform(edit game, gesture)
+    for _ in 0..gesture.ms / 4 {
+      before = copy game.meal.hand
+      game.play(10)
+      owed_ms -= 10
+      if owed_ms >= 0 or is_in_mortar(place) or before.is_underneath() { continue }
+      expect not game.meal.hand.is_underneath()
+      if place.y < -150.0 and place.x.abs() < 132.0 {
+        expect game.meal.hand.at.x * before.at.x >= 0.0
+      }
+    }
   }
 }

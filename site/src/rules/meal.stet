@@ -173,6 +173,11 @@ fn Meal.step(edit self, step: Step, guide: Guide) -> List<Event> {
     keeps_to_speed(old @hand, @hand, step)
   }
 
+  // A hand that's outside never goes in by itself.
+  claim if old @hand.is_called_out(guide) and not old @hand.is_underneath() {
+    not @hand.is_underneath()
+  }
+
   // Until the hand is out, its cling changes only by a fold.
   claim if @hand.is_underneath() {
     @hand.cling == if @hand.is_gripping { cling_after(old self, @hand.at) } else { old @hand.cling }
@@ -232,6 +237,10 @@ fn Meal.move_hand(edit self, step: Step, guide: Guide) -> List<Event> {
   claim @has_folded == (old @has_folded or @hand.is_gripping)
   claim @clear_ms == if @hand.is_underneath() { 0 } else { old @clear_ms + step }
   claim if not old @pounder.is_down() { keeps_to_speed(old @hand, @hand, step) }
+  claim if old @hand.is_called_out(guide) and not old @hand.is_underneath() {
+    not @hand.is_underneath()
+  }
+
   claim if @hand.is_underneath() {
     @hand.cling == if @hand.is_gripping { cling_after(old self, @hand.at) } else { old @hand.cling }
   }
