@@ -26,7 +26,7 @@ const grip_distance = 10.0
 // It can't pass behind the mortar, so it heads for this place when it has to go round.
 const way_round = Vector { y: mortar_radius + 60.0 }
 
-// While the pointer is behind the mortar, the hand keeps this far from the middle.
+// While the pointer is behind the mortar, the hand keeps at least this far from the middle.
 const standoff = mortar_radius + 30.0
 
 const wetting_per_ms = 60
@@ -99,7 +99,7 @@ pub spec fn Hand.is_called_out(self, guide: Guide) -> Bool {
 pub fn Hand.follow(edit self, guide: Guide, step: Step, is_pestle_down: Bool) {
   claim if is_pestle_down and not old @is_underneath() { not @is_underneath() }
   claim if old @is_called_out(guide) and not old @is_underneath() { not @is_underneath() }
-  claim if not is_pestle_down { keeps_to_speed(old self, self, step) }
+  claim keeps_to_speed(old self, self, step)
   claim if @is_gripping { guide.pressed_at is not none and is_on_dough(old @at) }
   claim if @is_underneath() {
     @cling == old @cling and @wetness == old @wetness
@@ -117,7 +117,8 @@ pub fn Hand.follow(edit self, guide: Guide, step: Step, is_pestle_down: Bool) {
 
   target = @choose_target(guide)
   @is_gripping = @can_drag() and is_on_dough(@at)
-  @move_toward(target, step, is_pestle_down)
+  has_no_business_inside = not (@is_underneath() or is_in_mortar(guide.aim) or is_in_mortar(target))
+  @move_toward(target, step, is_pestle_down or has_no_business_inside)
 
   if not @is_underneath() { @cling = 0 }
   if is_in_water(@at) { @wetness = min(@wetness + wetting_per_ms * step, full) }
@@ -147,24 +148,28 @@ fn Hand.choose_target(edit self, guide: Guide) -> Vector {
 }
 
 // The hand drags toward the pointer as far as it can reach, and then leaves by the pointer's side.
+// Once it's out, it waits on its own side.
 fn Hand.target_for_aim_behind(edit self, aim: Vector) -> Vector {
   if @can_drag() and @is_underneath() and @at.y > far_reach + 1.0 { return within_reach(aim) }
   @has_given_up = true
-  Vector { x: if aim.x < 0.0 { -standoff } else { standoff }, y: @at.y }
+  if @at.length() >= standoff { return @at }
+  side = if @is_underneath() { aim.x } else { @at.x }
+  Vector { x: if side < 0.0 { -standoff } else { standoff }, y: @at.y }
 }
 
-fn Hand.move_toward(edit self, target: Vector, step: Step, is_pestle_down: Bool) {
+fn Hand.move_toward(edit self, target: Vector, step: Step, must_stay_out: Bool) {
   proved require is_within_reach(target)
-  claim if not is_pestle_down { keeps_to_speed(old self, self, step) }
+  claim keeps_to_speed(old self, self, step)
 
-  goal = if is_pestle_down and is_across_mortar(@at, target) { way_round } else { target }
+  goal = if must_stay_out and is_across_mortar(@at, target) { way_round } else { target }
   gap = goal - @at
   eased = if gap.length() < last_gap { gap } else { gap * share_closed_in(step) }
-  var next = shifted(@at, eased, F64(top_speed(@cling) * step) / 1000.0)
+  longest = F64(top_speed(@cling) * step) / 1000.0
+  var next = shifted(@at, eased, longest)
 
-  // A hand that comes too early slides round the rim until the pestle has lifted.
-  if is_pestle_down and is_in_mortar(next) {
-    next = within_reach(next.with_length(mortar_radius + 0.5))
+  // A hand that has to stay out slides round the rim.
+  if must_stay_out and is_in_mortar(next) {
+    next = shifted(@at, within_reach(next.with_length(mortar_radius + 0.5)) - @at, longest)
     if is_in_mortar(next) { return }
   }
 

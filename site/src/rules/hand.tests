@@ -112,14 +112,13 @@ test "however much clings to it, a hand that's sent out gets out" (x: i8, y: i8,
   expect not hand.is_underneath()
 }
 
-// This is the one move that `keeps_to_speed` leaves out. It ends half a unit outside the rim.
-test "a hand that slides round the rim hardly outruns a free one" (moves: List<(i8, i8, Step)>) {
+test "a hand that slides round the rim doesn't outrun a free one" (moves: List<(i8, i8, Step)>) {
   var hand = Hand()
   for (x, y, step) in moves {
     for _ in 0..20 {
       before = hand.at
       hand.follow(Guide { aim: place_in_dough(x, y) * 3.0 }, step, true)
-      expect before.distance_to(hand.at) <= 2.6 * F64(step) + 0.5
+      expect before.distance_to(hand.at) <= 2.6 * F64(step) + rounding
     }
   }
 }

@@ -168,10 +168,8 @@ fn Meal.step(edit self, step: Step, guide: Guide) -> List<Event> {
   // The next stroke then has its whole beat.
   claim if is_due { starts_a_beat(@pounder) }
 
-  // A hand that's in the mortar, or free to enter it, goes no faster than its cling allows.
-  claim if old @hand.is_underneath() or not old @pounder.is_down() {
-    keeps_to_speed(old @hand, @hand, step)
-  }
+  // The hand goes no faster than its cling allows.
+  claim keeps_to_speed(old @hand, @hand, step)
 
   // A hand that's outside never goes in by itself.
   claim if old @hand.is_called_out(guide) and not old @hand.is_underneath() {
@@ -236,7 +234,7 @@ fn Meal.move_hand(edit self, step: Step, guide: Guide) -> List<Event> {
 
   claim @has_folded == (old @has_folded or @hand.is_gripping)
   claim @clear_ms == if @hand.is_underneath() { 0 } else { old @clear_ms + step }
-  claim if not old @pounder.is_down() { keeps_to_speed(old @hand, @hand, step) }
+  claim keeps_to_speed(old @hand, @hand, step)
   claim if old @hand.is_called_out(guide) and not old @hand.is_underneath() {
     not @hand.is_underneath()
   }
