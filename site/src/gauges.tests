@@ -113,6 +113,37 @@ test "four clean exits bring her quickest beat, and dry the hand" {
   expect remark(tab) == "Now we're dancing!"
 }
 
+test "four clicks on the dough's edge leave her as she was" {
+  tab = open_page()
+  begin_meal(tab)
+  for _ in 0..4 {
+    point(tab, Vector { y: 160.0 })
+    wait(500ms)
+    tab.pointer_down()
+    tab.pointer_up()
+    point(tab, outside)
+    wait(1400ms)
+  }
+
+  expect gauge(tab, "beat") == "32/min" and exits(tab).is_empty()
+  expect remark(tab) == "Drag a lump into the ring, then slip out."
+}
+
+test "a drag of 30 units earns a clean exit, and one of 29 doesn't" {
+  (distance, beat) = each((29.0, "32/min"), (30.0, "35/min"))
+  tab = open_page()
+  begin_meal(tab)
+  point(tab, Vector { y: 100.0 })
+  wait(500ms)
+  tab.pointer_down()
+  point(tab, Vector { y: 100.0 - distance })
+  wait(200ms)
+  tab.pointer_up()
+  point(tab, outside)
+  wait(1300ms)
+  expect gauge(tab, "beat") == beat
+}
+
 test "the light on the rim burns down toward the back as the stroke nears" {
   tab = open_page()
   begin_meal(tab)

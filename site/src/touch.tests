@@ -38,7 +38,8 @@ test "a flick folds a lump in, and the hand leaves when the finger lifts" {
 
 test "a touch that the browser takes over doesn't leave the hand in the mortar" {
   tab = begun_with_a_tap()
-  touch(tab, middle)
+  touch(tab, Vector { y: 60.0 })
+  slide(tab, middle)
   wait(300ms)
   tab.cancel_touch()
   wait(1300ms)

@@ -42,7 +42,7 @@ fn place_to_wait(meal: Meal) -> Vector {
 }
 
 fn is_time_to_fold(meal: Meal) -> Bool {
-  meal.stage == :pounding and not meal.has_folded and meal.pounder.elapsed_ms < 400
+  meal.stage == :pounding and not meal.has_folded() and meal.pounder.elapsed_ms < 400
 }
 
 // Where the lump is that has the most to pound within a handful of it.

@@ -18,10 +18,18 @@ pub spec fn shrinks_only_when_struck(before: Meal, after: Meal) -> Bool {
     }
 }
 
+// How far the dough has been dragged in this stroke, once the hand has taken its step.
+pub spec fn dragged_after(meal: Meal, hand: Hand) -> F64 {
+  if hand.is_gripping { meal.dragged + meal.hand.at.distance_to(hand.at) } else { meal.dragged }
+}
+
+// It's 30 units, but for rounding.
+pub spec fn is_real_fold(dragged: F64) -> Bool { dragged >= 30.0 - 1e-6 }
+
 // Whether the pace has gone from `earlier` to what it should be, once a stroke has come due.
-pub spec fn is_judged(earlier: Pace, meal: Meal, has_folded: Bool) -> Bool {
+pub spec fn is_judged(earlier: Pace, meal: Meal, dragged: F64) -> Bool {
   if meal.hand.is_underneath() { return meal.pace.follows(earlier, :late) }
-  if not has_folded { return identical(meal.pace, earlier) }
+  if not is_real_fold(dragged) { return identical(meal.pace, earlier) }
   meal.pace.follows(earlier, if meal.clear_ms >= 200 { :clean } else { :close })
 }
 

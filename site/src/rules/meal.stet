@@ -4,14 +4,14 @@ import ./dough { Dough, Lump, total_size }
 import ./flow { Motion, handful }
 import ./hand { Guide, Hand, keeps_to_speed }
 import ./laws {
-  cling_after, is_judged, keeps_time, moved_by_hand, shrinks_only_when_struck, stage_once_begun,
-  starts_a_beat,
+  cling_after, dragged_after, is_judged, is_real_fold, keeps_time, moved_by_hand,
+  shrinks_only_when_struck, stage_once_begun, starts_a_beat,
 }
 import ./pace { Exit, Pace, exit_with }
 import ./pounder { Pounder, Step, longest_step_ms }
 import ./recipe { Recipe }
 import ./replay { explanations_join, is_explained, is_quiet, quiet_explains_itself }
-import ./vector { Vector }
+import ./vector { Vector, rounding }
 import ./yard { is_in_water, is_under_pestle }
 
 // The fufu is served when the soup is ready, however lumpy it is.
@@ -21,11 +21,14 @@ pub const meal_ms = 60_000
 const gentlest_blow = 2
 pub const full_rhythm = 4
 
+// Her trust is earned by turning the dough, so a stroke needs this much dragging to have an exit.
+const shortest_fold = 30.0
+
 // She waits with the pestle in the dough until the turner's hand is wet.
 pub type Stage = waiting | pounding | served
 
 // What happened in a step, for the page to show and to sound. A stroke has no exit if the hand
-// left the dough alone, and `struck` has the lumps as they were before the blow.
+// sat it out, and `struck` has the lumps as they were before the blow.
 pub type Event =
   | began
   | dipped
@@ -48,9 +51,9 @@ pub type Meal {
   pub readonly stage: Stage = :waiting,
   pub readonly elapsed_ms: Int = 0,
   pub readonly tally: Tally = Tally {},
-  // These two are how the exit is judged: whether the hand has gripped the dough during this
-  // stroke, and how long it has been out of the mortar.
-  pub readonly has_folded: Bool = false,
+  // These two are how the exit is judged: how far the hand has dragged the dough during this
+  // stroke, along its path, and how long it has been out of the mortar.
+  pub readonly dragged: F64 = 0.0,
   pub readonly clear_ms: Int = 0,
 }
   // There's always room under the pestle for a hand that's in the mortar.
@@ -66,6 +69,9 @@ pub fn Meal.new(recipe: Recipe, seed: Int) -> Meal {
 }
 
 pub fn Meal.ms_left(self) -> Int { meal_ms - @elapsed_ms }
+
+// The steps of a drag may add up to a hair less than its length.
+pub fn Meal.has_folded(self) -> Bool { @dragged >= shortest_fold - rounding }
 
 pub fn Meal.blow(self) -> Size {
   claim result == min(2 + @pace.rhythm, 6)
@@ -152,14 +158,21 @@ fn Meal.step(edit self, step: Step, guide: Guide) -> List<Event> {
 
   // Only an exit changes her pace, and each is judged by how long the hand has been out.
   claim @clear_ms == if @hand.is_underneath() { 0 } else { old @clear_ms + step }
-  claim if is_due {
-    is_judged(old @pace, self, old @has_folded or @hand.is_gripping)
+  claim if is_due { is_judged(old @pace, self, dragged_after(old self, @hand)) }
+
+  // Every drag counts toward the next exit, until a stroke lands or she resumes one that she held.
+  spec is_waiting_on_hand = is_due or (old @stage == :pounding and old @pounder.is_holding)
+  claim if is_waiting_on_hand and not @hand.is_underneath() {
+    @dragged == 0.0
+  } else {
+    identical(@dragged, dragged_after(old self, @hand))
   }
 
-  // A fold counts toward the next exit, unless it was made while she held a stroke.
-  claim if old @stage == :pounding {
-    starts_afresh = (is_due or old @pounder.is_holding) and not @hand.is_underneath()
-    @has_folded == ((old @has_folded or @hand.is_gripping) and not starts_afresh)
+  // Nothing is gained without turning the dough.
+  claim if not is_real_fold(dragged_after(old self, @hand)) {
+    @pounder.beat >= old @pounder.beat
+      and @pace.rhythm <= old @pace.rhythm
+      and @tally.clean_exits == old @tally.clean_exits
   }
 
   // Until it's due, a stroke keeps time. She holds a checked one just until the hand is out.
@@ -228,11 +241,11 @@ fn Meal.move_hand(edit self, step: Step, guide: Guide) -> List<Event> {
     ..old self,
     hand: @hand,
     dough: @dough,
-    has_folded: @has_folded,
+    dragged: @dragged,
     clear_ms: @clear_ms,
   })
 
-  claim @has_folded == (old @has_folded or @hand.is_gripping)
+  claim identical(@dragged, dragged_after(old self, @hand))
   claim @clear_ms == if @hand.is_underneath() { 0 } else { old @clear_ms + step }
   claim keeps_to_speed(old @hand, @hand, step)
   claim if old @hand.is_called_out(guide) and not old @hand.is_underneath() {
@@ -261,7 +274,7 @@ fn Meal.move_hand(edit self, step: Step, guide: Guide) -> List<Event> {
     == @dough.lumps.count(lump => lump.size != 0 and lump.at.distance_to(before.at) <= handful)
   @dough.fold(before.at, by)
   @hand.gather(by.length(), lumps_held, @recipe.stickiness)
-  @has_folded = true
+  @dragged += by.length()
   events + [:flowed(:fold(before.at, by))]
 }
 
@@ -303,14 +316,15 @@ fn Meal.swing(edit self, step: Step) -> List<Event> {
   }
 
   claim if lands or is_checked {
-    is_judged(old @pace, self, old @has_folded) and starts_a_beat(@pounder)
+    is_judged(old @pace, self, old @dragged) and starts_a_beat(@pounder)
   } else {
     identical(@pace, old @pace) and keeps_time(old @pounder, self, step)
   }
 
   claim @clear_ms == old @clear_ms
-  claim @has_folded
-    == (old @has_folded and not lands and (@hand.is_underneath() or not old @pounder.is_holding))
+  spec resumes = old @pounder.is_holding and not old @hand.is_underneath()
+  claim if lands or resumes { @dragged == 0.0 } else { identical(@dragged, old @dragged) }
+  claim if not is_real_fold(old @dragged) { @tally.clean_exits == old @tally.clean_exits }
   claim is_explained(old self, self, result)
   claim @elapsed_ms == old @elapsed_ms + step and @stage == stage_once_begun(self)
 
@@ -318,11 +332,11 @@ fn Meal.swing(edit self, step: Step) -> List<Event> {
     :underway => []
     :landed => {
       struck = @dough.remaining().filter(lump => is_under_pestle(lump.at))
-      exit = if @has_folded { some(exit_with(@clear_ms)) } else { none }
+      exit = if @has_folded() { some(exit_with(@clear_ms)) } else { none }
       @dough.strike(@blow())
       @tally.strokes += 1
       if exit is some(judged) { note_exit(judged, edit @pace, edit @pounder, edit @tally) }
-      @has_folded = false
+      @dragged = 0.0
       [:flowed(:blow), :landed(exit, struck)]
     }
     :checked => {
@@ -331,7 +345,7 @@ fn Meal.swing(edit self, step: Step) -> List<Event> {
     }
     :resumed => {
       // Whatever the hand did while she waited earns it no clean exit.
-      @has_folded = false
+      @dragged = 0.0
       [:resumed]
     }
   }

@@ -15,6 +15,8 @@ fn wait_until(edit meal: Meal, ms_to_fall: Int, guide: Guide) {
 
 fn finish_stroke(edit meal: Meal) { wait_until(edit meal, 0, Guide {}) }
 
+const short_fold = Guide { aim: middle, pressed_at: Vector { y: 40.0 } }
+
 fn fold_lump(edit meal: Meal, index: Int) {
   _ = meal.advance(600, Guide { aim: middle, pressed_at: meal.dough.lumps[index].at })
 }
@@ -82,7 +84,7 @@ test "a hand that stays in costs the stroke, the rhythm and the time that she wa
 test "the best run of clean exits doesn't span a check" {
   var meal = begun()
   for is_late in [false, false, true, false] {
-    _ = meal.advance(if is_late { 3000 } else { 400 }, Guide { aim: middle, pressed_at: middle })
+    _ = meal.advance(if is_late { 3000 } else { 400 }, short_fold)
     _ = meal.advance(300, Guide {})
     finish_stroke(edit meal)
   }
@@ -149,7 +151,7 @@ test "her blow grows with four clean exits, and no further" {
   var meal = begun(), blows = List<Int>()
   for _ in 0..7 {
     blows.push(meal.blow())
-    _ = meal.advance(400, Guide { aim: middle, pressed_at: middle })
+    _ = meal.advance(400, short_fold)
     finish_stroke(edit meal)
   }
 
