@@ -150,6 +150,10 @@ fn Hand.choose_target(edit self, guide: Guide) -> Vector {
 // The hand drags toward the pointer as far as it can reach, and then leaves by the pointer's side.
 // Once it's out, it waits on its own side.
 fn Hand.target_for_aim_behind(edit self, aim: Vector) -> Vector {
+  claim identical(self, Hand { ..old self, has_given_up: @has_given_up })
+  claim is_within_reach(result)
+  claim if not @is_underneath() or not old @can_drag() { not is_in_mortar(result) }
+
   if @can_drag() and @is_underneath() and @at.y > far_reach + 1.0 { return within_reach(aim) }
   @has_given_up = true
   if @at.length() >= standoff { return @at }
@@ -159,6 +163,7 @@ fn Hand.target_for_aim_behind(edit self, aim: Vector) -> Vector {
 
 fn Hand.move_toward(edit self, target: Vector, step: Step, must_stay_out: Bool) {
   proved require is_within_reach(target)
+  claim if must_stay_out and not old @is_underneath() { not @is_underneath() }
   claim keeps_to_speed(old self, self, step)
 
   goal = if must_stay_out and is_across_mortar(@at, target) { way_round } else { target }
