@@ -2,6 +2,7 @@
 import math { tau }
 
 import ./game { Game, begun, middle }
+import ./pace { Exit }
 import ./vector { Vector, polar }
 import ./yard { is_in_mortar }
 
@@ -35,6 +36,22 @@ test "with the pointer behind the mortar, the hand makes a clean exit by the poi
   game.finish_stroke()
   expect game.meal.tally.strokes == 1 and game.meal.pace.recent == [:clean]
   expect game.meal.pace.strokes_a_minute() == 35
+}
+
+test "an exit by the side is slowed by cling, and is judged like any other" {
+  (fold_from, ms_left, exit) = each(
+    (Vector { y: 40.0 }, 360, Exit.clean),
+    (Vector { y: 160.0 }, 360, Exit.close),
+    (Vector { y: 160.0 }, 150, Exit.late),
+  )
+
+  var game = begun()
+  game.play(400)
+  game.drag(fold_from, middle, 500)
+  game.play(game.meal.pounder.ms_to_fall() - ms_left)
+  game.move(far_behind)
+  game.finish_stroke()
+  expect game.meal.pace.recent == [exit]
 }
 
 test "a pointer that stops short of the far rim leaves the hand in, and she checks" {
@@ -72,6 +89,18 @@ test "a press that's held over the far rim drags to the end of the hand's reach,
   expect game.meal.dough == dough
   game.finish_stroke()
   expect game.meal.pace.recent == [:clean]
+}
+
+test "a press that's held behind the mortar takes hold once it's brought over the dough" {
+  var game = begun()
+  game.play(200)
+  game.press(each(front, far_behind))
+  game.move(far_behind)
+  game.play(900)
+  expect not game.meal.hand.is_underneath()
+  game.move(Vector { y: -100.0 })
+  game.play(300)
+  expect game.meal.hand.is_gripping
 }
 
 test "a flick that's over within a frame is carried out, and the hand then leaves" {
