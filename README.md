@@ -30,9 +30,13 @@ It's written in Stet, whose pages are experimental, and it has been tried only i
 - A hand that's outside stays outside while the pointer does. While the pointer is behind the mortar,
   the hand waits on the side where it is. To get to the other side, it goes round the front. The one
   exception is a quick flick that has ended before the hand arrives, whose fold is still carried out.
+  That's a drag that was let go on the dough, or one from the mortar that's still held behind it.
+- *Behind the mortar* is wherever the nearest place that the hand could reach is inside it. Further to
+  either side, the hand follows the pointer as nearly as it can.
 - While the pestle is down in the dough, a hand that comes early waits at the rim, at no cost.
-- After a press, the hand goes to that place before it takes hold. A press in the mortar is called
-  off once the pointer and the hand are both outside.
+- After a press, the hand goes to that place before it takes hold. But for such a flick, a press in
+  the mortar is called off once the pointer and the hand are both outside. A button that's still held
+  takes hold again when it comes back over the dough.
 - If the pointer leaves the picture, or the game is paused, a hand that's aimed into the mortar is
   sent out, as when a finger lifts. Any other keeps its aim.
 - She holds a checked stroke until the hand is out, and the clock keeps running.
@@ -60,9 +64,11 @@ does, unless the code panics.
 | She always checks the stroke if the hand is underneath | A stroke that comes due is held if the hand is in the mortar, and lands if it isn't. She holds it just until the hand is out. While the hand is in the mortar, the pestle is at least a hand's height up. Once it's out, an arm that runs straight from it toward the turner is clear of the pestle too | That the arm as it's drawn, which leans a little, is clear too |
 | A check costs the rhythm | It sets the rhythm to 0, so her next blow is her gentlest, and it never quickens the beat | That the music drops out |
 | She sets her pace from the last few exits | Each exit is judged as above, and nothing else changes her pace. She remembers just the last four, and her beat is the sum that's given above. A clean exit never slows it. Each stroke comes due a whole beat after the last one landed, or 130 ms less than that after she resumes | The counts of clean exits and of the best run |
+| A clean exit needs a real fold | What counts is just the gripping hand's path since a stroke last landed or she resumed. With less than 30 units of it, but for a millionth's rounding, the beat never quickens, and neither the rhythm nor the count of clean exits grows. A hand that's then out in time leaves her pace just as it was | That the hand goes the whole length of the pointer's drag |
+| The hand leaves when the pointer does | A hand that's outside the mortar stays outside while it's aimed outside, unless it has yet to get to a press in the mortar | That it gets out, and by which side. That a held press drags to the end of its reach, and then drags no more. That it waits on its own side and goes round the front. Which presses and flicks it still has to get to |
 | Lumps move with the dough | The hand grips only once it has been to the place that was pressed, or as near as it can reach. A gripping hand folds the dough by just its own movement. A fold or a blow puts every lump where the dough's flow carries it, and with neither, no lump moves. Over any stretch of time, the lumps end up where the flows that the page is told of would take them | The shape of that flow, that a press does take hold, that the creases and the edge follow the flow, and that no lump leaves the dough |
 | Lumps shrink only when struck | No lump is added or grows, and none shrinks unless a stroke lands. A stroke takes 2 plus the rhythm, and at most 6, off just the lumps under the pestle | How far the pestle reaches |
-| A greedy fold slows the retreat | A fold adds to the cling by its length, the hand's dryness and the lumps in the handful, and only leaving the mortar takes any off. In a step that drags a unit or more, one more lump, one more unit or a hand that's a tenth drier adds more, until the hand is full. A hand in the mortar goes no faster than its top speed, but for rounding. More cling never raises that speed, or takes it below a crawl | How much each of those clings, how wide a handful is, how the hand dries, how much the cling slows it, and that it does reach its top speed and get out. The speed of a hand that slides round the rim, which may gain half a unit in a step |
+| A greedy fold slows the retreat | A fold adds to the cling by its length, the hand's dryness and the lumps in the handful, and only leaving the mortar takes any off. In a step that drags a unit or more, one more lump, one more unit or a hand that's a tenth drier adds more, until the hand is full. The hand goes no faster than its top speed, but for rounding. More cling never raises that speed, or takes it below a crawl | How much each of those clings, how wide a handful is, how the hand dries, how much the cling slows it, and that it does reach its top speed and get out |
 | A meal lasts a minute | The clock starts once the hand is wet, and runs through a check. The meal ends by itself just when the minute is up or the last lump goes, and time then changes nothing. It's 100% smooth just when no lump is left | The other percentages, the pause, and serving early |
 | The cut shows the remaining lumps | The cut's list has each lump that isn't gone, at its size, and no others. Each frame of the cut asks for each lump in the list that it's given to be drawn once, at that size and place. In the mortar, as many are drawn as are left, and each is one of the dough's | That the page gives it the list for the meal that was made, how large a lump's picture is, and that the lumps are apart and on the cut face |
 | The hand leaves when a finger lifts | Unless another finger holds it, the hand is aimed at a place outside the mortar once its fold is done. The time for that fold runs down with each frame, and the hand then opens | That the hand gets there, or to any other place outside that it's aimed at. That the page does the same at a pause, and when the pointer leaves the picture |
@@ -80,7 +86,8 @@ The difficulty was tuned against a scripted player, and not people.
 ## The code
 
 - `site/src/rules/` has the game, with no vars or views. Start at `meal.stet`, where `Meal.step` states
-  the rules. `laws.stet` and `replay.stet` are only for its proofs.
+  the rules. `laws.stet` and `replay.stet` are only for its proofs. `game.tests` plays a meal by
+  pointer with nothing drawn, for `leaving.tests` and `folding.tests`.
 - `site/src/picture/` draws it. Start at `scene.stet`.
 - `session.stet` holds the page's state, `stage.stet` has the canvases and the pointer, and
   `speaker.stet` makes the sounds. The other files in `site/src/` are views and page tests.

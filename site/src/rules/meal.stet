@@ -161,8 +161,8 @@ fn Meal.step(edit self, step: Step, guide: Guide) -> List<Event> {
   claim if is_due { is_judged(old @pace, self, dragged_after(old self, @hand)) }
 
   // Every drag counts toward the next exit, until a stroke lands or she resumes one that she held.
-  spec is_waiting_on_hand = is_due or (old @stage == :pounding and old @pounder.is_holding)
-  claim if is_waiting_on_hand and not @hand.is_underneath() {
+  spec is_due_or_held = is_due or (old @stage == :pounding and old @pounder.is_holding)
+  claim if is_due_or_held and not @hand.is_underneath() {
     @dragged == 0.0
   } else {
     identical(@dragged, dragged_after(old self, @hand))
