@@ -19,6 +19,39 @@ It's written in Stet, whose pages are experimental, and it has been tried only i
     stet prove
     stet release        # writes the site to site/dist
 
+## The chop bar
+
+*Open the chop bar* starts a day of nine orders: each dish firm, medium and soft. Medium cassava comes
+first, and the rest are shuffled. The day lasts three minutes from when she begins, or until all nine
+are served.
+
+- **Water.** A fully wet hand holds 100 drops, and whatever dragging takes off it goes into the dough.
+  That's firm under 150 drops, medium from 150, soft from 250 and soggy from 350. Water makes it
+  glossier, and changes neither its flow nor its cling. She complains of a dry hand only while the
+  dough is firmer than ordered, and says so once it's too soft.
+- **Serving.** Once she has begun, a press on the plate calls for the dough, for good, and it's served
+  just after the next stroke lands. It's also served after a stroke that leaves it no lump, unless it's
+  still firmer than ordered. When its own minute or the day's time is up, it's served as it stands.
+- **Between doughs.** Each plate is shown cut open for two seconds, while the clocks and the hand stand
+  still. The next dough starts a whole beat, with the hand at its resting place, free of cling and as
+  wet as it was. Her last four exits and the rhythm carry over. Dragging and calls don't.
+- **Pay.** Cassava costs 20 cedis, yam 30 and cocoyam 40. A plate earns all of that at 100% smooth,
+  seven tenths from 85%, four tenths from 60%, and otherwise nothing. The wrong softness halves the
+  pay, rounded down.
+- **Closing.** *Close for the day*, in the pause menu, serves any dough in the mortar and ends the day.
+  Going back to the first screen drops it unscored. The browser keeps the best takings as soon as a day
+  ends. Only more replaces them, 0 sets no best, and a day never changes a dish's best.
+
+Where the ticket was silent:
+
+- A dough's clock shows the day's time left, once that's less than its own.
+- Any finger can press the plate, even while another guides the hand. A press during a cut calls nothing.
+- The pointer is still followed during a cut, so the hand sets off for it when the next dough starts.
+  A button or a finger that's still down has to press again to take hold.
+- The rings that call the hand to the bowl show only when she would ask for water.
+- A day ends as its last plate is served, so that plate's cut can't be paused. Closing from the pause
+  menu goes straight to the last screen, and serves the first dough even if she hasn't begun.
+
 ## Where the brief was silent
 
 - A hand anywhere inside the mortar counts as underneath. It can't reach behind the mortar, so its
