@@ -18,6 +18,16 @@ pub spec fn shrinks_only_when_struck(before: Meal, after: Meal) -> Bool {
     }
 }
 
+// A gripping hand's water goes into the dough, all of it. An open hand loses none and gives none.
+pub spec fn takes_what_hand_loses(before: Meal, after: Meal) -> Bool {
+  lost = before.hand.wetness - after.hand.wetness
+  if after.hand.is_gripping {
+    lost >= 0 and after.water == before.water + lost
+  } else {
+    lost <= 0 and after.water == before.water
+  }
+}
+
 // How far the dough has been dragged in this stroke, once the hand has taken its step.
 pub spec fn dragged_after(meal: Meal, hand: Hand) -> F64 {
   if hand.is_gripping { meal.dragged + meal.hand.at.distance_to(hand.at) } else { meal.dragged }

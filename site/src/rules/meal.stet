@@ -5,12 +5,13 @@ import ./flow { Motion, handful }
 import ./hand { Guide, Hand, keeps_to_speed }
 import ./laws {
   cling_after, dragged_after, is_judged, is_real_fold, keeps_time, moved_by_hand,
-  shrinks_only_when_struck, stage_once_begun, starts_a_beat,
+  shrinks_only_when_struck, stage_once_begun, starts_a_beat, takes_what_hand_loses,
 }
 import ./pace { Exit, Pace, exit_with }
 import ./pounder { Pounder, Step, longest_step_ms }
 import ./recipe { Recipe }
 import ./replay { explanations_join, is_explained, is_quiet, quiet_explains_itself }
+import ./softness { Softness, drop, softness_of }
 import ./vector { Vector, rounding }
 import ./yard { is_in_water, is_under_pestle }
 
@@ -55,12 +56,16 @@ pub type Meal {
   // stroke, along its path, and how long it has been out of the mortar.
   pub readonly dragged: F64 = 0.0,
   pub readonly clear_ms: Int = 0,
+  // What the dough has taken off the hand, in the units of the hand's wetness.
+  pub readonly water: Int = 0,
 }
   // There's always room under the pestle for a hand that's in the mortar.
   claim not @hand.is_underneath() or @pounder.height() >= 70
   claim @pounder.beat == @pace.beat()
   claim total_size(@dough.lumps) <= @recipe.lumpiness()
   claim every method { shrinks_only_when_struck(old self, self) }
+  claim @water >= 0
+  claim every method { @water >= old @water }
   // No meal outlasts its minute.
   claim 0 <= @elapsed_ms <= 60_000 and (@elapsed_ms < 60_000 or @stage == :served)
 
@@ -89,6 +94,10 @@ pub fn Meal.smoothness(self) -> Int {
   at_first = @recipe.lumpiness()
   (at_first - @dough.lumpiness()) * 100 / at_first
 }
+
+pub fn Meal.drops(self) -> Int { @water / drop }
+
+pub fn Meal.softness(self) -> Softness { softness_of(@water) }
 
 pub fn Meal.serve(edit self) {
   claim @stage == :served and identical(@dough, old @dough)
@@ -194,6 +203,9 @@ fn Meal.step(edit self, step: Step, guide: Guide) -> List<Event> {
     @hand.cling == if @hand.is_gripping { cling_after(old self, @hand.at) } else { old @hand.cling }
   }
 
+  // The dough gains just the water that a drag takes off the hand.
+  claim takes_what_hand_loses(old self, self)
+
   // No lump comes, goes or grows, and none shrinks unless a stroke lands.
   claim @dough.lumps.size == old @dough.lumps.size
   claim every i, lump in old @dough.lumps { @dough.lumps[i].size <= lump.size }
@@ -243,8 +255,10 @@ fn Meal.move_hand(edit self, step: Step, guide: Guide) -> List<Event> {
     dough: @dough,
     dragged: @dragged,
     clear_ms: @clear_ms,
+    water: @water,
   })
 
+  claim takes_what_hand_loses(old self, self)
   claim identical(@dragged, dragged_after(old self, @hand))
   claim @clear_ms == if @hand.is_underneath() { 0 } else { old @clear_ms + step }
   claim keeps_to_speed(old @hand, @hand, step)
@@ -273,7 +287,9 @@ fn Meal.move_hand(edit self, step: Step, guide: Guide) -> List<Event> {
   prove lumps_held
     == @dough.lumps.count(lump => lump.size != 0 and lump.at.distance_to(before.at) <= handful)
   @dough.fold(before.at, by)
+  wetness = @hand.wetness
   @hand.gather(by.length(), lumps_held, @recipe.stickiness)
+  @water += wetness - @hand.wetness
   @dragged += by.length()
   events + [:flowed(:fold(before.at, by))]
 }
@@ -321,7 +337,7 @@ fn Meal.swing(edit self, step: Step) -> List<Event> {
     identical(@pace, old @pace) and keeps_time(old @pounder, self, step)
   }
 
-  claim @clear_ms == old @clear_ms
+  claim @clear_ms == old @clear_ms and @water == old @water
   spec resumes = old @pounder.is_holding and not old @hand.is_underneath()
   claim if lands or resumes { @dragged == 0.0 } else { identical(@dragged, old @dragged) }
   claim if not is_real_fold(old @dragged) { @tally.clean_exits == old @tally.clean_exits }
