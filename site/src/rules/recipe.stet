@@ -1,9 +1,10 @@
-// The dishes that can be made. Each is lumpier and stickier than the one before.
+// The dishes that can be made. Each is lumpier and stickier than the one before, and its
+// price at the chop bar is in cedis.
 
-pub table Recipe | title: Str | character: Str | soup: Str        | stickiness: F64 {
-  cassava        | "Cassava"  | "Forgiving"    | "light soup"     | 1.0
-  yam            | "Yam"      | "Lumpy"        | "groundnut soup" | 1.2
-  cocoyam        | "Cocoyam"  | "Very sticky"  | "palm nut soup"  | 1.45
+pub table Recipe | title: Str | character: Str | soup: Str        | stickiness: F64 | price: Int {
+  cassava        | "Cassava"  | "Forgiving"    | "light soup"     | 1.0             | 20
+  yam            | "Yam"      | "Lumpy"        | "groundnut soup" | 1.2             | 30
+  cocoyam        | "Cocoyam"  | "Very sticky"  | "palm nut soup"  | 1.45            | 40
 }
 
 // The proof that greed clings, in hand.stet, is for the dishes in these ranges.
