@@ -1,6 +1,7 @@
 // A meal that's played with a pointer, as the page plays it, but with nothing drawn.
 import ./meal { Meal }
 import ./pointer { Pointer }
+import ./softness { Softness }
 import ./vector { Vector }
 import ./yard { water_bowl }
 
@@ -9,8 +10,8 @@ pub const middle = Vector {}
 pub data Game { meal: Meal, pointer: Pointer = Pointer(), is_button_down: Bool = false }
 
 // A cassava meal whose first stroke has just started, with the hand still in the water.
-pub fn begun() -> Game {
-  var game = Game { meal: Meal(:cassava, 1) }
+pub fn begun(ordered: Softness? = none) -> Game {
+  var game = Game { meal: Meal(:cassava, 1, ordered: ordered) }
   game.move(water_bowl)
   while game.meal.stage == :waiting { game.play(1) }
   game

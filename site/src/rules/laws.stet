@@ -6,6 +6,7 @@ import ./hand { Hand, cling_from, full }
 import ./meal { Meal, Stage }
 import ./pace { Pace }
 import ./pounder { Pounder, Step }
+import ./softness { Softness }
 import ./vector { Vector }
 
 // No lump comes, goes or grows, and none loses more than 6 for each stroke that lands.
@@ -55,9 +56,25 @@ pub spec fn starts_a_beat(pounder: Pounder) -> Bool {
   pounder.ms_to_fall() == pounder.beat - if pounder.is_holding { 130 } else { 0 }
 }
 
-pub spec fn stage_once_begun(meal: Meal) -> Stage {
+// A single meal is done once it's smooth. An order is done only as a stroke lands, if it has been
+// called for, or is smooth and has the water that it needs.
+pub spec fn stage_once_begun(meal: Meal, has_landed: Bool) -> Stage {
   is_smooth = every lump in meal.dough.lumps { lump.size == 0 }
-  if is_smooth or meal.elapsed_ms == 60_000 { :served } else { :pounding }
+  is_done = match meal.ordered {
+    none => is_smooth
+    some(wanted) => has_landed and (meal.is_called or (is_smooth and meal.water >= least_water(wanted)))
+  }
+
+  if is_done or meal.elapsed_ms == 60_000 { :served } else { :pounding }
+}
+
+pub spec fn least_water(softness: Softness) -> Int {
+  match softness {
+    :firm => 0
+    :medium => 15_000
+    :soft => 25_000
+    :soggy => 35_000
+  }
 }
 
 pub spec fn moved_by_hand(lump: Lump, before: Hand, after: Hand) -> Lump {

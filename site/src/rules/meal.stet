@@ -58,6 +58,9 @@ pub type Meal {
   pub readonly clear_ms: Int = 0,
   // What the dough has taken off the hand, in the units of the hand's wetness.
   pub readonly water: Int = 0,
+  // Only a dough for the chop bar has a softness that was ordered, or can be called for.
+  pub readonly ordered: Softness? = none,
+  pub readonly is_called: Bool = false,
 }
   // There's always room under the pestle for a hand that's in the mortar.
   claim not @hand.is_underneath() or @pounder.height() >= 70
@@ -66,11 +69,14 @@ pub type Meal {
   claim every method { shrinks_only_when_struck(old self, self) }
   claim @water >= 0
   claim every method { @water >= old @water }
+  claim every method { @recipe == old @recipe and @ordered == old @ordered }
+  // A call is for good.
+  claim every method { @is_called or not old @is_called }
   // No meal outlasts its minute.
   claim 0 <= @elapsed_ms <= 60_000 and (@elapsed_ms < 60_000 or @stage == :served)
 
-pub fn Meal.new(recipe: Recipe, seed: Int) -> Meal {
-  Meal { recipe, dough: Dough(recipe.lump_sizes(), seed), hand: Hand() }
+pub fn Meal.new(recipe: Recipe, seed: Int, ordered: Softness? = none) -> Meal {
+  Meal { recipe, dough: Dough(recipe.lump_sizes(), seed), hand: Hand(), ordered }
 }
 
 pub fn Meal.ms_left(self) -> Int { meal_ms - @elapsed_ms }
@@ -99,8 +105,23 @@ pub fn Meal.drops(self) -> Int { @water / drop }
 
 pub fn Meal.softness(self) -> Softness { softness_of(@water) }
 
+pub fn Meal.is_too_firm(self) -> Bool {
+  @ordered is some(wanted) and @softness().is_firmer_than(wanted)
+}
+
+pub fn Meal.is_too_soft(self) -> Bool {
+  @ordered is some(wanted) and wanted.is_firmer_than(@softness())
+}
+
+// Has an order served after the next stroke that lands.
+pub fn Meal.call(edit self) {
+  claim identical(self, Meal { ..old self, is_called: old @is_called or @stage == :pounding })
+
+  if @stage == :pounding { @is_called = true }
+}
+
 pub fn Meal.serve(edit self) {
-  claim @stage == :served and identical(@dough, old @dough)
+  claim identical(self, Meal { ..old self, stage: :served })
 
   @stage = :served
 }
@@ -225,13 +246,14 @@ fn Meal.step(edit self, step: Step, guide: Guide) -> List<Event> {
   claim if @hand.is_gripping { guide.pressed_at is not none }
 
   // The clock starts once the hand is wet. It then runs even while she holds a stroke, until the
-  // minute is up or the last lump has gone.
+  // minute is up or the dough is done.
   claim if old @stage == :waiting {
     @elapsed_ms == old @elapsed_ms and @stage == if @hand.is_dry() { :waiting } else { :pounding }
   }
 
   claim if old @stage == :pounding {
-    @elapsed_ms == old @elapsed_ms + step and @stage == stage_once_begun(self)
+    @elapsed_ms == old @elapsed_ms + step
+      and @stage == stage_once_begun(self, is_due and not @hand.is_underneath())
   }
 
   by_hand = @move_hand(step, guide)
@@ -342,9 +364,10 @@ fn Meal.swing(edit self, step: Step) -> List<Event> {
   claim if lands or resumes { @dragged == 0.0 } else { identical(@dragged, old @dragged) }
   claim if not is_real_fold(old @dragged) { @tally.clean_exits == old @tally.clean_exits }
   claim is_explained(old self, self, result)
-  claim @elapsed_ms == old @elapsed_ms + step and @stage == stage_once_begun(self)
+  claim @elapsed_ms == old @elapsed_ms + step and @stage == stage_once_begun(self, lands)
 
-  events: List<Event> = match @pounder.advance(step, @hand.is_underneath()) {
+  stroke = @pounder.advance(step, @hand.is_underneath())
+  events: List<Event> = match stroke {
     :underway => []
     :landed => {
       struck = @dough.remaining().filter(lump => is_under_pestle(lump.at))
@@ -367,8 +390,14 @@ fn Meal.swing(edit self, step: Step) -> List<Event> {
   }
 
   @elapsed_ms += step
-  if @elapsed_ms == meal_ms or @dough.lumpiness() == 0 { @stage = :served }
+  if @elapsed_ms == meal_ms or @is_done(stroke == :landed) { @stage = :served }
   events
+}
+
+fn Meal.is_done(self, has_landed: Bool) -> Bool {
+  is_smooth = @dough.lumpiness() == 0
+  if @ordered is none { return is_smooth }
+  has_landed and (@is_called or (is_smooth and not @is_too_firm()))
 }
 
 fn note_exit(exit: Exit, edit pace: Pace, edit pounder: Pounder, edit tally: Tally) {

@@ -1,3 +1,4 @@
+import ./remarks { remark_on }
 import ./yard { water_bowl }
 
 const middle = Vector {}
@@ -222,4 +223,47 @@ test "a hand that crosses the mortar to a press on the bowl takes no dough with 
   var meal = begun()
   _ = meal.advance(600, Guide { aim: Vector { x: -230.0, y: -100.0 } })
   expect meal.advance(600, Guide { aim: water_bowl, pressed_at: water_bowl }) == [:dipped]
+}
+
+// An order for medium cassava, just after the stroke that took its last lump. The fold adds no
+// water.
+fn order_made_smooth(water: Int) -> Meal {
+  var meal = Meal { ..begun(), dough: Dough([2], 1), hand: Hand(), ordered: :medium, water }
+  fold_lump(edit meal, 0)
+  finish_stroke(edit meal)
+  expect meal.smoothness() == 100 and meal.water == water
+  meal
+}
+
+test "a smooth order that's too firm is served only after a stroke that finds it soft enough" {
+  var meal = order_made_smooth(12_000)
+  _ = meal.advance(500, Guide { aim: water_bowl })
+  expect meal.stage == :pounding and remark_on(meal) == "Smooth, but too firm. Work in more water."
+  _ = meal.advance(800, Guide { aim: Vector { y: 118.0 }, pressed_at: Vector { y: -118.0 } })
+  wait_until(edit meal, 1, Guide {})
+  expect 158 <= meal.drops() <= 162 and meal.stage == :pounding
+  finish_stroke(edit meal)
+  expect meal.stage == :served and meal.tally.strokes == 2
+}
+
+test "an order is served with its last lump, unless it's firmer than ordered" {
+  expect [14_999, 15_000, 26_000].map(water => order_made_smooth(water).stage)
+    == [:pounding, :served, :served]
+}
+
+test "water changes neither the dough's flow nor its cling" {
+  var firm = Meal { ..begun(), ordered: :soft }, soggy = Meal { ..firm, water: 40_000 }
+  fold_lump(edit firm, 0)
+  fold_lump(edit soggy, 0)
+  expect firm.dough == soggy.dough and firm.hand == soggy.hand
+}
+
+test "an order that's called for is served as the next stroke lands, whose blow and exit count" {
+  var meal = Meal { ..begun(), ordered: :medium }
+  fold_lump(edit meal, 0)
+  meal.call()
+  expect remark_on(meal) == "One more stroke, and I'll serve it."
+  _ = meal.advance(10_000, Guide {})
+  expect meal.stage == :served and meal.elapsed_ms == 1900
+  expect meal.dough.lumps[0].size == 16 and meal.pace.recent == [:clean]
 }

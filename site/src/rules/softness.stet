@@ -11,6 +11,8 @@ pub table Softness | title: Str | least_drops: Int {
   soggy            | "Soggy"    | 350
 }
 
+pub fn Softness.is_firmer_than(self, other: Softness) -> Bool { @least_drops < other.least_drops }
+
 pub fn softness_of(water: Int) -> Softness {
   claim (result == :firm) == (water < 15_000)
   claim (result == :medium) == (15_000 <= water < 25_000)

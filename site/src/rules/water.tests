@@ -1,6 +1,8 @@
-import ./game { begun, middle }
+import ./game { Game, begun, middle }
 import ./hand { Guide, full }
 import ./meal { Meal }
+import ./remarks { remark_on }
+import ./softness { Softness }
 import ./vector { Vector }
 import ./yard { resting_place, water_bowl }
 
@@ -40,4 +42,38 @@ test "however the pointer moves, the dough has just what the hand has lost" (
       expect meal.water == lost
     }
   }
+}
+
+// Fills the hand, and then folds until it has no water left, and once more.
+fn fill_and_empty(edit game: Game) {
+  game.move(water_bowl)
+  game.finish_stroke()
+  expect game.meal.hand.wetness == full
+  var is_empty = false
+  while not is_empty {
+    is_empty = game.meal.hand.wetness == 0
+    game.drag(Vector { x: -70.0, y: 150.0 }, Vector { x: 70.0, y: 150.0 }, 500)
+    game.move(resting_place)
+    game.finish_stroke()
+  }
+}
+
+test "each handful adds 100 drops, and she asks for more only while it's firmer than ordered" {
+  var game = begun(ordered: :medium)
+  for (water, softness, remark) in [
+    (10_000, Softness.firm, "Your hand is dry. Dip it, or it will stick."),
+    (20_000, Softness.medium, "Now we're dancing!"),
+    (30_000, Softness.soft, "Ei, too much water! It's too soft."),
+    (40_000, Softness.soggy, "Ei, too much water! It's too soft."),
+  ] {
+    fill_and_empty(edit game)
+    expect game.meal.water == water and game.meal.softness() == softness
+    expect remark_on(game.meal) == remark
+  }
+}
+
+test "in a single meal she asks for a wet hand, however much water the dough has" {
+  var game = begun()
+  for _ in 0..4 { fill_and_empty(edit game) }
+  expect remark_on(game.meal) == "Your hand is dry. Dip it, or it will stick."
 }
