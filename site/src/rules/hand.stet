@@ -65,6 +65,9 @@ pub fn Hand.new() -> Hand {
   Hand {}
 }
 
+// The hand as it waits for a new dough.
+pub fn Hand.rested(self) -> Hand { Hand { wetness: @wetness } }
+
 pub fn Hand.is_underneath(self) -> Bool { is_in_mortar(@at) }
 
 // The arm runs straight from the hand toward the turner. Once the hand is out of the mortar, all of

@@ -7,6 +7,7 @@ import ./laws {
   cling_after, dragged_after, is_judged, is_real_fold, keeps_time, moved_by_hand,
   shrinks_only_when_struck, stage_once_begun, starts_a_beat, takes_what_hand_loses,
 }
+import ./order { Order }
 import ./pace { Exit, Pace, exit_with }
 import ./pounder { Pounder, Step, longest_step_ms }
 import ./recipe { Recipe }
@@ -77,6 +78,17 @@ pub type Meal {
 
 pub fn Meal.new(recipe: Recipe, seed: Int, ordered: Softness? = none) -> Meal {
   Meal { recipe, dough: Dough(recipe.lump_sizes(), seed), hand: Hand(), ordered }
+}
+
+// The chop bar's next dough. She has already begun, and keeps her pace.
+pub fn Meal.followed_by(self, order: Order, seed: Int) -> Meal {
+  Meal {
+    ..Meal(order.recipe, seed, ordered: order.softness),
+    hand: @hand.rested(),
+    pounder: Pounder(beat: @pace.beat()),
+    pace: @pace,
+    stage: :pounding,
+  }
 }
 
 pub fn Meal.ms_left(self) -> Int { meal_ms - @elapsed_ms }

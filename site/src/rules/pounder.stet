@@ -27,7 +27,7 @@ pub type Pounder {
 }
   claim 0 <= @elapsed_ms < @beat
 
-pub fn Pounder.new() -> Pounder { Pounder {} }
+pub fn Pounder.new(beat: Beat = opening_beat_ms) -> Pounder { Pounder { beat } }
 
 pub fn Pounder.ms_to_fall(self) -> Int { @beat - @elapsed_ms }
 

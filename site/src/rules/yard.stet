@@ -9,6 +9,10 @@ pub const mortar_radius = 200.0
 pub const water_bowl = Vector { x: 262.0, y: 300.0 }
 pub const water_radius = 88.0
 
+// At the chop bar, a press on the plate calls for the dough.
+pub const plate_place = Vector { x: 308.0, y: -30.0 }
+pub const plate_radius = 66.0
+
 // Where the hand waits when nothing guides it.
 pub const resting_place = Vector { x: 30.0, y: 290.0 }
 
@@ -27,6 +31,12 @@ pub fn is_in_water(point: Vector) -> Bool {
   claim if result and is_within_reach(point) { not is_in_mortar(point) }
 
   point.distance_to(water_bowl) < water_radius
+}
+
+pub fn is_on_plate(point: Vector) -> Bool {
+  claim if result { not is_in_mortar(point) and not is_in_water(point) }
+
+  point.distance_to(plate_place) < plate_radius
 }
 
 // The turner can't reach past the dough, or an arm could lie under the pestle with its hand outside
