@@ -10,6 +10,7 @@ data Shift { day: Day, pointer: Pointer = Pointer() }
 fn Shift.play(edit self, ms: Int) {
   for start in 0..ms by 16 {
     frame_ms = Size(min(ms - start, 16))
+    if @day.is_between_doughs() { @pointer.drop_press() }
     @pointer.keep_up(@day.meal.hand, frame_ms)
     _ = @day.advance(frame_ms, @pointer.guide)
   }
@@ -109,6 +110,21 @@ test "four clean exits carry over to the next dough, and so does the hand's wate
   shift.fold_from(lump.at)
   shift.finish_stroke()
   expect shift.day.meal.dough.lumps[0].size == lump.size - 6
+}
+
+test "a drag that's cut short by the minute doesn't go on in the next dough" {
+  is_finger_lifted = each(false, true)
+  var shift = begun()
+  shift.play(59_700)
+  shift.pointer.press(1, Vector { y: 100.0 })
+  shift.go_to(middle, 300)
+  expect shift.day.meal.hand.is_gripping and shift.day.meal.has_folded()
+  if is_finger_lifted { shift.pointer.release(1, true) }
+  shift.play(2000)
+  fresh = copy shift.day.meal.dough
+  shift.play(1000)
+  expect shift.day.meal.dough == fresh and shift.day.meal.dragged == 0.0
+  expect shift.day.meal.hand.at == if is_finger_lifted { resting_place } else { middle }
 }
 
 test "a hand that's kept in the mortar all day is never struck, and earns nothing" {

@@ -58,6 +58,13 @@ pub fn Pointer.release_all(edit self) {
   @let_go(aim_once_lifted(@guide.aim, true))
 }
 
+// Forgets a press, whether it's held or being finished, so that it can't drag the next dough.
+pub fn Pointer.drop_press(edit self) {
+  claim @guide.pressed_at is none and identical(@guide.aim, old @last_aim())
+
+  @let_go(if @contact is :finishing(next_aim, _) { next_aim } else { @guide.aim })
+}
+
 fn aim_once_lifted(aim: Vector, is_gone: Bool) -> Vector {
   if is_gone and is_in_mortar(aim) { resting_place } else { aim }
 }
