@@ -119,6 +119,15 @@ canvas.guiding { cursor: crosshair }
   &:has(:focus-visible) { outline: 2px solid var(--cocoa); outline-offset: 2px }
 }
 
+.chop-bar {
+  display: grid;
+  grid-template-columns: auto 1fr;
+  align-items: center;
+  gap: 12px;
+
+  p { margin: 0; color: var(--faded); font-size: 0.85rem; line-height: 1.3 }
+}
+
 .dish-name { color: var(--clay); font-size: 0.8rem; font-weight: 700; letter-spacing: 0.06em; text-transform: uppercase }
 .new-best { color: #0b6d63 }
 .quote { font: italic 1.25rem/1.3 var(--font-heading) }
@@ -158,6 +167,41 @@ canvas.guiding { cursor: crosshair }
   .low dd { color: #c4261c }
   .time { --bar: var(--clay) }
   .water { --bar: #2f8fb0 }
+}
+
+/* At the chop bar, the day's gauges go under the meal's. */
+.counter {
+  position: absolute;
+  top: 16px;
+  left: 16px;
+  border-radius: 16px;
+  background: var(--cream);
+  box-shadow: 0 6px 20px #3a160540;
+  pointer-events: none;
+
+  .gauges { position: static; background: none; box-shadow: none }
+}
+
+.counter .orders {
+  row-gap: 10px;
+  border-top: 1px solid var(--edge);
+  border-radius: 0;
+
+  dd { font-size: 1.2rem }
+  .order, .next, .softness { grid-column: 1 / -1 }
+  .order dd { color: var(--clay) }
+  .next dd { font-weight: 400 }
+  .softness { --bar: #2f8fb0 }
+  .right dd { color: #0b6d63 }
+}
+
+/* This brackets the part of the water's bar that was ordered. */
+.range {
+  display: block;
+  height: 14px;
+  margin-top: -11px;
+  border: 2px solid var(--cocoa);
+  border-radius: 3px;
 }
 
 .bar {
@@ -259,6 +303,24 @@ canvas.guiding { cursor: crosshair }
   }
 
   .tools { top: 12px; right: 10px; flex-direction: column; gap: 22px }
+
+  .counter { inset: 0 0 auto; border-radius: 0 }
+
+  .counter .orders {
+    grid-template-columns: minmax(0, 272px) auto auto;
+    justify-content: start;
+    gap: 2px 12px;
+    height: 91px;
+    padding: 3px 14px 0;
+    align-content: start;
+
+    dd { font-size: 0.95rem }
+    .order, .softness { grid-column: 1 }
+    .next { grid-column: 2 / -1; min-width: 124px }
+    .bar { margin-top: 4px }
+  }
+
+  .at-bar .tools { gap: 113px }
 }
 
 @media (width < 600px), (height < 640px) {
@@ -274,6 +336,8 @@ canvas.guiding { cursor: crosshair }
   .steps { gap: 4px }
   .aside { font-size: 0.85rem }
   .dish { padding-block: 5px }
+  .chop-bar button { padding-inline: 10px; font-size: 0.9rem }
+  .chop-bar p { font-size: 0.75rem }
   .quote { font-size: 1.05rem }
   .figures { gap: 6px 10px; padding-block: 8px }
   .figures dd { font-size: 1.25rem }
@@ -285,12 +349,34 @@ canvas.guiding { cursor: crosshair }
   .gauges { gap: 10px; padding: 10px }
 }
 
+@media (aspect-ratio > 3/2) and (height < 640px) {
+  .counter {
+    top: 6px;
+    left: 6px;
+
+    .gauges { gap: 3px 10px; width: min(250px, 28vw); padding: 6px 10px }
+    .gauges dt { font-size: 0.65rem }
+    .gauges dd { font-size: 0.95rem }
+    .bar { margin-top: 4px }
+  }
+}
+
 @media (orientation: landscape) and (width < 700px) {
   .panel { padding-inline: 12px }
   .choices button { padding-inline: 8px }
+  .chop-bar { grid-template-columns: 1fr; gap: 4px }
 }
 
 /* Her remarks teach the same things, so this gives way to the button where there's no room for both. */
 @media (orientation: portrait) and (height < 760px), (height < 460px) {
   .steps + .aside { display: none }
+}
+
+/* So do these, where there's less room still. */
+@media (orientation: portrait) and (height < 640px), (height < 420px) {
+  .lead { display: none }
+}
+
+@media (height < 380px) {
+  .steps { display: none }
 }

@@ -1,6 +1,7 @@
 import icons { Icon }
 import widgets/dialog
 
+import ./counter { Counter }
 import ./gauges { Gauges, Speech }
 import ./results { Results }
 import ./session
@@ -10,13 +11,21 @@ import ./title { Title }
 
 view Page() {
   // Escape's default would close the dialog that it has just opened.
-  <main class="light" on.keydown.escape.prevent={if not event.repeat { session.pause() }}>
+  <main
+    class="light"
+    class.at-bar={session.day is not none and session.screen != :served}
+    on.keydown.escape.prevent={if not event.repeat { session.pause() }}
+  >
     <Stage/>
     match session.screen {
       :title => <Title/>
       :served => <Results meal={session.meal}/>
       :playing | :paused => {
-        <Gauges/>
+        if session.day is some(day) {
+          <Counter day={day}/>
+        } else {
+          <Gauges clock="Soup in" ms_left={session.meal.ms_left()}/>
+        }
         <Speech/>
       }
     }
@@ -49,7 +58,12 @@ view Pause() {
   >
     <h2>"Taking a breath"</h2>
     <button class="primary" autofocus on.click={session.resume()}>"Keep turning"</button>
-    <button on.click={session.serve()}>"Serve it as it is"</button>
-    <button on.click={session.show_title(session.meal.recipe)}>"Change dish"</button>
+    if session.day is none {
+      <button on.click={session.serve()}>"Serve it as it is"</button>
+      <button on.click={session.show_title(session.meal.recipe)}>"Change dish"</button>
+    } else {
+      <button on.click={session.leave_bar()}>"Back to the first screen"</button>
+      <small>"Going back drops the day, unscored."</small>
+    }
   </dialog.Dialog>
 }

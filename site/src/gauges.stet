@@ -7,8 +7,8 @@ import ./rules/vector { Vector }
 import ./session
 import ./stage
 
-pub view Gauges() {
-  live seconds_left = session.meal.ms_left().ceil_div(1000)
+pub view Gauges(clock: Str, ms_left: Int) {
+  live seconds_left = ms_left.ceil_div(1000)
   live wetness = session.meal.hand.wetness * 100 / full
 
   <dl class="gauges">
@@ -17,7 +17,7 @@ pub view Gauges() {
       <dd>"{session.meal.smoothness()}%"<Bar percent={session.meal.smoothness()}/></dd>
     </div>
     <div class="time" class.low={@seconds_left <= 10}>
-      <dt>"Soup in"</dt>
+      <dt>{clock}</dt>
       <dd>"{@seconds_left} s"<Bar percent={@seconds_left * 100_000 / meal_ms}/></dd>
     </div>
     <div class="water" class.low={session.meal.hand.is_dry()}>
@@ -33,7 +33,7 @@ pub view Gauges() {
   </dl>
 }
 
-view Bar(percent: Int) {
+pub view Bar(percent: Int) {
   <span class="bar" aria-hidden="true"><span style.width="{percent}%"></span></span>
 }
 

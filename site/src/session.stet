@@ -5,6 +5,7 @@ import ./picture/cut { lumps_on_face }
 import ./picture/flourishes { Flourishes }
 import ./picture/surface { Surface }
 import ./rules/bests { Bests, Score }
+import ./rules/day { Day }
 import ./rules/demo { Demo }
 import ./rules/dough { Lump }
 import ./rules/hand { Guide }
@@ -23,7 +24,11 @@ const linger_ms = 1400
 pub type Screen = title | playing | paused | served
 
 pub var screen = Screen.title
-pub var meal = fresh_meal(:cassava)
+var single_meal = fresh_meal(:cassava)
+
+// While the chop bar is open, the meal in the mortar is the day's.
+pub var day: Day? = none
+pub live meal = if @day is some(today) { today.meal } else { @single_meal }
 pub var dough_surface = Surface()
 pub var effects = Flourishes()
 pub var cut_lumps: List<Lump> = []
@@ -41,7 +46,7 @@ pub live best_scores = @saved_bests.value
 pub var is_new_best = false
 
 // From the moment that the player's meal is over, its score has been counted.
-tested claim if @screen != :title and @meal.stage == :served {
+tested claim if @screen != :title and @day is none and @meal.stage == :served {
   score = Score { smoothness: @meal.smoothness(), ms: @meal.elapsed_ms }
   not @best_scores.is_beaten_by(@meal.recipe, score)
 }
@@ -52,13 +57,18 @@ var player = Pointer()
 fn fresh_meal(recipe: Recipe) -> Meal { Meal(recipe, Random.below(1_000_000)) }
 
 fn set_out(recipe: Recipe, next_screen: Screen) {
-  @meal = fresh_meal(recipe)
-  @dough_surface = Surface()
-  @effects = Flourishes()
+  @single_meal = fresh_meal(recipe)
+  @day = none
+  clear_mortar()
   @demo_turner = Demo(demo_speed)
   @player = Pointer()
   @waited_ms = 0
   @screen = next_screen
+}
+
+fn clear_mortar() {
+  @dough_surface = Surface()
+  @effects = Flourishes()
 }
 
 pub fn show_title(recipe: Recipe) { set_out(recipe, :title) }
@@ -68,9 +78,17 @@ pub fn start(recipe: Recipe) {
   set_out(recipe, :playing)
 }
 
-// A meal that's over can't be paused, or it could be served and scored a second time.
+pub fn open_bar() {
+  start(@single_meal.recipe)
+  @day = Day(Random.below(1_000_000))
+}
+
+pub fn leave_bar() { show_title(@single_meal.recipe) }
+
+// A meal or a day that's over can't be paused, or it could be served and scored a second time.
 pub fn pause() {
-  if @screen != :playing or @meal.stage == :served { return }
+  is_over = if @day is some(today) { today.is_over() } else { @meal.stage == :served }
+  if @screen != :playing or is_over { return }
   @screen = :paused
 
   // The pointer may be let go during the pause, and that would never be heard.
@@ -83,7 +101,7 @@ pub fn resume() {
 }
 
 pub fn serve() {
-  @meal.serve()
+  @single_meal.serve()
   record_score()
   show_cut()
 }
@@ -116,6 +134,19 @@ pub fn move(id: Int, place: Vector) { @player.move(id, place) }
 pub fn release(id: Int, is_gone: Bool) { @player.release(id, is_gone) }
 
 pub fn advance(ms: Int) {
+  if @day is none { advance_single_meal(ms) } else if @screen == :playing { advance_day(ms) }
+}
+
+fn advance_day(ms: Int) {
+  was_served = @meal.stage == :served
+  if was_served { @player.drop_press() }
+  @player.keep_up(@meal.hand, ms)
+  cook(ms, @player.guide)
+  if was_served and @meal.stage != :served { clear_mortar() }
+  if @day is some(today) and today.is_closed { leave_bar() }
+}
+
+fn advance_single_meal(ms: Int) {
   match @screen {
     :title => {
       @demo_turner.steer(@meal, ms)
@@ -141,7 +172,12 @@ fn cook(ms: Int, guide: Guide) {
   @dough_surface.age(ms)
   @effects.age(ms)
   last_pulse = music.pulse_of(@meal)
-  events = @meal.advance(ms, guide)
+  events = if edit @day is some(today) {
+    today.advance(ms, guide)
+  } else {
+    @single_meal.advance(ms, guide)
+  }
+
   for event in events {
     @dough_surface.hear(event, @meal.hand.at)
     @effects.hear(event, @meal.hand.at, @meal.pace.rhythm)

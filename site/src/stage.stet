@@ -14,6 +14,7 @@ const longest_frame_ms = 100
 
 // In a narrow window, the gauges are a strip along the top.
 const gauges_height = 70.0
+const orders_height = 91.0
 
 // Not every browser can make a canvas with more dots than this along a side.
 const longest_canvas = 8192
@@ -23,7 +24,8 @@ data Viewport { width: F64, height: F64, pixel_ratio: F64 }
 var viewport = measure()
 
 live is_served = session.screen == :served
-live room = room_in(@viewport, has_panel: session.screen is :title | :served)
+live strip = gauges_height + if session.day is none { 0.0 } else { orders_height }
+live room = room_in(@viewport, has_panel: session.screen is :title | :served, strip_height: @strip)
 pub live view_from = Camera(if @is_served { serving_frame } else { yard_frame }, @room)
 
 live description = if @is_served {
@@ -33,10 +35,10 @@ live description = if @is_served {
 }
 
 // The part of the window that's left for the picture. These sizes match style.css.
-fn room_in(window_size: Viewport, has_panel: Bool) -> Area {
+fn room_in(window_size: Viewport, has_panel: Bool, strip_height: F64) -> Area {
   (width, height) = (window_size.width, window_size.height)
   if not has_panel {
-    top = if width * 2.0 <= height * 3.0 { gauges_height } else { 0.0 }
+    top = if width * 2.0 <= height * 3.0 { strip_height } else { 0.0 }
     return Area { top, width, height: height - top }
   }
 

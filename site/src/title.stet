@@ -23,6 +23,12 @@ pub view Title() {
     <button class="primary" autofocus on.click={session.start(session.meal.recipe)}>
       "Start turning"
     </button>
+    <div class="chop-bar">
+      <button on.click={session.open_bar()}>"Open the chop bar"</button>
+      <p>
+        "Sell up to nine plates in three minutes. Work in water to make each as soft as ordered."
+      </p>
+    </div>
   </section>
 }
 

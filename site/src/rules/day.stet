@@ -80,7 +80,7 @@ pub fn Day.press(edit self, place: Vector) {
 
 // Each call plays just one dough or one cut, and drops any time that's left when that ends. So the
 // page sees every plate as it's served, and every dough as it starts.
-pub fn Day.advance(edit self, ms: Size, guide: Guide) -> List<Event> {
+pub fn Day.advance(edit self, ms: Int, guide: Guide) -> List<Event> {
   if @is_closed { return [] }
   if @is_between_doughs() {
     @shown_ms += ms

@@ -9,7 +9,7 @@ data Shift { day: Day, pointer: Pointer = Pointer() }
 
 fn Shift.play(edit self, ms: Int) {
   for start in 0..ms by 16 {
-    frame_ms = Size(min(ms - start, 16))
+    frame_ms = min(ms - start, 16)
     if @day.is_between_doughs() { @pointer.drop_press() }
     @pointer.keep_up(@day.meal.hand, frame_ms)
     _ = @day.advance(frame_ms, @pointer.guide)

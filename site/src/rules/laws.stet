@@ -62,7 +62,8 @@ pub spec fn stage_once_begun(meal: Meal, has_landed: Bool) -> Stage {
   is_smooth = every lump in meal.dough.lumps { lump.size == 0 }
   is_done = match meal.ordered {
     none => is_smooth
-    some(wanted) => has_landed and (meal.is_called or (is_smooth and meal.water >= least_water(wanted)))
+    some(wanted) =>
+      has_landed and (meal.is_called or (is_smooth and meal.water >= least_water(wanted)))
   }
 
   if is_done or meal.elapsed_ms == 60_000 { :served } else { :pounding }

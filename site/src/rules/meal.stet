@@ -86,7 +86,7 @@ pub fn Meal.followed_by(self, order: Order, seed: Int) -> Meal {
     ..Meal(order.recipe, seed, ordered: order.softness),
     hand: @hand.rested(),
     pounder: Pounder(beat: @pace.beat()),
-    pace: @pace,
+    pace: copy @pace,
     stage: :pounding,
   }
 }

@@ -27,7 +27,10 @@ fn advice(meal: Meal) -> Str {
   if meal.is_too_soft() { return "Ei, too much water! It's too soft." }
   if meal.is_called { return "One more stroke, and I'll serve it." }
   if wants_water(meal) { return "Your hand is dry. Dip it, or it will stick." }
-  if meal.smoothness() == 100 and meal.is_too_firm() { return "Smooth, but too firm. Work in more water." }
+  if meal.smoothness() == 100 and meal.is_too_firm() {
+    return "Smooth, but too firm. Work in more water."
+  }
+
   last_exit = meal.pace.recent.last() else return "Drag a lump into the ring, then slip out."
   match last_exit {
     :late => "No harm done. Fold less, and leave sooner."

@@ -11,6 +11,13 @@ pub table Softness | title: Str | least_drops: Int {
   soggy            | "Soggy"    | 350
 }
 
+// Nobody orders it soggy, and that has no upper limit.
+pub fn Softness.most_drops(self) -> Int {
+  require self != :soggy
+
+  Softness.all[Int(self) + 1].least_drops - 1
+}
+
 pub fn Softness.is_firmer_than(self, other: Softness) -> Bool { @least_drops < other.least_drops }
 
 pub fn softness_of(water: Int) -> Softness {
