@@ -7,6 +7,8 @@ import ./rules/vector { Vector }
 // The day's gauges push the scene down by 91 pixels, which is this far in the yard.
 pub const shift = Vector { y: 130.0 }
 
+pub const plate = Vector { x: 308.0, y: -30.0 }
+
 pub fn open_bar() -> BrowserTab {
   tab = open_page()
   tab.resize(650, 1081)
@@ -22,6 +24,12 @@ pub fn color(tab: BrowserTab, place: Vector) -> TestColor { player.color(tab, pl
 pub fn begin_day(tab: BrowserTab) {
   point(tab, bowl)
   wait(150ms)
+}
+
+pub fn press_plate(tab: BrowserTab) {
+  point(tab, plate)
+  tab.pointer_down()
+  tab.pointer_up()
 }
 
 // Drags from `place` to the middle and slips out, which takes 700 ms.

@@ -127,7 +127,10 @@ task pause_when_left {
   }
 }
 
-pub fn press(id: Int, place: Vector) { @player.press(id, place) }
+pub fn press(id: Int, place: Vector) {
+  @player.press(id, place)
+  if @screen == :playing and edit @day is some(today) { today.press(place) }
+}
 
 pub fn move(id: Int, place: Vector) { @player.move(id, place) }
 

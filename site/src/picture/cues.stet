@@ -4,6 +4,7 @@ import math { pi, tau }
 
 import ../rules/meal { Meal }
 import ../rules/pace { clean_margin_ms }
+import ../rules/remarks { wants_water }
 import ../rules/yard { mortar_radius, water_bowl, water_radius }
 import ./camera { project, tilt }
 import ./paint { Pen, ring, stroke }
@@ -28,9 +29,9 @@ fn urgency(left_ms: Int) -> Str {
   if left_ms < clean_margin_ms + retreat_ms { "#ffa21f" } else { "#fff6d8" }
 }
 
-// Rings spread from the bowl while the hand needs it.
+// Rings spread from the bowl while she wants the hand dipped.
 pub fn draw_call_to_water(pen: Pen, meal: Meal, clock_ms: Int) {
-  if not meal.hand.is_dry() { return }
+  if not wants_water(meal) { return }
   spread = F64(clock_ms % 1100) / 1100.0
   color = "rgb(255 255 255 / {1.0 - spread})"
   ring(pen, color, project(water_bowl), water_radius + 14.0 + 30.0 * spread, 5.0)

@@ -36,6 +36,7 @@ pub fn draw(pen: Pen, meal: Meal, dough_surface: Surface) {
   pen.clip()
   draw_creases(pen, dough_surface, tones)
   draw_gloss(pen, meal.smoothness())
+  if meal.ordered is not none { draw_wet_sheen(pen, meal.drops(), tones) }
   if dough_surface.flap is some(flap) { draw_flap(pen, flap, tones) }
   draw_target(pen, meal, tones)
   pen.restore()
@@ -83,6 +84,23 @@ fn draw_creases(pen: Pen, dough_surface: Surface, tones: Colors) {
 fn draw_gloss(pen: Pen, smoothness: Int) {
   pen.global_alpha = 0.25 + F64(smoothness) / 180.0
   paint.line(pen, "#ffffff", 7.0, "M62-96Q112-82 138-44M144-30l2 5")
+  pen.global_alpha = 1
+}
+
+// Water shows as a film over an order's dough, with glints that grow as it gets wetter.
+fn draw_wet_sheen(pen: Pen, drops: Int, tones: Colors) {
+  wetness = 1.0 - (-F64(drops) / 300.0).exp()
+  pen.global_alpha = wetness
+  glow(pen, at(30.0, -30.0), 210.0, ["#ffffffcc", "#ffffff77", "#ffffff00"])
+  pen.fill_rect(-200, -140, 400, 280)
+  for glint in [
+    "M-142-22Q-132-68-76-94M-62-100l8-2", "M-112 62Q-76 94-26 100", "M70 88Q122 64 142 22M146 8l1-5",
+    "M-30-66Q14-76 52-56",
+  ] {
+    paint.line(pen, "{tones.shade}66", 5.0 + 9.0 * wetness, glint)
+    paint.line(pen, "#ffffff", 2.0 + 8.0 * wetness, glint)
+  }
+
   pen.global_alpha = 1
 }
 

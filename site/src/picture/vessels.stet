@@ -1,9 +1,9 @@
-// The mortar and the water bowl, which stand still.
+// The mortar, the water bowl and the plate, which stand still.
 import browser
 import math { tau }
 
 import ../rules/vector { Vector, polar }
-import ../rules/yard { mortar_radius, water_bowl, water_radius }
+import ../rules/yard { mortar_radius, plate_place, plate_radius, water_bowl, water_radius }
 import ./camera { project }
 import ./paint { Pen, at, blend, disc, line, oval, ring, scatter, trace_oval }
 
@@ -66,5 +66,21 @@ pub fn draw_water_bowl(pen: Pen) {
     blend(pen, at(0.0, -50.0), at(0.0, 62.0), ["#5fa9bd", "#8fd0d6", "#c4ebe4"])
     pen.fill()
     line(pen, "#ffffffaa", 4.0, "M18-34Q48-28 62-10M4-36h2")
+  })
+}
+
+// The chop bar's enamel plate, which turns gold once the dough has been called for.
+pub fn draw_plate(pen: Pen, is_called: Bool) {
+  paint.placed(pen, project(plate_place), 0.0, 1.0, () => {
+    middle = Vector {}
+    disc(pen, "#4a1f0d40", at(-8.0, 12.0), plate_radius)
+    disc(pen, "#7d1f30", at(0.0, 5.0), plate_radius)
+    disc(pen, "#c22f4a", middle, plate_radius)
+    disc(pen, if is_called { "#f4b523" } else { "#fbf7ea" }, middle, plate_radius - 6.0)
+    ring(pen, "#33190c22", at(0.0, 2.0), plate_radius - 16.0, 2.0)
+    pen.font = "bold 30px Georgia, serif"
+    pen.text_align = :center
+    pen.fill_style = "#33190c"
+    pen.fill_text(if is_called { "Called" } else { "Serve" }, 0, 10)
   })
 }

@@ -1,0 +1,77 @@
+// What the yard shows during a day: the plate, the dough's gloss and the call to the bowl.
+import test_tabs { BrowserTab, TestColor, css, wait }
+
+import ./bar_player { add_handful, begin_day, color, open_bar, plate, point, press_plate }
+import ./player { bowl, middle, open_page, outside, remark }
+import ./rules/vector { Vector, polar }
+
+with test_tabs
+
+const enamel = TestColor { r: 251, g: 247, b: 234, a: 255 }
+const gold = TestColor { r: 244, g: 181, b: 35, a: 255 }
+
+// This is above the plate's word, and the hand's fingers.
+const plate_edge = plate + Vector { y: -54.0 }
+
+test "a press on the plate calls for the dough, but only once she has begun" {
+  tab = open_bar()
+  press_plate(tab)
+  begin_day(tab)
+  point(tab, plate)
+  wait(500ms)
+  expect color(tab, plate_edge) == enamel
+  for _ in 0..2 {
+    press_plate(tab)
+    wait(100ms)
+    expect color(tab, plate_edge) == gold and remark(tab) == "One more stroke, and I'll serve it."
+  }
+}
+
+test "a finger can call for the dough while another is in the mortar" {
+  tab = open_bar()
+  begin_day(tab)
+  for finger, place in [middle, plate] {
+    (x, y) = player.pixel_of(place + bar_player.shift)
+    tab.finger_down(css("#scene"), x, y, finger: finger + 1)
+  }
+
+  wait(2500ms)
+  expect color(tab, plate_edge) == gold and remark(tab) == "Ei! Take your hand out."
+}
+
+test "a single meal has no plate" {
+  tab = open_page()
+  player.begin_meal(tab)
+  player.point(tab, plate)
+  tab.pointer_down()
+  wait(2s)
+  expect player.color(tab, plate_edge).a == 0
+  expect remark(tab) == "Drag a lump into the ring, then slip out."
+}
+
+// The dough is yellow, so its blue is how white it is. Lumps and creases come and go, so this takes
+// the middle one of many places.
+fn whiteness(tab: BrowserTab) -> Int {
+  List.filled_by(21, i => Int(color(tab, polar(-F64(i) * 0.15, 150.0)).b)).sorted()[10]
+}
+
+fn has_rings_round_bowl(tab: BrowserTab) -> Bool {
+  List
+    .filled_by(12, i => color(tab, bowl + Vector { y: -104.0 - F64(i) * 2.5 }))
+    .any(seen => { seen.a > 0 and seen.b > 240 })
+}
+
+test "wetter dough is glossier, and the bowl stops calling once it's soft enough" {
+  set_time_limit(120s)
+  tab = open_bar()
+  begin_day(tab)
+  point(tab, outside)
+  wait(500ms)
+  var earlier = whiteness(tab)
+  for handfuls in 1..=2 {
+    add_handful(tab)
+    expect whiteness(tab) > earlier + 3
+    earlier = whiteness(tab)
+    expect has_rings_round_bowl(tab) == (handfuls == 1)
+  }
+}
