@@ -253,6 +253,24 @@ canvas.guiding { cursor: crosshair }
   }
 }
 
+.receipt {
+  position: absolute;
+  inset: auto 12px 3vh calc(min(250px, 28vw) + 28px);
+  display: grid;
+  max-width: 420px;
+  margin: 0 auto;
+  padding: 10px 16px;
+  border-radius: 14px;
+  background: var(--cream);
+  box-shadow: 0 4px 14px #06122b66;
+  line-height: 1.3;
+  text-align: center;
+  pointer-events: none;
+  user-select: none;
+
+  b { color: var(--clay); font: 700 1.6rem/1.3 var(--font-heading) }
+}
+
 .tools {
   position: absolute;
   top: 16px;
@@ -320,6 +338,7 @@ canvas.guiding { cursor: crosshair }
     .bar { margin-top: 4px }
   }
 
+  .receipt { left: 12px }
   .at-bar .tools { gap: 113px }
 }
 
@@ -341,6 +360,8 @@ canvas.guiding { cursor: crosshair }
   .quote { font-size: 1.05rem }
   .figures { gap: 6px 10px; padding-block: 8px }
   .figures dd { font-size: 1.25rem }
+  .receipt { padding: 7px 10px; font-size: 0.85rem }
+  .receipt b { font-size: 1.2rem }
   .speech { padding: 7px 10px; font-size: 1rem }
   .gauges dd { font-size: 1.2rem }
 }

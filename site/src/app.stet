@@ -1,7 +1,7 @@
 import icons { Icon }
 import widgets/dialog
 
-import ./counter { Counter }
+import ./counter { Counter, Receipt }
 import ./gauges { Gauges, Speech }
 import ./results { Results }
 import ./session
@@ -26,7 +26,7 @@ view Page() {
         } else {
           <Gauges clock="Soup in" ms_left={session.meal.ms_left()}/>
         }
-        <Speech/>
+        if session.shown_plate is some(plate) { <Receipt plate={plate}/> } else { <Speech/> }
       }
     }
     if session.screen == :paused { <Pause/> }

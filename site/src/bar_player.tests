@@ -1,5 +1,5 @@
 // Plays a day at the chop bar as a person would. As in player.tests, a unit is a pixel.
-import test_tabs { BrowserTab, TestColor, wait }
+import test_tabs { BrowserTab, TestColor, css, wait }
 
 import ./player { bowl, middle, open_page, outside }
 import ./rules/vector { Vector }
@@ -58,4 +58,11 @@ pub fn add_handful(tab: BrowserTab) {
     point(tab, outside)
     wait(500ms)
   }
+}
+
+pub fn receipt(tab: BrowserTab) -> List<Text> { tab.texts(css(".receipt > *")) }
+
+// Returns in the frame that shows the plate.
+pub fn wait_for_plate(tab: BrowserTab) {
+  while receipt(tab).is_empty() { wait(50ms) }
 }

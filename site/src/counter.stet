@@ -1,6 +1,6 @@
 // What's shown over the scene during a day at the chop bar, beside the meal's own gauges.
 import ./gauges { Bar, Gauges }
-import ./rules/day { Day }
+import ./rules/day { Day, Plate }
 
 // The water's bar is full at this many drops.
 const drops_shown = 400
@@ -44,3 +44,10 @@ view Water(day: Day) {
 }
 
 fn share_of_bar(drops: Int) -> F64 { F64(drops) * 100.0 / F64(drops_shown) }
+
+pub view Receipt(plate: Plate) {
+  <p class="receipt" role="status">
+    <b>"{plate.order.title()}: {plate.pay()} cedis"</b>
+    <span>{plate.reason()}</span>
+  </p>
+}

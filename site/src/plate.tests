@@ -1,8 +1,11 @@
-// What the yard shows during a day: the plate, the dough's gloss and the call to the bowl.
+// What the yard shows during a day: the plate and its cut, the dough's gloss and the call to the
+// bowl.
 import test_tabs { BrowserTab, TestColor, css, wait }
 
-import ./bar_player { add_handful, begin_day, color, open_bar, plate, point, press_plate }
-import ./player { bowl, middle, open_page, outside, remark }
+import ./bar_player {
+  add_handful, begin_day, color, open_bar, plate, point, press_plate, receipt, wait_for_plate,
+}
+import ./player { bowl, gauge, middle, open_page, outside, remark }
 import ./rules/vector { Vector, polar }
 
 with test_tabs
@@ -74,4 +77,55 @@ test "wetter dough is glossier, and the bowl stops calling once it's soft enough
     earlier = whiteness(tab)
     expect has_rings_round_bowl(tab) == (handfuls == 1)
   }
+}
+
+test "a plate is shown for two seconds, and then the next order starts where the clock stopped" {
+  tab = open_bar()
+  begin_day(tab)
+  for _ in 0..2 { press_plate(tab) }
+  point(tab, middle)
+  wait(3s)
+  expect remark(tab) == "Ei! Take your hand out." and receipt(tab).is_empty()
+  next = gauge(tab, "next")
+  point(tab, outside)
+  wait_for_plate(tab)
+  expect receipt(tab) == ["Medium cassava: 0 cedis", "0% smooth is too lumpy to sell."]
+  expect tab.name_of(css("#scene")) == "The fufu cut open, showing 10 lumps"
+  expect gauge(tab, "day") == "175 s"
+
+  press_plate(tab)
+  wait(1950ms)
+  expect receipt(tab).size == 2 and gauge(tab, "order") == "Medium cassava"
+  wait(50ms)
+  expect receipt(tab).is_empty() and gauge(tab, "order") == next
+  expect ["beat", "time", "day"].map(name => gauge(tab, name)) == ["27/min", "60 s", "175 s"]
+  wait(2500ms)
+  expect receipt(tab).is_empty() and color(tab, plate_edge) == enamel
+}
+
+test "a pause holds a plate's cut" {
+  tab = open_bar()
+  begin_day(tab)
+  press_plate(tab)
+  wait_for_plate(tab)
+  tab.press("escape")
+  wait(3s)
+  tab.press("escape")
+  wait(1900ms)
+  expect receipt(tab).size == 2
+  wait(200ms)
+  expect receipt(tab).is_empty()
+}
+
+test "the hand goes to a pointer that moved during the cut, but a press made then drags nothing" {
+  tab = open_bar()
+  begin_day(tab)
+  press_plate(tab)
+  wait_for_plate(tab)
+  point(tab, Vector { y: 100.0 })
+  tab.pointer_down()
+  point(tab, Vector { x: -100.0 })
+  wait(2600ms)
+  expect color(tab, Vector { x: -105.0, y: 24.0 }) == TestColor { r: 152, g: 90, b: 56, a: 255 }
+  expect gauge(tab, "softness") == "0 drops, firm"
 }

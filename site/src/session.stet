@@ -5,7 +5,7 @@ import ./picture/cut { lumps_on_face }
 import ./picture/flourishes { Flourishes }
 import ./picture/surface { Surface }
 import ./rules/bests { Bests, Score }
-import ./rules/day { Day }
+import ./rules/day { Day, Plate }
 import ./rules/demo { Demo }
 import ./rules/dough { Lump }
 import ./rules/hand { Guide }
@@ -33,9 +33,19 @@ pub var dough_surface = Surface()
 pub var effects = Flourishes()
 pub var cut_lumps: List<Lump> = []
 
+var chosen_plate = 0
+pub live shown_plate: Plate? = if @day is some(today) and today.is_between_doughs() {
+  today.plates.get(@chosen_plate)
+} else {
+  none
+}
+
+pub live is_cut_shown = @screen == :served or @shown_plate is not none
+pub live cut_meal = if @shown_plate is some(plate) { plate.meal } else { @meal }
+
 // The cut is of the dough that was made, just as the player left it.
-tested claim if @screen == :served {
-  @cut_lumps.map(lump => lump.size) == @meal.dough.remaining().map(lump => lump.size)
+tested claim if @is_cut_shown {
+  @cut_lumps.map(lump => lump.size) == @cut_meal.dough.remaining().map(lump => lump.size)
 }
 
 // How long ago the meal ended or, once it's served, how long ago that was.
@@ -112,6 +122,11 @@ fn show_cut() {
   @screen = :served
 }
 
+pub fn show_plate(index: Int) {
+  @chosen_plate = index
+  @cut_lumps = lumps_on_face(@cut_meal.dough)
+}
+
 fn record_score() {
   // A tab that was frozen hasn't heard what the others saved.
   @saved_bests.read_again()
@@ -145,8 +160,10 @@ fn advance_day(ms: Int) {
   if was_served { @player.drop_press() }
   @player.keep_up(@meal.hand, ms)
   cook(ms, @player.guide)
-  if was_served and @meal.stage != :served { clear_mortar() }
-  if @day is some(today) and today.is_closed { leave_bar() }
+  today = @day else return
+  if today.is_between_doughs() and not was_served { show_plate(today.plates.size - 1) }
+  if was_served and not today.is_between_doughs() { clear_mortar() }
+  if today.is_closed { leave_bar() }
 }
 
 fn advance_single_meal(ms: Int) {

@@ -23,10 +23,12 @@ data Viewport { width: F64, height: F64, pixel_ratio: F64 }
 
 var viewport = measure()
 
-live is_served = session.screen == :served
+live is_served = session.is_cut_shown
 live strip = gauges_height + if session.day is none { 0.0 } else { orders_height }
 live room = room_in(@viewport, has_panel: session.screen is :title | :served, strip_height: @strip)
-pub live view_from = Camera(if @is_served { serving_frame } else { yard_frame }, @room)
+live yard_view = Camera(yard_frame, @room)
+live cut_room = if session.screen == :served { @room } else { beside_gauges(@room) }
+pub live view_from = if @is_served { Camera(serving_frame, @cut_room) } else { @yard_view }
 
 live description = if @is_served {
   "The fufu cut open, showing {session.cut_lumps.size.with_noun("lump", "lumps")}"
@@ -47,7 +49,14 @@ fn room_in(window_size: Viewport, has_panel: Bool, strip_height: F64) -> Area {
   Area { left: panel_width, width: width - panel_width, height }
 }
 
-fn place_of(event: PointerEvent) -> Vector { @view_from.to_yard(Vector { x: event.x, y: event.y }) }
+// The yard is narrow enough to clear gauges that are at the side, but a plate isn't.
+fn beside_gauges(whole: Area) -> Area {
+  left = if whole.top > 0.0 { 0.0 } else { min(whole.width * 0.28, 250.0) + 16.0 }
+  Area { ..whole, left, width: whole.width - left }
+}
+
+// The pointer keeps its place in the yard while a plate is shown, ready for the next dough.
+fn place_of(event: PointerEvent) -> Vector { @yard_view.to_yard(Vector { x: event.x, y: event.y }) }
 
 fn measure() -> Viewport {
   (width, height) = Window.size()
@@ -83,7 +92,9 @@ fn animate(canvas: HTMLCanvasElement) {
     last_frame = now
     scene.begin(pen, @view_from, @viewport.pixel_ratio)
     if @is_served {
-      serving.draw(pen, session.cut_lumps, colors_of(session.meal.recipe), session.waited_ms)
+      // A day's plate isn't shown for long, so it's open from the start.
+      age_ms = if session.day is none { session.waited_ms } else { serving.open_ms }
+      serving.draw(pen, session.cut_lumps, colors_of(session.cut_meal.recipe), age_ms)
     } else {
       scene.draw(pen, session.meal, session.dough_surface, session.effects)
     }

@@ -18,7 +18,7 @@ const face_squash = 0.88
 // The thread cuts through the ball, and then the nearer half slides away into the soup.
 const cut_from_ms = 300
 const slide_from_ms = 900
-const open_ms = 1600
+pub const open_ms = 1600
 
 pub fn draw_cloth(pen: Pen) {
   pen.fill_style = "#1d3f7a"
