@@ -145,6 +145,18 @@ canvas.guiding { cursor: crosshair }
 
 .choices { display: grid; grid-template-columns: 3fr 2fr; gap: 10px }
 
+/* The list of plates scrolls, so that the takings and the buttons stay in view. */
+.closing {
+  h1 { font-size: 2rem }
+  .sales { flex: 0 1 auto; min-height: 72px; overflow: auto }
+  th, td { height: 34px; padding: 0 8px; white-space: nowrap }
+  tr { height: auto; --row-background: var(--cream) }
+  tr:hover, tr:has([aria-current=true]) { --row-background: #fde6b8 }
+  th { background: var(--cream) }
+  .reason { min-height: 2.8em }
+  .row-link { min-height: 0; background: none; font-size: inherit }
+}
+
 .gauges {
   position: absolute;
   top: 16px;
@@ -304,6 +316,8 @@ canvas.guiding { cursor: crosshair }
     justify-content: safe center;
     border-radius: 18px 18px 0 0;
   }
+
+  .closing { max-height: 54% }
 }
 
 @media (aspect-ratio <= 3/2) {
@@ -358,6 +372,10 @@ canvas.guiding { cursor: crosshair }
   .chop-bar button { padding-inline: 10px; font-size: 0.9rem }
   .chop-bar p { font-size: 0.75rem }
   .quote { font-size: 1.05rem }
+  .closing { gap: 6px }
+  .closing h1 { font-size: 1.4rem }
+  .closing .sales { font-size: 0.8rem }
+  .closing :is(th, td) { height: 29px; padding-inline: 4px; font-size: inherit; line-height: 1.1 }
   .figures { gap: 6px 10px; padding-block: 8px }
   .figures dd { font-size: 1.25rem }
   .receipt { padding: 7px 10px; font-size: 0.85rem }

@@ -1,6 +1,7 @@
 import icons { Icon }
 import widgets/dialog
 
+import ./closing { Closing }
 import ./counter { Counter, Receipt }
 import ./gauges { Gauges, Speech }
 import ./results { Results }
@@ -19,7 +20,7 @@ view Page() {
     <Stage/>
     match session.screen {
       :title => <Title/>
-      :served => <Results meal={session.meal}/>
+      :served => if session.day is some(day) { <Closing day={day}/> } else { <Results meal={session.meal}/> }
       :playing | :paused => {
         if session.day is some(day) {
           <Counter day={day}/>
@@ -62,6 +63,7 @@ view Pause() {
       <button on.click={session.serve()}>"Serve it as it is"</button>
       <button on.click={session.show_title(session.meal.recipe)}>"Change dish"</button>
     } else {
+      <button on.click={session.close_bar()}>"Close for the day"</button>
       <button on.click={session.leave_bar()}>"Back to the first screen"</button>
       <small>"Going back drops the day, unscored."</small>
     }

@@ -66,3 +66,14 @@ pub fn receipt(tab: BrowserTab) -> List<Text> { tab.texts(css(".receipt > *")) }
 pub fn wait_for_plate(tab: BrowserTab) {
   while receipt(tab).is_empty() { wait(50ms) }
 }
+
+// Calls for the dough, and returns as its plate is shown.
+pub fn serve_dough(tab: BrowserTab) {
+  press_plate(tab)
+  wait_for_plate(tab)
+}
+
+pub fn close_now(tab: BrowserTab) {
+  tab.click("Pause")
+  tab.click("Close for the day")
+}

@@ -33,7 +33,7 @@ pub var dough_surface = Surface()
 pub var effects = Flourishes()
 pub var cut_lumps: List<Lump> = []
 
-var chosen_plate = 0
+pub var chosen_plate = 0
 pub live shown_plate: Plate? = if @day is some(today) and today.is_between_doughs() {
   today.plates.get(@chosen_plate)
 } else {
@@ -93,6 +93,12 @@ pub fn open_bar() {
   @day = Day(Random.below(1_000_000))
 }
 
+pub fn close_bar() {
+  if edit @day is some(today) { today.close() }
+  show_last_plate()
+  @screen = :served
+}
+
 pub fn leave_bar() { show_title(@single_meal.recipe) }
 
 // A meal or a day that's over can't be paused, or it could be served and scored a second time.
@@ -125,6 +131,10 @@ fn show_cut() {
 pub fn show_plate(index: Int) {
   @chosen_plate = index
   @cut_lumps = lumps_on_face(@cut_meal.dough)
+}
+
+fn show_last_plate() {
+  if @day is some(today) { show_plate(today.plates.size - 1) }
 }
 
 fn record_score() {
@@ -161,9 +171,9 @@ fn advance_day(ms: Int) {
   @player.keep_up(@meal.hand, ms)
   cook(ms, @player.guide)
   today = @day else return
-  if today.is_between_doughs() and not was_served { show_plate(today.plates.size - 1) }
+  if today.is_between_doughs() and not was_served { show_last_plate() }
   if was_served and not today.is_between_doughs() { clear_mortar() }
-  if today.is_closed { leave_bar() }
+  if today.is_closed { @screen = :served }
 }
 
 fn advance_single_meal(ms: Int) {

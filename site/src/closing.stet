@@ -1,0 +1,55 @@
+// The last screen of a day at the chop bar, beside the cut of one of its plates.
+import fields
+import extra/data_table
+
+import ./rules/day { Day, Plate }
+import ./session
+
+data Sale { index: Int, order: Text, smoothness: Text, softness: Text, pay: Int }
+Sale is fields.Fields
+
+fn sales_of(plates: [Plate]) -> List<Sale> {
+  List.filled_by(plates.size, index => Sale {
+    index,
+    order: plates[index].order.title(),
+    smoothness: "{plates[index].meal.smoothness()}%",
+    softness: plates[index].meal.softness().title,
+    pay: plates[index].pay(),
+  })
+}
+
+pub view Closing(day: Day) {
+  live columns = [
+    data_table.column("order", "Order", sortable: false),
+    data_table.column("smoothness", "Smooth", sortable: false, numeric: true),
+    data_table.column("softness", "Softness", sortable: false),
+    data_table.column("pay", "Cedis", sortable: false, numeric: true),
+  ]
+  live table = data_table.table(sales_of(day.plates), sale => "{sale.index}", @columns)
+
+  <section class="panel closing">
+    <h1>"Takings: {day.takings()} cedis"</h1>
+    <data_table.Table table={@table} label="Plates" class="sales" cards={false}>
+      view cell(sale, field) {
+        if field == "order" {
+          <button
+            class="plain row-link"
+            aria-current={sale.index == session.chosen_plate}
+            on.click={session.show_plate(sale.index)}
+          >
+            {sale.order}
+          </button>
+        } else {
+          "{@table.cell_text(sale, field)}"
+        }
+      }
+    </data_table.Table>
+    if session.shown_plate is some(plate) {
+      <p class="aside reason" role="status">"{plate.order.title()}: {plate.reason()}"</p>
+    }
+    <div class="choices">
+      <button class="primary" autofocus on.click={session.open_bar()}>"Open again"</button>
+      <button on.click={session.leave_bar()}>"First screen"</button>
+    </div>
+  </section>
+}

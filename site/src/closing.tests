@@ -1,0 +1,88 @@
+import test_tabs { BrowserTab, css, wait }
+
+import ./bar_player { begin_day, close_now, open_bar, point, press_plate, receipt, serve_dough }
+import ./player { gauge, middle, remark }
+
+with test_tabs
+
+fn cells(tab: BrowserTab) -> List<Text> { tab.texts(css(".sales tbody td")) }
+
+table lumps_in(order: Str) -> Int {
+  "Firm cassava" or "Medium cassava" or "Soft cassava" => 10
+  "Firm yam" or "Medium yam" or "Soft yam" => 14
+  else                                     => 18
+}
+
+fn shows_lumps(tab: BrowserTab, count: Int) -> Bool {
+  tab.name_of(css("#scene")) == "The fufu cut open, showing {count} lumps"
+}
+
+test "closing serves the dough in the mortar, even before she has begun" {
+  tab = open_bar()
+  close_now(tab)
+  expect tab.texts(css("h1")) == ["Takings: 0 cedis"] and shows_lumps(tab, 10)
+  expect cells(tab) == ["Medium cassava", "0%", "Firm", "0"]
+  tab.click("Open again")
+  expect gauge(tab, "day") == "180 s"
+    and remark(tab) == "Wet your hand in the bowl, and I'll begin."
+}
+
+test "closing during a cut adds no plate, and each row shows its own cut" {
+  tab = open_bar()
+  second = gauge(tab, "next")
+  begin_day(tab)
+  serve_dough(tab)
+  wait(2s)
+  serve_dough(tab)
+  close_now(tab)
+  expect cells(tab) == ["Medium cassava", "0%", "Firm", "0", second, "0%", "Firm", "0"]
+  expect lumps_in(second) != 10 and shows_lumps(tab, lumps_in(second))
+  tab.click("Medium cassava")
+  expect shows_lumps(tab, 10) and tab.texts(css(".sales [aria-current=true]")) == ["Medium cassava"]
+  expect tab.texts(css(".reason")) == ["Medium cassava: 0% smooth is too lumpy to sell."]
+}
+
+test "a hand that stays in the mortar all day gets three plates and no pay" {
+  set_time_limit(300s)
+  tab = open_bar()
+  tab.set_frame_rate(10)
+  begin_day(tab)
+  point(tab, middle)
+  wait(1s)
+  for day_left in ["120 s", "60 s", "0 s"] {
+    wait(58s)
+    expect remark(tab) == "Ei! Take your hand out."
+    wait(2s)
+    expect receipt(tab).size == 2 and gauge(tab, "day") == day_left
+    wait(2s)
+  }
+
+  expect tab.texts(css("h1")) == ["Takings: 0 cedis"] and tab.count(css(".sales tbody tr")) == 3
+}
+
+test "nine plates end the day, and the last screen fits a phone" {
+  set_time_limit(240s)
+  tab = open_bar()
+  tab.set_frame_rate(10)
+  begin_day(tab)
+  var orders = List<Text>()
+  for _ in 0..9 {
+    orders.push(gauge(tab, "order"))
+    press_plate(tab)
+    wait(2s)
+    expect receipt(tab).size == 2 and (gauge(tab, "next") == "None") == (orders.size == 9)
+    wait(1900ms)
+  }
+
+  wait(200ms)
+  expect tab.texts(css(".sales button")) == orders
+  for (width, height) in [(320, 568), (568, 320), (390, 844), (844, 390)] {
+    tab.resize(width, height)
+    box = tab.bounding_box("Open again")
+    expect box.y + box.height <= F64(height) and not tab.overflows_horizontally(css(".sales"))
+    for order in [orders[0], orders[8]] {
+      tab.click(order)
+      expect shows_lumps(tab, lumps_in(order))
+    }
+  }
+}
