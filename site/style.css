@@ -126,6 +126,7 @@ canvas.guiding { cursor: crosshair }
   gap: 12px;
 
   p { margin: 0; color: var(--faded); font-size: 0.85rem; line-height: 1.3 }
+  .best-day { color: #0b6d63; white-space: nowrap }
 }
 
 .dish-name { color: var(--clay); font-size: 0.8rem; font-weight: 700; letter-spacing: 0.06em; text-transform: uppercase }

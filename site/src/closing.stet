@@ -29,6 +29,11 @@ pub view Closing(day: Day) {
 
   <section class="panel closing">
     <h1>"Takings: {day.takings()} cedis"</h1>
+    if session.is_new_best {
+      <p class="aside record"><b class="new-best">"Your best day yet!"</b></p>
+    } else if session.best_day.takings > 0 {
+      <p class="aside record">"Your best day took {session.best_day.takings} cedis."</p>
+    }
     <data_table.Table table={@table} label="Plates" class="sales" cards={false}>
       view cell(sale, field) {
         if field == "order" {

@@ -58,6 +58,7 @@ test "a hand that stays in the mortar all day gets three plates and no pay" {
   }
 
   expect tab.texts(css("h1")) == ["Takings: 0 cedis"] and tab.count(css(".sales tbody tr")) == 3
+  expect tab.count(css(".record")) == 0 and tab.stored(:local, "best_day") is none
 }
 
 test "nine plates end the day, and the last screen fits a phone" {

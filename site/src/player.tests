@@ -45,11 +45,11 @@ pub fn is_lump_at(tab: BrowserTab, place: Vector) -> Bool {
 
 // Looks for a lump as a player does, by its color. The pestle has to be up. If none is seen outside
 // the pestle's ring, those that are left must be in it.
-pub fn find_lump(tab: BrowserTab) -> Vector {
+pub fn find_lump(tab: BrowserTab, shift: Vector = middle) -> Vector {
   for radius in [94.0, 128.0, 78.0, 110.0, 86.0, 102.0, 118.0, 136.0, 70.0, 62.0] {
     for i in 0..90 {
       place = polar(F64(i) * 0.07, radius)
-      if is_lump_at(tab, place) { return place }
+      if is_lump_at(tab, place + shift) { return place }
     }
   }
 

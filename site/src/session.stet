@@ -4,7 +4,7 @@ import storage
 import ./picture/cut { lumps_on_face }
 import ./picture/flourishes { Flourishes }
 import ./picture/surface { Surface }
-import ./rules/bests { Bests, Score }
+import ./rules/bests { BestDay, Bests, Score }
 import ./rules/day { Day, Plate }
 import ./rules/demo { Demo }
 import ./rules/dough { Lump }
@@ -53,12 +53,19 @@ pub var waited_ms = 0
 
 live saved_bests = storage.slot("bests", Bests {})
 pub live best_scores = @saved_bests.value
+live saved_best_day = storage.slot("best_day", BestDay {})
+pub live best_day = @saved_best_day.value
 pub var is_new_best = false
 
 // From the moment that the player's meal is over, its score has been counted.
 tested claim if @screen != :title and @day is none and @meal.stage == :served {
   score = Score { smoothness: @meal.smoothness(), ms: @meal.elapsed_ms }
   not @best_scores.is_beaten_by(@meal.recipe, score)
+}
+
+// So have a day's takings.
+tested claim if @day is some(today) and today.is_over() {
+  not @best_day.is_beaten_by(today.takings())
 }
 
 var demo_turner = Demo(demo_speed)
@@ -95,7 +102,7 @@ pub fn open_bar() {
 
 pub fn close_bar() {
   if edit @day is some(today) { today.close() }
-  show_last_plate()
+  hand_over_plate()
   @screen = :served
 }
 
@@ -133,8 +140,11 @@ pub fn show_plate(index: Int) {
   @cut_lumps = lumps_on_face(@cut_meal.dough)
 }
 
-fn show_last_plate() {
-  if @day is some(today) { show_plate(today.plates.size - 1) }
+// Shows the day's newest plate, and counts the takings if that was its last.
+fn hand_over_plate() {
+  today = @day else return
+  show_plate(today.plates.size - 1)
+  if today.is_over() { record_takings(Size(today.takings())) }
 }
 
 fn record_score() {
@@ -143,6 +153,12 @@ fn record_score() {
   (recipe, score) = (@meal.recipe, Score { smoothness: @meal.smoothness(), ms: @meal.elapsed_ms })
   @is_new_best = @best_scores.is_beaten_by(recipe, score)
   if @is_new_best { @saved_bests.change(it => it.record(recipe, score)) }
+}
+
+fn record_takings(takings: Size) {
+  @saved_best_day.read_again()
+  @is_new_best = @best_day.is_beaten_by(takings)
+  if @is_new_best { @saved_best_day.change(it => it.record(takings)) }
 }
 
 task pause_when_left {
@@ -171,7 +187,7 @@ fn advance_day(ms: Int) {
   @player.keep_up(@meal.hand, ms)
   cook(ms, @player.guide)
   today = @day else return
-  if today.is_between_doughs() and not was_served { show_last_plate() }
+  if today.is_between_doughs() and not was_served { hand_over_plate() }
   if was_served and not today.is_between_doughs() { clear_mortar() }
   if today.is_closed { @screen = :served }
 }

@@ -27,6 +27,10 @@ pub view Title() {
       <button on.click={session.open_bar()}>"Open the chop bar"</button>
       <p>
         "Sell up to nine plates in three minutes. Work in water to make each as soft as ordered."
+        if session.best_day.takings > 0 {
+          " "
+          <b class="best-day">"Best: {session.best_day.takings} cedis"</b>
+        }
       </p>
     </div>
   </section>

@@ -1,4 +1,4 @@
-// The best that the player has done with each dish.
+// The best that the player has done with each dish, and in a day at the chop bar.
 import json { Json }
 
 import ./recipe { Recipe }
@@ -54,4 +54,16 @@ pub fn Bests.record(edit self, recipe: Recipe, score: Score) {
   }
 
   if @is_beaten_by(recipe, score) { @by_dish[recipe.name] = score }
+}
+
+// Takings of 0 stand for no best yet.
+pub data BestDay { takings: Size = 0 }
+pub BestDay is Json
+
+pub fn BestDay.is_beaten_by(self, takings: Int) -> Bool { takings > @takings }
+
+pub fn BestDay.record(edit self, takings: Size) {
+  claim @takings == max(old @takings, takings)
+
+  if @is_beaten_by(takings) { @takings = takings }
 }
