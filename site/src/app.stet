@@ -20,7 +20,11 @@ view Page() {
     <Stage/>
     match session.screen {
       :title => <Title/>
-      :served => if session.day is some(day) { <Closing day={day}/> } else { <Results meal={session.meal}/> }
+      :served => if session.day is some(day) {
+        <Closing day={day}/>
+      } else {
+        <Results meal={session.meal}/>
+      }
       :playing | :paused => {
         if session.day is some(day) {
           <Counter day={day}/>

@@ -34,6 +34,7 @@ pub var effects = Flourishes()
 pub var cut_lumps: List<Lump> = []
 
 pub var chosen_plate = 0
+
 pub live shown_plate: Plate? = if @day is some(today) and today.is_between_doughs() {
   today.plates.get(@chosen_plate)
 } else {

@@ -94,7 +94,9 @@ fn draw_wet_sheen(pen: Pen, drops: Int, tones: Colors) {
   glow(pen, at(30.0, -30.0), 210.0, ["#ffffffcc", "#ffffff77", "#ffffff00"])
   pen.fill_rect(-200, -140, 400, 280)
   for glint in [
-    "M-142-22Q-132-68-76-94M-62-100l8-2", "M-112 62Q-76 94-26 100", "M70 88Q122 64 142 22M146 8l1-5",
+    "M-142-22Q-132-68-76-94M-62-100l8-2",
+    "M-112 62Q-76 94-26 100",
+    "M70 88Q122 64 142 22M146 8l1-5",
     "M-30-66Q14-76 52-56",
   ] {
     paint.line(pen, "{tones.shade}66", 5.0 + 9.0 * wetness, glint)

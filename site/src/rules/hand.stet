@@ -110,6 +110,9 @@ pub fn Hand.follow(edit self, guide: Guide, step: Step, is_pestle_down: Bool) {
     @cling == 0
   }
 
+  // It's wetted only in the bowl, which is too far from the dough for a gripping hand to get to.
+  claim if @is_gripping { @wetness == old @wetness } else { @wetness >= old @wetness }
+
   // It takes hold only once it has been to the place that was pressed, so it drags nothing there.
   claim if @is_gripping { @reached_press is not none }
   claim if @reached_press is some(press) {
@@ -123,8 +126,14 @@ pub fn Hand.follow(edit self, guide: Guide, step: Step, is_pestle_down: Bool) {
   has_no_business_inside = not (@is_underneath() or is_in_mortar(guide.aim) or is_in_mortar(target))
   @move_toward(target, step, is_pestle_down or has_no_business_inside)
 
+  proof bowl_is_out_of_a_step(old @at, @at)
   if not @is_underneath() { @cling = 0 }
   if is_in_water(@at) { @wetness = min(@wetness + wetting_per_ms * step, full) }
+}
+
+proof fn bowl_is_out_of_a_step(from: Vector, to: Vector) {
+  require is_within_reach(from) and is_within_reach(to)
+  claim if is_on_dough(from) and from.distance_to(to) <= 27.0 { not is_in_water(to) }
 }
 
 fn Hand.can_drag(self) -> Bool {

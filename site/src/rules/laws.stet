@@ -4,10 +4,12 @@ import ./dough { Lump }
 import ./flow { handful }
 import ./hand { Hand, cling_from, full }
 import ./meal { Meal, Stage }
+import ./order { Order }
 import ./pace { Pace }
 import ./pounder { Pounder, Step }
 import ./softness { Softness }
 import ./vector { Vector }
+import ./yard { resting_place }
 
 // No lump comes, goes or grows, and none loses more than 6 for each stroke that lands.
 pub spec fn shrinks_only_when_struck(before: Meal, after: Meal) -> Bool {
@@ -88,4 +90,29 @@ pub spec fn cling_after(meal: Meal, place: Vector) -> Int {
   held = meal.dough.lumps.count(lump => lump.size != 0 and lump.at.distance_to(from) <= handful)
   gathered = cling_from(from.distance_to(place), meal.hand.wetness, held, meal.recipe.stickiness)
   min(meal.hand.cling + gathered, full)
+}
+
+pub spec fn is_for(meal: Meal, order: Order) -> Bool {
+  meal.recipe == order.recipe and meal.ordered == order.softness
+}
+
+// Whether `next` is a new dough that starts a whole beat, with just her pace and the hand's water
+// carried over from `last`.
+pub spec fn starts_afresh(last: Meal, next: Meal) -> Bool {
+  sizes = next.recipe.lump_sizes()
+  next.stage == :pounding
+    and next.elapsed_ms == 0
+    and next.water == 0
+    and next.dragged == 0.0
+    and not next.is_called
+    and identical(next.pace, last.pace)
+    and not next.pounder.is_holding
+    and next.pounder.ms_to_fall() == last.pace.beat()
+    and next.hand.at == resting_place
+    and not next.hand.is_underneath()
+    and next.hand.cling == 0
+    and not next.hand.is_gripping
+    and next.hand.wetness == last.hand.wetness
+    and next.dough.lumps.size == sizes.size
+    and every i in 0..sizes.size { next.dough.lumps[i].size == sizes[i] }
 }

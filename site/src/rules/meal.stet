@@ -4,8 +4,8 @@ import ./dough { Dough, Lump, total_size }
 import ./flow { Motion, handful }
 import ./hand { Guide, Hand, keeps_to_speed }
 import ./laws {
-  cling_after, dragged_after, is_judged, is_real_fold, keeps_time, moved_by_hand,
-  shrinks_only_when_struck, stage_once_begun, starts_a_beat, takes_what_hand_loses,
+  cling_after, dragged_after, is_for, is_judged, is_real_fold, keeps_time, moved_by_hand,
+  shrinks_only_when_struck, stage_once_begun, starts_a_beat, starts_afresh, takes_what_hand_loses,
 }
 import ./order { Order }
 import ./pace { Exit, Pace, exit_with }
@@ -82,6 +82,8 @@ pub fn Meal.new(recipe: Recipe, seed: Int, ordered: Softness? = none) -> Meal {
 
 // The chop bar's next dough. She has already begun, and keeps her pace.
 pub fn Meal.followed_by(self, order: Order, seed: Int) -> Meal {
+  claim is_for(result, order) and starts_afresh(self, result)
+
   Meal {
     ..Meal(order.recipe, seed, ordered: order.softness),
     hand: @hand.rested(),
@@ -125,15 +127,20 @@ pub fn Meal.is_too_soft(self) -> Bool {
   @ordered is some(wanted) and wanted.is_firmer_than(@softness())
 }
 
+// These two say what a call and a serving change, for the claims about a whole day.
+pub spec fn Meal.as_called(self) -> Meal { Meal { ..self, is_called: true } }
+
+pub spec fn Meal.as_served(self) -> Meal { Meal { ..self, stage: :served } }
+
 // Has an order served after the next stroke that lands.
 pub fn Meal.call(edit self) {
-  claim identical(self, Meal { ..old self, is_called: old @is_called or @stage == :pounding })
+  claim identical(self, if old @stage == :pounding { old @as_called() } else { old self })
 
   if @stage == :pounding { @is_called = true }
 }
 
 pub fn Meal.serve(edit self) {
-  claim identical(self, Meal { ..old self, stage: :served })
+  claim identical(self, old @as_served())
 
   @stage = :served
 }
@@ -149,6 +156,10 @@ pub fn Meal.advance(edit self, ms: Int, guide: Guide) -> List<Event> {
 
   claim if old @stage == :served { identical(self, old self) and result.is_empty() }
 
+  claim @is_called == old @is_called
+  claim old @elapsed_ms <= @elapsed_ms <= old @elapsed_ms + max(ms, 0)
+  claim if old @stage == :pounding { @stage != :waiting }
+
   // All of the time is played, in steps that go by the player's guide.
   claim before Meal.step(_, _, given) { identical(given, guide) }
   claim if old @stage == :pounding and @stage == :pounding {
@@ -160,6 +171,7 @@ pub fn Meal.advance(edit self, ms: Int, guide: Guide) -> List<Event> {
     // The events so far explain the steps so far, and each step's are joined on below.
     invariant is_explained(old self, self, events)
     invariant if ms > 0 { 0 <= left <= ms } else { left == ms }
+    invariant old @elapsed_ms <= @elapsed_ms <= old @elapsed_ms + ms - left
     invariant if old @stage == :pounding {
       @stage != :waiting and @elapsed_ms == old @elapsed_ms + ms - left
     }
