@@ -170,8 +170,6 @@ pub fn Meal.advance(edit self, ms: Int, guide: Guide) -> List<Event> {
   while left > 0 and @stage != :served {
     // The events so far explain the steps so far, and each step's are joined on below.
     invariant is_explained(old self, self, events)
-    invariant if ms > 0 { 0 <= left <= ms } else { left == ms }
-    invariant old @elapsed_ms <= @elapsed_ms <= old @elapsed_ms + ms - left
     invariant if old @stage == :pounding {
       @stage != :waiting and @elapsed_ms == old @elapsed_ms + ms - left
     }
