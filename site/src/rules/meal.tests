@@ -1,3 +1,4 @@
+import ./day { Plate }
 import ./remarks { remark_on }
 import ./yard { water_bowl }
 
@@ -235,6 +236,10 @@ fn order_made_smooth(water: Int) -> Meal {
   meal
 }
 
+fn pay_for(meal: Meal) -> Int {
+  Plate { order: Order { recipe: :cassava, softness: :medium }, meal }.pay()
+}
+
 test "a smooth order that's too firm is served only after a stroke that finds it soft enough" {
   var meal = order_made_smooth(12_000)
   _ = meal.advance(500, Guide { aim: water_bowl })
@@ -243,12 +248,13 @@ test "a smooth order that's too firm is served only after a stroke that finds it
   wait_until(edit meal, 1, Guide {})
   expect 158 <= meal.drops() <= 162 and meal.stage == :pounding
   finish_stroke(edit meal)
-  expect meal.stage == :served and meal.tally.strokes == 2
+  expect meal.stage == :served and meal.tally.strokes == 2 and pay_for(meal) == 20
 }
 
 test "an order is served with its last lump, unless it's firmer than ordered" {
   expect [14_999, 15_000, 26_000].map(water => order_made_smooth(water).stage)
     == [:pounding, :served, :served]
+  expect pay_for(order_made_smooth(26_000)) == 10
 }
 
 test "water changes neither the dough's flow nor its cling" {
