@@ -10,7 +10,8 @@ one minute to get it smooth, and then it's cut open to show the lumps that are l
 Clean exits quicken her beat, strengthen her blow and bring in the music. A long drag, a big handful
 or a dry hand makes the dough cling, which slows your way out. On a touch screen, the hand leaves by
 itself when you lift your finger. Escape pauses. There are three dishes, and the browser keeps your
-best with each. It needs a mouse, a pen or a finger, and can't be played by keyboard.
+best with each. There's also a chop bar, with a day of orders. It needs a mouse, a pen or a finger,
+and can't be played by keyboard.
 
 It's written in Stet, whose pages are experimental, and it has been tried only in Chromium.
 
@@ -40,9 +41,10 @@ are served.
   pay, rounded down.
 - **Closing.** *Close for the day*, in the pause menu, serves any dough in the mortar and ends the day.
   Going back to the first screen drops it unscored. The browser keeps the best takings as soon as a day
-  ends. Only more replaces them, 0 sets no best, and a day never changes a dish's best.
+  ends, and the last screen lists each plate and shows the cut of any. Only more replaces them, 0 sets
+  no best, and a day never changes a dish's best.
 
-Where the ticket was silent:
+The finer points:
 
 - A dough's clock shows the day's time left, once that's less than its own.
 - Any finger can press the plate, even while another guides the hand. A press during a cut calls nothing.
@@ -84,8 +86,8 @@ Where the ticket was silent:
   and at most 2.3 s.
 - The rhythm is the number of clean exits since the last check. A blow takes 2 off the size of each
   lump under the pestle, plus the rhythm, up to 6 in all.
-- A meal ends early if the last lump goes, or if you serve it from the pause menu. Time counts toward
-  a best only at 100%.
+- A single meal ends early if the last lump goes, or if you serve it from the pause menu. Time
+  counts toward a best only at 100%.
 
 ## The rules that it keeps
 
@@ -102,28 +104,43 @@ does, unless the code panics.
 | Lumps move with the dough | The hand grips only once it has been to the place that was pressed, or as near as it can reach. A gripping hand folds the dough by just its own movement. A fold or a blow puts every lump where the dough's flow carries it, and with neither, no lump moves. Over any stretch of time, the lumps end up where the flows that the page is told of would take them | The shape of that flow, that a press does take hold, that the creases and the edge follow the flow, and that no lump leaves the dough |
 | Lumps shrink only when struck | No lump is added or grows, and none shrinks unless a stroke lands. A stroke takes 2 plus the rhythm, and at most 6, off just the lumps under the pestle | How far the pestle reaches |
 | A greedy fold slows the retreat | A fold adds to the cling by its length, the hand's dryness and the lumps in the handful, and only leaving the mortar takes any off. In a step that drags a unit or more, one more lump, one more unit or a hand that's a tenth drier adds more, until the hand is full. The hand goes no faster than its top speed, but for rounding. More cling never raises that speed, or takes it below a crawl | How much each of those clings, how wide a handful is, how the hand dries, how much the cling slows it, and that it does reach its top speed and get out |
-| A meal lasts a minute | The clock starts once the hand is wet, and runs through a check. The meal ends by itself just when the minute is up or the last lump goes, and time then changes nothing. It's 100% smooth just when no lump is left | The other percentages, the pause, and serving early |
+| A single meal lasts a minute | The clock starts once the hand is wet, and runs through a check. The meal ends by itself just when the minute is up or the last lump goes, and time then changes nothing. It's 100% smooth just when no lump is left | The other percentages, the pause, and serving early |
 | The cut shows the remaining lumps | The cut's list has each lump that isn't gone, at its size, and no others. Each frame of the cut asks for each lump in the list that it's given to be drawn once, at that size and place. In the mortar, as many are drawn as are left, and each is one of the dough's | That the page gives it the list for the meal that was made, how large a lump's picture is, and that the lumps are apart and on the cut face |
 | The hand leaves when a finger lifts | Unless another finger holds it, the hand is aimed at a place outside the mortar once its fold is done. The time for that fold runs down with each frame, and the hand then opens | That the hand gets there, or to any other place outside that it's aimed at. That the page does the same at a pause, and when the pointer leaves the picture |
 | A best is kept | A score replaces its dish's best just when it's smoother, or quicker with both at 100%. No best is lost, and no other changes | Which score the page records, saving it as soon as the meal ends, and another tab's bests |
 
-Two things are checked as it runs: that the cut is given no lump that's gone, and that the hand's
-easing never carries it past the pointer.
+Each dough of a day is such a meal, so the rules of the stroke, the pace, the hand and the lumps hold
+all day. These are the chop bar's own.
+
+| Rule | Proved | Only tested |
+|-|-|-|
+| A dough's water is what the hand lost to it | It starts with none. In each step it gains exactly what a gripping hand loses, and an open hand loses none and gives none. It never falls. Its softness changes at 150, 250 and 350 drops | That 100 units take about 17 drops, the gauge, and the gloss |
+| She asks for water only while it's needed | She wants the hand dipped just when it's dry and the dough is firmer than ordered | Which remark she then makes, that she says when it's too soft, and the rings round the bowl |
+| A day has nine orders | It has each dish firm, medium and soft, once each, with medium cassava first. The doughs are made in that order | That the rest are shuffled, and the order and next order that are shown |
+| A day lasts three minutes | Its clock runs just as the dough's does, and stands still during a cut. When it runs out, the dough is served. The day closes after the cut of that plate or the ninth, and no sooner unless the player closes it | The pause, and the dough's clock as it's shown |
+| An order is served at the right time | A press on the plate calls for it just when she's pounding, and for good. It's served as a stroke lands if it was called for, or has no lump and isn't too firm. Otherwise only its minute, the day's end or closing serves it. No place on the plate is in the mortar or the bowl | That the plate is drawn where it's pressed, and shows the call |
+| The next dough starts afresh | For two seconds the served dough, the hand and the clocks don't change. The next dough then has all its lumps, a whole beat, and no water, dragging or call. The hand is outside at its resting place, with no cling and as wet as it was, and her exits and rhythm are just as they were | That a press which is still held is dropped, and that the pointer is followed meanwhile |
+| Each plate is paid once, for its own dough | A dough gets one plate as it's served, which holds that very dough and never changes. Closing adds a plate only for a dough that's in the mortar. The takings are the sum of the plates' pay. A plate pays as given above, and never the full price with a lump left | The percentage that it's paid by, when that's under 100. That the cut and the reason that are shown are that plate's |
+| The best takings are kept | Recording a day leaves the larger of its takings and the best | That the page records them as soon as a day ends, and not one that's dropped. That a dish's best is left alone, and another tab's best |
+
+Three things are checked as it runs: that the cut is given no lump that's gone, that the hand's easing
+never carries it past the pointer, and that the water's gauge is never asked for a soggy order's range.
 
 The proofs stop at the page's edge. None covers how the pointer and the clock reach the meal, what a
 view shows, or the pixels. Page tests read back the gauges, the results and the canvas, one measures
-each lump on the cut face, and one plays a whole meal going only by what's drawn. They use a mouse and
-fingers, but no pen. The tests run the code that makes the sounds, but nobody has listened to them.
-The difficulty was tuned against a scripted player, and not people.
+each lump on the cut face, and some play a whole meal or sell a plate going only by what's drawn. They
+use a mouse and fingers, but no pen. The tests run the code that makes the sounds, but nobody has
+listened to them. The difficulty was tuned against a scripted player, and not people.
 
 ## The code
 
 - `site/src/rules/` has the game, with no vars or views. Start at `meal.stet`, where `Meal.step` states
-  the rules. `laws.stet` and `replay.stet` are only for its proofs. `game.tests` plays a meal by
-  pointer with nothing drawn, for `leaving.tests` and `folding.tests`.
+  the rules. `day.stet` strings meals into a day at the chop bar. `laws.stet` and `replay.stet` are
+  only for their proofs. `game.tests` plays a meal by pointer with nothing drawn, for `leaving.tests`,
+  `folding.tests` and `water.tests`.
 - `site/src/picture/` draws it. Start at `scene.stet`.
 - `session.stet` holds the page's state, `stage.stet` has the canvases and the pointer, and
   `speaker.stet` makes the sounds. The other files in `site/src/` are views and page tests.
 
-Of Stet's parts it uses the look, the icons and the dialog. It leaves widgets/shortcuts, since its one
-key needs no palette or help sheet.
+Of Stet's parts it uses the look, the icons, the dialog and the data table. It leaves
+widgets/shortcuts, since its one key needs no palette or help sheet.

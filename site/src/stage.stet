@@ -12,7 +12,7 @@ import ./session
 // A hidden tab gets no frames, so a longer gap than this counts as a short one.
 const longest_frame_ms = 100
 
-// In a narrow window, the gauges are a strip along the top.
+// In a narrow window, the gauges are a strip along the top, and a day's are a second one.
 const gauges_height = 70.0
 const orders_height = 91.0
 
