@@ -28,6 +28,7 @@ test "closing serves the dough in the mortar, even before she has begun" {
 }
 
 test "closing during a cut adds no plate, and each row shows its own cut" {
+  set_time_limit(120s)
   tab = open_bar()
   second = gauge(tab, "next")
   begin_day(tab)

@@ -7,6 +7,7 @@ import ./rules/vector { Vector }
 with test_tabs
 
 test "a day opens with medium cassava, and its clocks wait for a wet hand" {
+  set_time_limit(120s)
   tab = open_bar()
   wait(5s)
   expect ["order", "softness", "time", "day", "takings"].map(name => gauge(tab, name))

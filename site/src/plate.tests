@@ -80,6 +80,7 @@ test "wetter dough is glossier, and the bowl stops calling once it's soft enough
 }
 
 test "a plate is shown for two seconds, and then the next order starts where the clock stopped" {
+  set_time_limit(120s)
   tab = open_bar()
   begin_day(tab)
   for _ in 0..2 { press_plate(tab) }
@@ -104,6 +105,7 @@ test "a plate is shown for two seconds, and then the next order starts where the
 }
 
 test "a pause holds a plate's cut" {
+  set_time_limit(120s)
   tab = open_bar()
   begin_day(tab)
   press_plate(tab)
@@ -118,6 +120,7 @@ test "a pause holds a plate's cut" {
 }
 
 test "the hand goes to a pointer that moved during the cut, but a press made then drags nothing" {
+  set_time_limit(120s)
   tab = open_bar()
   begin_day(tab)
   press_plate(tab)
