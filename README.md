@@ -20,6 +20,24 @@ It's written in Stet, whose pages are experimental, and it has been tried only i
     stet prove
     stet release        # writes the site to site/dist
 
+## The last stroke
+
+As time runs out she brings down one last stroke, and the dough is served straight after it. That goes
+for a single meal's minute, a dough's minute at the chop bar, and the end of the day. Two that run out
+together bring just one.
+
+- She needs half a second to lift the pestle. So there's none if less than 500 ms have passed since a
+  stroke landed, or since the dough started. A check or a resumed stroke doesn't restart that count.
+- It's a stroke like any other. It takes her usual blow off the lumps in the ring, spreads the dough,
+  thuds and counts among the strokes, and the fold before it is judged as usual. The smoothness, the
+  pay, the bests and the cut are all of the dough as it left it.
+- **She checks it too, if the hand is underneath.** That's a late exit, and costs the rhythm. There's no
+  time to wait for the hand, so the dough is served unstruck. If she's already holding a stroke, there's
+  no second check.
+- The light on the rim burns down to it, as to any other stroke. In a single meal, the pestle then stays
+  down in the dough until the cut appears.
+- *Serve it as it is* and *Close for the day* bring no last stroke.
+
 ## The chop bar
 
 *Open the chop bar* starts a day of nine orders: each dish firm, medium and soft. Medium cassava comes
@@ -32,7 +50,8 @@ are served.
   dough is firmer than ordered, and says so once it's too soft.
 - **Serving.** Once she has begun, a press on the plate calls for the dough, for good, and it's served
   just after the next stroke lands. It's also served after a stroke that leaves it no lump, unless it's
-  still firmer than ordered. When its own minute or the day's time is up, it's served as it stands.
+  still firmer than ordered. When its own minute or the day's time is up, it's served after the last
+  stroke, or as it stands if none lands.
 - **Between doughs.** Each plate is shown cut open for two seconds, while the clocks and the hand stand
   still. The next dough starts a whole beat, with the hand at its resting place, free of cling and as
   wet as it was. Her last four exits and the rhythm carry over. Dragging and calls don't.
@@ -42,7 +61,8 @@ are served.
 - **Closing.** *Close for the day*, in the pause menu, serves any dough in the mortar and ends the day.
   Going back to the first screen drops it unscored. The browser keeps the best takings as soon as a day
   ends, and the last screen lists each plate and shows the cut of any. Only more replaces them, 0 sets
-  no best, and a day never changes a dish's best.
+  no best, and a day never changes a dish's best. The row whose cut is shown has a mark of its own, and
+  is in view when the screen opens.
 
 The finer points:
 
