@@ -9,7 +9,7 @@ pub view Counter(day: Day) {
   live seconds_left = day.ms_left().ceil_div(1000)
 
   <div class="counter">
-    <Gauges clock="Dough" ms_left={day.dough_ms_left()}/>
+    <Gauges clock="Dough" ms_left={day.meal.ms_left()}/>
     <dl class="gauges orders">
       <div class="order"><dt>"Order"</dt><dd>{day.order().title()}</dd></div>
       <div class="next"><dt>"Next"</dt><dd>{day.next_order()?.title() else "None"}</dd></div>

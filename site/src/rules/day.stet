@@ -57,6 +57,8 @@ pub type Day {
       and @plates.size >= old @plates.size
       and every i, plate in old @plates { identical(@plates[i], plate) }
   }
+  // A dough has its minute, or what's left of the day.
+  claim @meal.allowed_ms == min(60_000, 180_000 - @earlier_ms)
   // No day outlasts its three minutes, or ends with a dough left in the mortar.
   claim 0 <= @ms_left() <= 180_000 and @earlier_ms >= 0
   claim if @is_over() { @is_between_doughs() }
@@ -87,8 +89,6 @@ fn shuffled_orders(seed: Int) -> List<Order> {
 }
 
 pub fn Day.ms_left(self) -> Int { day_ms - @earlier_ms - @meal.elapsed_ms }
-
-pub fn Day.dough_ms_left(self) -> Int { min(@meal.ms_left(), @ms_left()) }
 
 pub fn Day.takings(self) -> Int {
   claim result == @plates.sum(plate => plate.pay()) and result >= 0
@@ -126,8 +126,8 @@ pub fn Day.press(edit self, place: Vector) {
 pub fn Day.advance(edit self, ms: Int, guide: Guide) -> List<Event> {
   claim if old @is_closed { identical(self, old self) }
 
-  // A dough in the mortar is played by the meal's rules, while both clocks run. The day's end is
-  // the only other thing that serves it, and it then gets its plate.
+  // A dough in the mortar is played by the meal's rules, while both clocks run. Nothing else
+  // serves it, and it gets its plate as it's served.
   claim before Meal.advance(_, _, given) { identical(given, guide) }
   claim if not old @is_between_doughs() {
     is_explained(old @meal, @meal, result)
@@ -143,7 +143,7 @@ pub fn Day.advance(edit self, ms: Int, guide: Guide) -> List<Event> {
     @ms_left() == old @ms_left() - max(ms, 0)
   }
 
-  claim if Meal.serve called { @ms_left() == 0 }
+  claim Meal.serve never called
 
   // Nothing moves while a plate is shown. After two seconds the next dough starts, or the day
   // closes.
@@ -172,8 +172,7 @@ pub fn Day.advance(edit self, ms: Int, guide: Guide) -> List<Event> {
   }
 
   order = @order()
-  events = @meal.advance(min(ms, @ms_left()), guide)
-  if @earlier_ms + @meal.elapsed_ms == day_ms { @meal.serve() }
+  events = @meal.advance(ms, guide)
   if @meal.stage == :served { @plates.push(Plate { order, meal: @meal }) }
   events
 }
@@ -188,7 +187,7 @@ fn Day.move_on(edit self) {
 
   @earlier_ms += @meal.elapsed_ms
   @shown_ms = 0
-  @meal = @meal.followed_by(order, @seed + @plates.size)
+  @meal = @meal.followed_by(order, @seed + @plates.size, day_ms - @earlier_ms)
 }
 
 pub fn Day.close(edit self) {

@@ -61,7 +61,7 @@ test "until the hand is wet, no clock runs and the plate calls nothing" {
   var shift = Shift { day: Day(1) }
   shift.play(5000)
   shift.click_plate()
-  expect (shift.day.ms_left(), shift.day.dough_ms_left()) == (180_000, 60_000)
+  expect (shift.day.ms_left(), shift.day.meal.ms_left()) == (180_000, 60_000)
   expect (shift.day.takings(), shift.day.meal.drops()) == (0, 0)
   shift.go_to(water_bowl, 2500)
   expect shift.day.meal.tally.strokes == 1 and not shift.day.meal.is_called
@@ -148,7 +148,7 @@ test "the day's end serves a dough that has some of its minute left" {
   shift.finish_stroke()
   for _ in 0..2 { shift.play(62_000) }
   shift.play(2000)
-  expect shift.day.meal.ms_left() == 60_000 and shift.day.dough_ms_left() == 58_100
+  expect shift.day.meal.elapsed_ms == 0 and shift.day.meal.ms_left() == 58_100
   shift.go_to(middle, 58_099)
   expect shift.day.plates.size == 3 and shift.day.meal.pounder.is_holding
   shift.play(16)

@@ -68,7 +68,7 @@ pub spec fn stage_once_begun(meal: Meal, has_landed: Bool) -> Stage {
       has_landed and (meal.is_called or (is_smooth and meal.water >= least_water(wanted)))
   }
 
-  if is_done or meal.elapsed_ms == 60_000 { :served } else { :pounding }
+  if is_done or meal.elapsed_ms == meal.allowed_ms { :served } else { :pounding }
 }
 
 pub spec fn least_water(softness: Softness) -> Int {

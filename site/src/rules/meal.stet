@@ -52,6 +52,8 @@ pub type Meal {
   pub readonly pace: Pace = Pace(),
   pub readonly stage: Stage = :waiting,
   pub readonly elapsed_ms: Int = 0,
+  // A dough has less than its minute only if the chop bar's day ends first.
+  pub readonly allowed_ms: Int = meal_ms,
   pub readonly tally: Tally = Tally {},
   // These two are how the exit is judged: how far the hand has dragged the dough during this
   // stroke, along its path, and how long it has been out of the mortar.
@@ -73,16 +75,22 @@ pub type Meal {
   claim every method { @recipe == old @recipe and @ordered == old @ordered }
   // A call is for good.
   claim every method { @is_called or not old @is_called }
-  // No meal outlasts its minute.
-  claim 0 <= @elapsed_ms <= 60_000 and (@elapsed_ms < 60_000 or @stage == :served)
+  // No meal outlasts its time, which is a minute at most.
+  claim 0 <= @elapsed_ms <= @allowed_ms <= 60_000
+  claim @elapsed_ms < @allowed_ms or @stage == :served
+  claim every method { @allowed_ms == old @allowed_ms }
 
 pub fn Meal.new(recipe: Recipe, seed: Int, ordered: Softness? = none) -> Meal {
+  claim result.ms_left() == 60_000
+
   Meal { recipe, dough: Dough(recipe.lump_sizes(), seed), hand: Hand(), ordered }
 }
 
 // The chop bar's next dough. She has already begun, and keeps her pace.
-pub fn Meal.followed_by(self, order: Order, seed: Int) -> Meal {
+pub fn Meal.followed_by(self, order: Order, seed: Int, day_ms_left: Int) -> Meal {
+  proved require day_ms_left > 0
   claim is_for(result, order) and starts_afresh(self, result)
+  claim result.allowed_ms == min(60_000, day_ms_left)
 
   Meal {
     ..Meal(order.recipe, seed, ordered: order.softness),
@@ -90,10 +98,11 @@ pub fn Meal.followed_by(self, order: Order, seed: Int) -> Meal {
     pounder: Pounder(beat: @pace.beat()),
     pace: copy @pace,
     stage: :pounding,
+    allowed_ms: min(meal_ms, day_ms_left),
   }
 }
 
-pub fn Meal.ms_left(self) -> Int { meal_ms - @elapsed_ms }
+pub fn Meal.ms_left(self) -> Int { @allowed_ms - @elapsed_ms }
 
 // The steps of a drag may add up to a hair less than its length.
 pub fn Meal.has_folded(self) -> Bool { @dragged >= shortest_fold - rounding }
@@ -268,7 +277,7 @@ fn Meal.step(edit self, step: Step, guide: Guide) -> List<Event> {
   claim if @hand.is_gripping { guide.pressed_at is not none }
 
   // The clock starts once the hand is wet. It then runs even while she holds a stroke, until the
-  // minute is up or the dough is done.
+  // time is up or the dough is done.
   claim if old @stage == :waiting {
     @elapsed_ms == old @elapsed_ms and @stage == if @hand.is_dry() { :waiting } else { :pounding }
   }
@@ -412,7 +421,7 @@ fn Meal.swing(edit self, step: Step) -> List<Event> {
   }
 
   @elapsed_ms += step
-  if @elapsed_ms == meal_ms or @is_done(stroke == :landed) { @stage = :served }
+  if @elapsed_ms == @allowed_ms or @is_done(stroke == :landed) { @stage = :served }
   events
 }
 
