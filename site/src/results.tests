@@ -18,7 +18,7 @@ test "a meal that's left alone is served after a minute, with every lump" {
   tab.press("escape")
   wait(1500ms)
   expect tab.texts(css("h1")) == ["Mostly lumps"]
-  expect tab.texts(css(".figures dd")) == ["0%", "10", "60.0 s", "31", "0", "0"]
+  expect tab.texts(css(".figures dd")) == ["0%", "10", "60.0 s", "32", "0", "0"]
   expect tab.name_of(css("#scene")) == "The fufu cut open, showing 10 lumps"
 }
 

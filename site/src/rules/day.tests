@@ -1,5 +1,6 @@
 // These play a day with a pointer, as the page does, but with nothing drawn.
 import ./demo { Demo }
+import ./meal { struck_at }
 import ./pointer { Pointer }
 import ./yard { plate_place, resting_place, water_bowl }
 
@@ -153,6 +154,75 @@ test "the day's end serves a dough that has some of its minute left" {
   expect shift.day.plates.size == 3 and shift.day.meal.pounder.is_holding
   shift.play(16)
   expect shift.day.plates.size == 4 and shift.day.ms_left() == 0 and shift.day.next_order() is none
+}
+
+test "a dough's last stroke counts toward its pay, and the next dough starts a whole beat" {
+  var shift = begun()
+  shift.day.meal = struck_at(59_000, [10, 10], ordered: :medium, water: 20_000)
+  shift.play(999)
+  expect shift.day.meal.smoothness() == 84 and shift.day.meal.drops() == 200
+  shift.play(1)
+  [plate] = copy shift.day.plates else panic("one plate should have been served")
+  expect plate.meal.smoothness() == 86 and shift.day.takings() == 14
+  expect plate.meal.dough.remaining().map(lump => lump.size) == [8, 10]
+  shift.play(2000)
+  expect shift.day.meal.pounder.ms_to_fall() == 1900 and shift.day.ms_left() == 120_000
+}
+
+test "the day's end brings a last stroke" {
+  var shift = begun()
+  shift.click_plate()
+  shift.finish_stroke()
+  shift.go_to(water_bowl, 2000)
+  for _ in 0..2 { shift.play(62_000) }
+  expect shift.day.meal.ms_left() == 58_100
+  for _ in 0..30 { shift.finish_stroke() }
+  expect shift.day.meal.tally.strokes == 30 and shift.day.meal.landed_ms == 57_000
+  shift.pointer.press(1, shift.day.meal.dough.lumps[0].at)
+  shift.go_to(middle, 500)
+  shift.pointer.release(1, false)
+  shift.go_to(water_bowl, 599)
+  size = shift.day.meal.dough.lumps[0].size
+  expect shift.day.advance(16, shift.pointer.guide).any(event => event is :landed(some(:clean), _))
+  expect shift.day.plates.size == 4 and shift.day.ms_left() == 0
+  expect shift.day.plates[3].meal.dough.lumps[0].size == size - 2
+}
+
+test "a dough's minute and the day that run out together bring just one last stroke" {
+  var shift = begun()
+  for _ in 0..3 { shift.play(62_000) }
+  expect shift.day.is_closed and shift.day.ms_left() == 0
+  expect shift.day.plates.map(plate => plate.meal.tally.strokes) == [32, 32, 32]
+}
+
+test "a dough that starts as the day is ending needs half a second for a last stroke" {
+  (ms_left, strokes) = each((1, 0), (499, 0), (500, 1))
+  var shift = begun()
+  shift.day.meal = struck_at(58_100 - ms_left, [10], ordered: :medium)
+  shift.click_plate()
+  shift.finish_stroke()
+  shift.play(2000)
+  for _ in 0..2 { shift.play(62_000) }
+  expect shift.day.ms_left() == ms_left
+  shift.play(ms_left)
+  expect shift.day.plates.size == 4 and shift.day.plates[3].meal.tally.strokes == strokes
+}
+
+test "a last stroke that's checked costs the next dough its rhythm, and doesn't hold it up" {
+  var shift = begun()
+  shift.day.meal = struck_at(59_000, [10, 10], rhythm: 4, ordered: :medium)
+  shift.go_to(middle, 1000)
+  expect shift.day.plates.map(plate => plate.meal.smoothness()) == [84]
+  shift.play(2000)
+  expect shift.day.meal.pace.rhythm == 0 and shift.day.meal.pounder.ms_to_fall() == 1600
+}
+
+test "closing for the day brings no last stroke" {
+  var shift = begun()
+  shift.day.meal = struck_at(30_000, [10, 10], ordered: :medium)
+  shift.play(1000)
+  shift.day.close()
+  expect shift.day.plates.map(plate => plate.meal.smoothness()) == [84]
 }
 
 test "the day ends when all nine orders have been served" {

@@ -36,6 +36,13 @@ pub spec fn dragged_after(meal: Meal, hand: Hand) -> F64 {
   if hand.is_gripping { meal.dragged + meal.hand.at.distance_to(hand.at) } else { meal.dragged }
 }
 
+// A stroke comes due on the beat. So does a last one as the time runs out, even if she's holding
+// the pestle, unless it's under half a second since a stroke landed or the dough started.
+pub spec fn comes_due(meal: Meal, step: Step) -> Bool {
+  is_last = meal.elapsed_ms + step == meal.allowed_ms and meal.allowed_ms - meal.landed_ms >= 500
+  meal.stage == :pounding and (meal.pounder.is_due(step) or is_last)
+}
+
 // It's 30 units, but for rounding.
 pub spec fn is_real_fold(dragged: F64) -> Bool { dragged >= 30.0 - 1e-6 }
 
@@ -102,6 +109,7 @@ pub spec fn starts_afresh(last: Meal, next: Meal) -> Bool {
   sizes = next.recipe.lump_sizes()
   next.stage == :pounding
     and next.elapsed_ms == 0
+    and next.landed_ms == 0
     and next.water == 0
     and next.dragged == 0.0
     and not next.is_called

@@ -4,7 +4,7 @@ import ./dough { Dough, Lump, total_size }
 import ./flow { Motion, handful }
 import ./hand { Guide, Hand, keeps_to_speed }
 import ./laws {
-  cling_after, dragged_after, is_for, is_judged, is_real_fold, keeps_time, moved_by_hand,
+  cling_after, comes_due, dragged_after, is_for, is_judged, is_real_fold, keeps_time, moved_by_hand,
   shrinks_only_when_struck, stage_once_begun, starts_a_beat, starts_afresh, takes_what_hand_loses,
 }
 import ./order { Order }
@@ -18,6 +18,9 @@ import ./yard { is_in_water, is_under_pestle }
 
 // The fufu is served when the soup is ready, however lumpy it is.
 pub const meal_ms = 60_000
+
+// She needs this long to lift the pestle for one last stroke as the time runs out.
+const last_lift_ms = 500
 
 // She pounds gently until she trusts the hand, and each clean exit in a row adds 1 to her blow.
 const gentlest_blow = 2
@@ -54,6 +57,8 @@ pub type Meal {
   pub readonly elapsed_ms: Int = 0,
   // A dough has less than its minute only if the chop bar's day ends first.
   pub readonly allowed_ms: Int = meal_ms,
+  // The time at which a stroke last landed, or 0 until one has.
+  pub readonly landed_ms: Int = 0,
   pub readonly tally: Tally = Tally {},
   // These two are how the exit is judged: how far the hand has dragged the dough during this
   // stroke, along its path, and how long it has been out of the mortar.
@@ -79,9 +84,11 @@ pub type Meal {
   claim 0 <= @elapsed_ms <= @allowed_ms <= 60_000
   claim @elapsed_ms < @allowed_ms or @stage == :served
   claim every method { @allowed_ms == old @allowed_ms }
+  // The time never runs out on a pestle that's left hanging, unless she holds it for the hand.
+  claim if @elapsed_ms == @allowed_ms and @elapsed_ms - @landed_ms >= 500 { @pounder.is_holding }
 
 pub fn Meal.new(recipe: Recipe, seed: Int, ordered: Softness? = none) -> Meal {
-  claim result.ms_left() == 60_000
+  claim result.ms_left() == 60_000 and result.landed_ms == 0
 
   Meal { recipe, dough: Dough(recipe.lump_sizes(), seed), hand: Hand(), ordered }
 }
@@ -103,6 +110,8 @@ pub fn Meal.followed_by(self, order: Order, seed: Int, day_ms_left: Int) -> Meal
 }
 
 pub fn Meal.ms_left(self) -> Int { @allowed_ms - @elapsed_ms }
+
+fn Meal.has_time_to_lift(self) -> Bool { @allowed_ms - @landed_ms >= last_lift_ms }
 
 // The steps of a drag may add up to a hair less than its length.
 pub fn Meal.has_folded(self) -> Bool { @dragged >= shortest_fold - rounding }
@@ -199,7 +208,7 @@ fn Meal.step(edit self, step: Step, guide: Guide) -> List<Event> {
   proved require step <= @ms_left()
 
   // A stroke that comes due is checked if the hand is underneath, and otherwise it lands.
-  spec is_due = old @stage == :pounding and old @pounder.is_due(step)
+  spec is_due = comes_due(old self, step)
   claim if is_due and @hand.is_underneath() {
     @pounder.is_holding and @tally.strokes == old @tally.strokes
   }
@@ -212,17 +221,28 @@ fn Meal.step(edit self, step: Step, guide: Guide) -> List<Event> {
     @tally.strokes == old @tally.strokes and identical(@pace, old @pace)
   }
 
+  // She has always had half a second to lift the pestle for a stroke that lands.
+  claim if @tally.strokes == old @tally.strokes {
+    @landed_ms == old @landed_ms
+  } else {
+    @landed_ms == @elapsed_ms and @landed_ms - old @landed_ms >= 500
+  }
+
   // A check costs the rhythm, and never brings a quicker beat.
-  claim if is_due and @hand.is_underneath() {
+  spec was_held = old @pounder.is_holding
+  claim if is_due and not was_held and @hand.is_underneath() {
     @pace.rhythm == 0 and @pounder.beat >= old @pounder.beat
   }
 
   // Only an exit changes her pace, and each is judged by how long the hand has been out.
   claim @clear_ms == if @hand.is_underneath() { 0 } else { old @clear_ms + step }
-  claim if is_due { is_judged(old @pace, self, dragged_after(old self, @hand)) }
+  claim if is_due and not was_held { is_judged(old @pace, self, dragged_after(old self, @hand)) }
+
+  // A hand that she has checked isn't judged again, even by a last stroke.
+  claim if was_held { identical(@pace, old @pace) }
 
   // Every drag counts toward the next exit, until a stroke lands or she resumes one that she held.
-  spec is_due_or_held = is_due or (old @stage == :pounding and old @pounder.is_holding)
+  spec is_due_or_held = is_due or (old @stage == :pounding and was_held)
   claim if is_due_or_held and not @hand.is_underneath() {
     @dragged == 0.0
   } else {
@@ -369,8 +389,10 @@ fn Meal.begin_once_wet(edit self) -> List<Event> {
 fn Meal.swing(edit self, step: Step) -> List<Event> {
   proved require @stage == :pounding and step <= @ms_left()
 
-  spec lands = old @pounder.is_due(step) and not old @hand.is_underneath()
-  spec is_checked = old @pounder.is_due(step) and old @hand.is_underneath()
+  spec is_due = comes_due(old self, step)
+  spec was_held = old @pounder.is_holding
+  spec lands = is_due and not old @hand.is_underneath()
+  spec is_checked = is_due and not was_held and old @hand.is_underneath()
   claim identical(@hand, old @hand) and @dough.lumps.size == old @dough.lumps.size
   claim @tally.strokes == old @tally.strokes + if lands { 1 } else { 0 }
   claim if lands {
@@ -380,33 +402,41 @@ fn Meal.swing(edit self, step: Step) -> List<Event> {
   }
 
   claim if lands { not @pounder.is_holding }
+  claim @landed_ms == if lands { @elapsed_ms } else { old @landed_ms }
   claim if is_checked {
     @pounder.is_holding and @pace.rhythm == 0 and @pounder.beat >= old @pounder.beat
   }
 
-  claim if lands or is_checked {
-    is_judged(old @pace, self, old @dragged) and starts_a_beat(@pounder)
+  claim if is_due and not was_held {
+    is_judged(old @pace, self, old @dragged)
   } else {
-    identical(@pace, old @pace) and keeps_time(old @pounder, self, step)
+    identical(@pace, old @pace)
   }
 
+  claim if is_due { starts_a_beat(@pounder) }
+  claim if not lands and not is_checked { keeps_time(old @pounder, self, step) }
+
   claim @clear_ms == old @clear_ms and @water == old @water
-  spec resumes = old @pounder.is_holding and not old @hand.is_underneath()
+  spec resumes = was_held and not old @hand.is_underneath()
   claim if lands or resumes { @dragged == 0.0 } else { identical(@dragged, old @dragged) }
   claim if not is_real_fold(old @dragged) { @tally.clean_exits == old @tally.clean_exits }
   claim is_explained(old self, self, result)
   claim @elapsed_ms == old @elapsed_ms + step and @stage == stage_once_begun(self, lands)
 
-  stroke = @pounder.advance(step, @hand.is_underneath())
+  // A last stroke can land just as the hand gets out of a check, and that's no second exit.
+  has_exit = @has_folded() and not @pounder.is_holding
+  is_last = step == @ms_left() and @has_time_to_lift()
+  stroke = @pounder.advance(step, @hand.is_underneath(), is_last: is_last)
   events: List<Event> = match stroke {
     :underway => []
     :landed => {
       struck = @dough.remaining().filter(lump => is_under_pestle(lump.at))
-      exit = if @has_folded() { some(exit_with(@clear_ms)) } else { none }
+      exit = if has_exit { some(exit_with(@clear_ms)) } else { none }
       @dough.strike(@blow())
       @tally.strokes += 1
       if exit is some(judged) { note_exit(judged, edit @pace, edit @pounder, edit @tally) }
       @dragged = 0.0
+      @landed_ms = @elapsed_ms + step
       [:flowed(:blow), :landed(exit, struck)]
     }
     :checked => {

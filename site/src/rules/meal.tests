@@ -107,7 +107,7 @@ test "the meal is served when the time is up, and nothing changes after that" {
   _ = meal.advance(59_999, Guide {})
   expect meal.stage == :pounding
   _ = meal.advance(1, Guide {})
-  expect meal.stage == :served and meal.smoothness() == 0 and meal.tally.strokes == 31
+  expect meal.stage == :served and meal.smoothness() == 0 and meal.tally.strokes == 32
   expect meal.advance(5000, Guide { aim: middle }).is_empty()
 }
 
@@ -202,14 +202,15 @@ test "a slow screen's long frames play just as many short ones would" (
   }
 }
 
-test "a stroke that's due just after the minute doesn't land, however the frames fall" {
+test "a stroke that's due just after the minute lands as it's up, however the frames fall" {
   var meal = begun()
   _ = meal.advance(meal.ms_left() - 2140, Guide { aim: middle })
   while meal.pounder.is_holding { _ = meal.advance(1, Guide {}) }
   expect meal.pounder.ms_to_fall() == meal.ms_left() + 7
   _ = meal.advance(meal.ms_left() - 1, Guide {})
+  expect meal.tally.strokes == 0
   _ = meal.advance(16, Guide {})
-  expect meal.elapsed_ms == 60_000 and meal.tally.strokes == 0
+  expect meal.elapsed_ms == 60_000 and meal.landed_ms == 60_000 and meal.tally.strokes == 1
 }
 
 test "a press on the bowl, just after a fold, leaves the lump in the ring" {
@@ -272,4 +273,28 @@ test "an order that's called for is served as the next stroke lands, whose blow 
   _ = meal.advance(10_000, Guide {})
   expect meal.stage == :served and meal.elapsed_ms == 1900
   expect meal.dough.lumps[0].size == 16 and meal.pace.recent == [:clean]
+}
+
+// A cassava dough whose latest stroke has just landed, with the hand in the bowl. It has a lump of
+// each of `sizes`, and the first lies in the ring.
+pub fn struck_at(
+  landed_ms: Int,
+  sizes: [Size],
+  rhythm: Int = 0,
+  ordered: Softness? = none,
+  water: Int = 0,
+) -> Meal {
+  var folded = Meal { ..begun(), dough: Dough(sizes, 1) }, pace = Pace()
+  fold_lump(edit folded, 0)
+  for _ in 0..rhythm { pace.remember(:clean) }
+  Meal {
+    ..begun(),
+    dough: folded.dough,
+    pounder: Pounder(beat: pace.beat()),
+    pace,
+    elapsed_ms: landed_ms,
+    landed_ms,
+    ordered,
+    water,
+  }
 }

@@ -26,6 +26,7 @@ pub type Pounder {
   pub readonly is_holding: Bool = false,
 }
   claim 0 <= @elapsed_ms < @beat
+  claim if @is_holding { @elapsed_ms == lift_ms }
 
 pub fn Pounder.new(beat: Beat = opening_beat_ms) -> Pounder { Pounder { beat } }
 
@@ -55,10 +56,17 @@ fn eased(ms: Int, total_ms: Int) -> Int {
   1000 - 1000 * left * left / (total_ms * total_ms)
 }
 
-pub fn Pounder.advance(edit self, step: Step, is_hand_underneath: Bool) -> Stroke {
-  claim (result == :checked) == (old @is_due(step) and is_hand_underneath)
-  claim (result == :landed) == (old @is_due(step) and not is_hand_underneath)
-  claim (result == :resumed) == (old @is_holding and not is_hand_underneath)
+// A last stroke comes due in this step, wherever she is in her beat.
+pub fn Pounder.advance(
+  edit self,
+  step: Step,
+  is_hand_underneath: Bool,
+  is_last: Bool = false,
+) -> Stroke {
+  spec is_due = is_last or old @is_due(step)
+  claim (result == :checked) == (is_due and is_hand_underneath and not old @is_holding)
+  claim (result == :landed) == (is_due and not is_hand_underneath)
+  claim (result == :resumed) == (old @is_holding and not is_hand_underneath and not is_last)
   claim @is_holding == (result == :checked or (old @is_holding and is_hand_underneath))
 
   // A stroke comes due when its beat is up, and one that lands starts the next beat.
@@ -68,13 +76,13 @@ pub fn Pounder.advance(edit self, step: Step, is_hand_underneath: Bool) -> Strok
   // The pestle never comes down on a hand.
   claim if is_hand_underneath and not old @is_down() { not @is_down() }
 
-  if @is_holding {
-    if is_hand_underneath { return :underway }
+  if @is_holding and is_hand_underneath { return :underway }
+  if @is_holding and not is_last {
     @is_holding = false
     return :resumed
   }
 
-  if not @is_due(step) {
+  if not is_last and not @is_due(step) {
     @elapsed_ms += step
     return :underway
   }
