@@ -1,14 +1,12 @@
 import test_tabs { BrowserTab, TestColor, css, wait }
 
-import ./player { begin_meal, bowl, color, middle, open_page, point }
+import ./player { begin_meal, bowl, color, is_pestle_raised, middle, open_page, point }
 import ./rules/vector { Vector, polar }
 import ./rules/yard { resting_place }
 
 with test_tabs
 
 const skin = TestColor { r: 152, g: 90, b: 56, a: 255 }
-
-fn is_pestle_raised(tab: BrowserTab) -> Bool { tab.color_at(css("#scene"), 312.0, 410.0).a == 255 }
 
 fn is_hand_in_bowl(tab: BrowserTab) -> Bool {
   seen = color(tab, bowl + Vector { y: 50.0 })

@@ -37,6 +37,10 @@ pub fn gauge(tab: BrowserTab, name: Str) -> Text { tab.texts(css(".gauges .{name
 
 pub fn remark(tab: BrowserTab) -> Text { tab.texts(css(".speech")).join("") }
 
+pub fn is_pestle_raised(tab: BrowserTab) -> Bool {
+  tab.color_at(css("#scene"), 312.0, 410.0).a == 255
+}
+
 // Only a lump is this far from white, among the colors of the cassava dough.
 pub fn is_lump_at(tab: BrowserTab, place: Vector) -> Bool {
   seen = color(tab, place)

@@ -1,0 +1,102 @@
+// What the page shows of the last stroke, and of a dough that's served without one.
+import test_tabs { BrowserTab, css, wait }
+
+import ./bar_player { begin_day, close_now, open_bar, receipt }
+import ./player {
+  begin_meal, bowl, find_lump, gauge, is_pestle_raised, middle, open_page, point, serve_now,
+}
+import ./rules/vector { Vector, polar }
+
+with test_tabs
+
+fn figures(tab: BrowserTab) -> List<Text> { tab.texts(css(".figures dd")) }
+
+// Flicks just one lump into the ring, by the side that's away from its neighbor. That takes 100 ms.
+// The scene is lower by `shift`.
+fn flick_in(tab: BrowserTab, shift: Vector = middle) {
+  lump = find_lump(tab, shift: shift)
+  grip = lump.turned(-0.15) + shift
+  point(tab, grip)
+  tab.pointer_down()
+  point(tab, grip - lump.with_length(92.0))
+  wait(100ms)
+  tab.pointer_up()
+}
+
+fn has_lump_in_ring(tab: BrowserTab, shift: Vector) -> Bool {
+  List
+    .filled_by(100, i => polar(F64(i) * 2.4, 5.0 * F64(i).sqrt()))
+    .any(place => player.is_lump_at(tab, place + shift))
+}
+
+// Returns 300 ms after the 31st stroke, if she has just begun.
+fn wait_for_last_beat(tab: BrowserTab) {
+  tab.set_frame_rate(10)
+  wait(59_100ms)
+  tab.set_frame_rate(20)
+  wait(100ms)
+}
+
+test "the last fold is struck and sets a best, and the pestle stays down until the cut" {
+  set_time_limit(120s)
+  tab = open_page()
+  begin_meal(tab)
+  wait_for_last_beat(tab)
+  flick_in(tab)
+  point(tab, bowl)
+  wait(500ms)
+  expect is_pestle_raised(tab) and gauge(tab, "smooth") == "0%"
+  for pause in [300ms, 1s] {
+    wait(pause)
+    expect not is_pestle_raised(tab) and gauge(tab, "smooth") == "1%"
+  }
+
+  wait(500ms)
+  expect figures(tab) == ["1%", "10", "60.0 s", "32", "1", "0"]
+  expect tab.texts(css(".aside")) == ["Your best yet!"]
+  tab.reload()
+  expect tab.texts(css(".best")) == ["1%"]
+}
+
+test "a hand that's still in the mortar as the minute runs out is checked, and not struck" {
+  set_time_limit(120s)
+  tab = open_page()
+  begin_meal(tab)
+  wait_for_last_beat(tab)
+  flick_in(tab)
+  wait(2500ms)
+  expect figures(tab) == ["0%", "10", "60.0 s", "31", "0", "1"]
+}
+
+test "a plate is of the dough as its last stroke left it" {
+  set_time_limit(120s)
+  tab = open_bar()
+  begin_day(tab)
+  wait_for_last_beat(tab)
+  flick_in(tab, shift: bar_player.shift)
+  bar_player.point(tab, bowl)
+  wait(800ms)
+  expect receipt(tab) == ["Medium cassava: 0 cedis", "1% smooth is too lumpy to sell."]
+  wait(2s)
+  expect ["time", "day", "beat"].map(name => gauge(tab, name)) == ["60 s", "120 s", "35/min"]
+}
+
+test "serving or closing from the pause menu leaves a lump in the ring unstruck" {
+  is_at_bar = each(false, true)
+  shift = if is_at_bar { bar_player.shift } else { middle }
+  tab = if is_at_bar { open_bar() } else { open_page() }
+  if is_at_bar { begin_day(tab) } else { begin_meal(tab) }
+  wait(2200ms)
+  expect not has_lump_in_ring(tab, shift)
+  flick_in(tab, shift: shift)
+  point(tab, bowl + shift)
+  wait(600ms)
+  expect has_lump_in_ring(tab, shift)
+  if is_at_bar {
+    close_now(tab)
+    expect tab.texts(css(".sales td:nth-child(2)")) == ["0%"]
+  } else {
+    serve_now(tab)
+    expect figures(tab) == ["0%", "10", "2.9 s", "1", "0", "0"]
+  }
+}
