@@ -1,5 +1,5 @@
 // What the page shows of the last stroke, and of a dough that's served without one.
-import test_tabs { BrowserTab, css, wait }
+import test_tabs { BrowserTab, TestColor, css, wait }
 
 import ./bar_player { begin_day, close_now, open_bar, receipt }
 import ./player {
@@ -8,6 +8,10 @@ import ./player {
 import ./rules/vector { Vector, polar }
 
 with test_tabs
+
+// The light burns down toward the back of the rim, and this is just clear of the pestle.
+const back_of_rim = Vector { x: 70.0, y: -203.0 }
+const amber = TestColor { r: 255, g: 162, b: 31, a: 255 }
 
 fn figures(tab: BrowserTab) -> List<Text> { tab.texts(css(".figures dd")) }
 
@@ -58,13 +62,15 @@ test "the last fold is struck and sets a best, and the pestle stays down until t
   expect tab.texts(css(".best")) == ["1%"]
 }
 
-test "a hand that's still in the mortar as the minute runs out is checked, and not struck" {
+test "the rim's light warns of the last stroke, and a hand that stays is checked and not struck" {
   set_time_limit(120s)
   tab = open_page()
   begin_meal(tab)
   wait_for_last_beat(tab)
   flick_in(tab)
-  wait(2500ms)
+  wait(400ms)
+  expect player.color(tab, back_of_rim) == amber
+  wait(2s)
   expect figures(tab) == ["0%", "10", "60.0 s", "31", "0", "1"]
 }
 

@@ -15,7 +15,7 @@ const retreat_ms = 300
 // A band of light on the rim burns down from both ends, and goes out as the stroke lands.
 pub fn draw_countdown(pen: Pen, meal: Meal) {
   if meal.stage != :pounding { return }
-  left_ms = if meal.pounder.is_holding { meal.pounder.beat } else { meal.pounder.ms_to_fall() }
+  left_ms = if meal.pounder.is_holding { meal.pounder.beat } else { meal.ms_to_stroke() }
   sweep = pi * F64(left_ms) / F64(meal.pounder.beat)
   radius = mortar_radius + 15.0
   pen.begin_path()

@@ -73,6 +73,11 @@ test "the last stroke needs half a second since one landed" {
   expect meal.tally.strokes == strokes and meal.elapsed_ms == 60_000 and meal.stage == :served
 }
 
+test "the countdown is to the last stroke only if that's the next" {
+  expect [58_000, 58_900, 59_500, 59_501].map(ms => struck_at(ms, [9]).ms_to_stroke())
+    == [1900, 1100, 500, 1900]
+}
+
 test "the last stroke thuds, spreads the dough and leaves the pestle down" {
   var meal = struck_at(59_000, [9, 9])
   _ = meal.advance(999, in_bowl)

@@ -113,6 +113,11 @@ pub fn Meal.ms_left(self) -> Int { @allowed_ms - @elapsed_ms }
 
 fn Meal.has_time_to_lift(self) -> Bool { @allowed_ms - @landed_ms >= last_lift_ms }
 
+// How long the hand has to get out, which is less than her beat says if the last stroke is next.
+pub fn Meal.ms_to_stroke(self) -> Int {
+  if @has_time_to_lift() { min(@pounder.ms_to_fall(), @ms_left()) } else { @pounder.ms_to_fall() }
+}
+
 // The steps of a drag may add up to a hair less than its length.
 pub fn Meal.has_folded(self) -> Bool { @dragged >= shortest_fold - rounding }
 
@@ -221,6 +226,10 @@ fn Meal.step(edit self, step: Step, guide: Guide) -> List<Event> {
     @tally.strokes == old @tally.strokes and identical(@pace, old @pace)
   }
 
+  // The player has fair warning of each stroke, the last one included.
+  spec was_held = old @pounder.is_holding
+  claim if old @stage == :pounding and not was_held { is_due == (old @ms_to_stroke() <= step) }
+
   // She has always had half a second to lift the pestle for a stroke that lands.
   claim if @tally.strokes == old @tally.strokes {
     @landed_ms == old @landed_ms
@@ -229,7 +238,6 @@ fn Meal.step(edit self, step: Step, guide: Guide) -> List<Event> {
   }
 
   // A check costs the rhythm, and never brings a quicker beat.
-  spec was_held = old @pounder.is_holding
   claim if is_due and not was_held and @hand.is_underneath() {
     @pace.rhythm == 0 and @pounder.beat >= old @pounder.beat
   }
