@@ -152,10 +152,15 @@ canvas.guiding { cursor: crosshair }
   .sales { flex: 0 1 auto; min-height: 72px; overflow: auto }
   th, td { height: 34px; padding: 0 8px; white-space: nowrap }
   tr { height: auto; --row-background: var(--cream) }
-  tr:hover, tr:has([aria-current=true]) { --row-background: #fde6b8 }
+  tr:hover { --row-background: #fdefd0 }
+  tr:has([aria-current=true]) { --row-background: #f9d98c }
   th { background: var(--cream) }
   .reason { min-height: 2.8em }
   .row-link { min-height: 0; background: none; font-size: inherit }
+
+  /* The chosen row's arrow hangs in the margin, so that no text shifts when it moves. */
+  td:first-child { overflow: visible }
+  .mark { width: 11px; height: 11px; margin-inline: -13px 2px; color: var(--clay); fill: currentColor }
 }
 
 .gauges {

@@ -1,5 +1,7 @@
 // The last screen of a day at the chop bar, beside the cut of one of its plates.
+import browser
 import fields
+import icons { Icon }
 import extra/data_table
 
 import ./rules/day { Day, Plate }
@@ -16,6 +18,10 @@ fn sales_of(plates: [Plate]) -> List<Sale> {
     softness: plates[index].meal.softness().title,
     pay: plates[index].pay(),
   })
+}
+
+fn show_row_of(button: HTMLElement) {
+  if button.closest("tr") is some(row) { row.scroll_into_view(block: :nearest) }
 }
 
 pub view Closing(day: Day) {
@@ -37,9 +43,12 @@ pub view Closing(day: Day) {
     <data_table.Table table={@table} label="Plates" class="sales" cards={false}>
       view cell(sale, field) {
         if field == "order" {
+          is_chosen = sale.index == session.chosen_plate
+          if is_chosen { <Icon name={icons.play} class="mark"/> }
           <button
             class="plain row-link"
-            aria-current={sale.index == session.chosen_plate}
+            aria-current={is_chosen}
+            on.mount={if is_chosen { show_row_of(element) }}
             on.click={session.show_plate(sale.index)}
           >
             {sale.order}

@@ -88,3 +88,37 @@ test "nine plates end the day, and the last screen fits a phone" {
     }
   }
 }
+
+// The rows that have the arrow, counting from 1.
+fn marked_rows(tab: BrowserTab) -> List<Int> {
+  List
+    .filled_by(9, i => i + 1)
+    .filter(row => tab.is_visible(css(".sales tbody tr:nth-child({row}) .mark")))
+}
+
+test "the last screen opens with the ninth row in view, and only a click moves its mark" {
+  set_time_limit(240s)
+  (width, height) = each((390, 700), (568, 320))
+  tab = open_bar()
+  tab.set_frame_rate(10)
+  begin_day(tab)
+  second = gauge(tab, "next")
+  for served in 0..9 {
+    press_plate(tab)
+    if served == 8 { tab.resize(width, height) }
+    wait(3900ms)
+  }
+
+  wait(200ms)
+  (list, heading) =
+    (tab.bounding_box(css(".sales")), tab.bounding_box(css(".sales th:first-child")))
+  ninth = tab.bounding_box(css(".sales tbody tr:nth-child(9)"))
+  expect heading.y + heading.height <= ninth.y
+  expect (ninth.y + ninth.height).floor() <= min(list.y + list.height, F64(height)).ceil()
+  expect marked_rows(tab) == [9]
+  tab.scroll_by(css(".sales"), 0.0, -300.0)
+  tab.hover(second)
+  expect marked_rows(tab) == [9]
+  tab.click(second)
+  expect marked_rows(tab) == [2] and shows_lumps(tab, lumps_in(second))
+}
