@@ -73,6 +73,7 @@ pub type Meal {
   // There's always room under the pestle for a hand that's in the mortar.
   claim not @hand.is_underneath() or @pounder.height() >= 70
   claim @pounder.beat == @pace.beat()
+  claim @pounder.elapsed_ms <= @elapsed_ms - @landed_ms
   claim total_size(@dough.lumps) <= @recipe.lumpiness()
   claim every method { shrinks_only_when_struck(old self, self) }
   claim @water >= 0
@@ -115,6 +116,13 @@ fn Meal.has_time_to_lift(self) -> Bool { @allowed_ms - @landed_ms >= last_lift_m
 
 // How long the hand has to get out, which is less than her beat says if the last stroke is next.
 pub fn Meal.ms_to_stroke(self) -> Int {
+  // The player has fair warning of each stroke, the last one included.
+  claim if @stage == :pounding and not @pounder.is_holding {
+    every step: Step {
+      step > @ms_left() or comes_due(self, step) == (result <= step)
+    }
+  }
+
   if @has_time_to_lift() { min(@pounder.ms_to_fall(), @ms_left()) } else { @pounder.ms_to_fall() }
 }
 
@@ -226,10 +234,6 @@ fn Meal.step(edit self, step: Step, guide: Guide) -> List<Event> {
     @tally.strokes == old @tally.strokes and identical(@pace, old @pace)
   }
 
-  // The player has fair warning of each stroke, the last one included.
-  spec was_held = old @pounder.is_holding
-  claim if old @stage == :pounding and not was_held { is_due == (old @ms_to_stroke() <= step) }
-
   // She has always had half a second to lift the pestle for a stroke that lands.
   claim if @tally.strokes == old @tally.strokes {
     @landed_ms == old @landed_ms
@@ -238,6 +242,7 @@ fn Meal.step(edit self, step: Step, guide: Guide) -> List<Event> {
   }
 
   // A check costs the rhythm, and never brings a quicker beat.
+  spec was_held = old @pounder.is_holding
   claim if is_due and not was_held and @hand.is_underneath() {
     @pace.rhythm == 0 and @pounder.beat >= old @pounder.beat
   }
