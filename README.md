@@ -34,8 +34,8 @@ together bring just one.
 - **She checks it too, if the hand is underneath.** That's a late exit, and costs the rhythm. There's no
   time to wait for the hand, so the dough is served unstruck. If she's already holding a stroke, there's
   no second check.
-- The light on the rim burns down to it, as to any other stroke. In a single meal, the pestle then stays
-  down in the dough until the cut appears.
+- The light on the rim burns down to it, as to any other stroke, but the pestle drops all at once. In a
+  single meal, it then stays down in the dough until the cut appears.
 - *Serve it as it is* and *Close for the day* bring no last stroke.
 
 ## The chop bar
@@ -118,7 +118,8 @@ does, unless the code panics.
 |-|-|-|
 | She always checks the stroke if the hand is underneath | A stroke that comes due is held if the hand is in the mortar, and lands if it isn't. She holds it just until the hand is out. While the hand is in the mortar, the pestle is at least a hand's height up. Once it's out, an arm that runs straight from it toward the turner is clear of the pestle too | That the arm as it's drawn, which leans a little, is clear too |
 | A check costs the rhythm | It sets the rhythm to 0, so her next blow is her gentlest, and it never quickens the beat | That the music drops out |
-| She sets her pace from the last few exits | Each exit is judged as above, and nothing else changes her pace. She remembers just the last four, and her beat is the sum that's given above. A clean exit never slows it. Each stroke comes due a whole beat after the last one landed, or 130 ms less than that after she resumes | The counts of clean exits and of the best run |
+| She sets her pace from the last few exits | Each exit is judged as above, and nothing else changes her pace. She remembers just the last four, and her beat is the sum that's given above. A clean exit never slows it. Each stroke comes due a whole beat after the last one landed, or 130 ms less than that after she resumes. Only the last stroke comes sooner | The counts of clean exits and of the best run |
+| Time runs out with a last stroke | One comes due in the step that uses up the dough's time, just when 500 ms or more have passed since a stroke landed or the dough started. It's checked, judged and struck by the same rules as any other, and the dough is served in that step. A hand that she's already holding for isn't judged again. No stroke lands within 500 ms of the one before, and time never runs out on a longer wait unless she's holding the pestle. The time that the rim's light is given runs out just as a stroke comes due. Serving early and closing change no lump | Its thud, the light as it's drawn, that the pestle is seen down, and that the results and the bests are of the dough as it left it |
 | A clean exit needs a real fold | What counts is just the gripping hand's path since a stroke last landed or she resumed. With less than 30 units of it, but for a millionth's rounding, the beat never quickens, and neither the rhythm nor the count of clean exits grows. A hand that's then out in time leaves her pace just as it was | That the hand goes the whole length of the pointer's drag |
 | The hand leaves when the pointer does | A hand that's outside the mortar stays outside while it's aimed outside, unless it has yet to get to a press in the mortar | That it gets out, and by which side. That a held press drags to the end of its reach, and then drags no more. That it waits on its own side and goes round the front. Which presses and flicks it still has to get to |
 | Lumps move with the dough | The hand grips only once it has been to the place that was pressed, or as near as it can reach. A gripping hand folds the dough by just its own movement. A fold or a blow puts every lump where the dough's flow carries it, and with neither, no lump moves. Over any stretch of time, the lumps end up where the flows that the page is told of would take them | The shape of that flow, that a press does take hold, that the creases and the edge follow the flow, and that no lump leaves the dough |
@@ -137,10 +138,10 @@ all day. These are the chop bar's own.
 | A dough's water is what the hand lost to it | It starts with none. In each step it gains exactly what a gripping hand loses, and an open hand loses none and gives none. It never falls. Its softness changes at 150, 250 and 350 drops | That 100 units take about 17 drops, the gauge, and the gloss |
 | She asks for water only while it's needed | She wants the hand dipped just when it's dry and the dough is firmer than ordered | Which remark she then makes, that she says when it's too soft, and the rings round the bowl |
 | A day has nine orders | It has each dish firm, medium and soft, once each, with medium cassava first. The doughs are made in that order | That the rest are shuffled, and the order and next order that are shown |
-| A day lasts three minutes | Its clock runs just as the dough's does, and stands still during a cut. When it runs out, the dough is served. The day closes after the cut of that plate or the ninth, and no sooner unless the player closes it | The pause, and the dough's clock as it's shown |
+| A day lasts three minutes | Its clock runs just as the dough's does, and stands still during a cut. A dough's time is its minute or what's left of the day, whichever is less, so the day's end brings the last stroke and serves it. The day closes after the cut of that plate or the ninth, and no sooner unless the player closes it | The pause, and the dough's clock as it's shown |
 | An order is served at the right time | A press on the plate calls for it just when she's pounding, and for good. It's served as a stroke lands if it was called for, or has no lump and isn't too firm. Otherwise only its minute, the day's end or closing serves it. No place on the plate is in the mortar or the bowl | That the plate is drawn where it's pressed, and shows the call |
 | The next dough starts afresh | For two seconds the served dough, the hand and the clocks don't change. The next dough then has all its lumps, a whole beat, and no water, dragging or call. The hand is outside at its resting place, with no cling and as wet as it was, and her exits and rhythm are just as they were | That a press which is still held is dropped, and that the pointer is followed meanwhile |
-| Each plate is paid once, for its own dough | A dough gets one plate as it's served, which holds that very dough and never changes. Closing adds a plate only for a dough that's in the mortar. The takings are the sum of the plates' pay. A plate pays as given above, and never the full price with a lump left | The percentage that it's paid by, when that's under 100. That the cut and the reason that are shown are that plate's |
+| Each plate is paid once, for its own dough | A dough gets one plate as it's served, which holds that very dough and never changes. Closing adds a plate only for a dough that's in the mortar. The takings are the sum of the plates' pay. A plate pays as given above, and never the full price with a lump left | The percentage that it's paid by, when that's under 100. That the cut and the reason that are shown are that plate's, and that its row is marked and in view |
 | The best takings are kept | Recording a day leaves the larger of its takings and the best | That the page records them as soon as a day ends, and not one that's dropped. That a dish's best is left alone, and another tab's best |
 
 Three things are checked as it runs: that the cut is given no lump that's gone, that the hand's easing
@@ -157,7 +158,7 @@ listened to them. The difficulty was tuned against a scripted player, and not pe
 - `site/src/rules/` has the game, with no vars or views. Start at `meal.stet`, where `Meal.step` states
   the rules. `day.stet` strings meals into a day at the chop bar. `laws.stet` and `replay.stet` are
   only for their proofs. `game.tests` plays a meal by pointer with nothing drawn, for `leaving.tests`,
-  `folding.tests` and `water.tests`.
+  `folding.tests`, `water.tests` and `last_stroke.tests`.
 - `site/src/picture/` draws it. Start at `scene.stet`.
 - `session.stet` holds the page's state, `stage.stet` has the canvases and the pointer, and
   `speaker.stet` makes the sounds. The other files in `site/src/` are views and page tests.
