@@ -111,47 +111,56 @@ The finer points:
 
 ## The rules that it keeps
 
-A meal is played in steps of at most 10 ms. What's proved holds for every step, whatever the pointer
-does, unless the code panics.
+The game is played in steps of at most 10 ms, so a stroke can land up to 9 ms after its beat is up.
+What's proved holds in every step, whatever the pointer does, unless the code panics.
+
+**The proofs cover the game's rules, and not the page around them.** So for every rule below, these are
+only tested:
+
+- How the mouse and the fingers reach the game, and that a pause stops it.
+- How the browser's clock reaches it. All times are the game's own, which runs slow under 10 frames a second.
+- What you see and hear: the picture, the gauges, her remarks, the results, the list of plates and the
+  sounds. The one exception is which lumps are drawn, as the table says.
+- That the right score or takings are saved, as soon as a meal or a day ends, and that another tab's
+  bests are kept.
 
 | Rule | Proved | Only tested |
 |-|-|-|
-| She always checks the stroke if the hand is underneath | A stroke that comes due is held if the hand is in the mortar, and lands if it isn't. She holds it just until the hand is out. While the hand is in the mortar, the pestle is at least a hand's height up. Once it's out, an arm that runs straight from it toward the turner is clear of the pestle too | That the arm as it's drawn, which leans a little, is clear too |
-| A check costs the rhythm | It sets the rhythm to 0, so her next blow is her gentlest, and it never quickens the beat | That the music drops out |
-| She sets her pace from the last few exits | Each exit is judged as above, and nothing else changes her pace. She remembers just the last four, and her beat is the sum that's given above. A clean exit never slows it. Each stroke comes due a whole beat after the last one landed, or 130 ms less than that after she resumes. Only the last stroke comes sooner | The counts of clean exits and of the best run |
-| Time runs out with a last stroke | One comes due in the step that uses up the dough's time, just when 500 ms or more have passed since a stroke landed or the dough started. It's checked, judged and struck by the same rules as any other, and the dough is served in that step. A hand that she's already holding for isn't judged again. No stroke lands within 500 ms of the one before, and time never runs out on a longer wait unless she's holding the pestle. The time that the rim's light is given runs out just as a stroke comes due. Serving early and closing change no lump | Its thud, the light as it's drawn, that the pestle is seen down, and that the results and the bests are of the dough as it left it |
-| A clean exit needs a real fold | What counts is just the gripping hand's path since a stroke last landed or she resumed. With less than 30 units of it, but for a millionth's rounding, the beat never quickens, and neither the rhythm nor the count of clean exits grows. A hand that's then out in time leaves her pace just as it was | That the hand goes the whole length of the pointer's drag |
-| The hand leaves when the pointer does | A hand that's outside the mortar stays outside while it's aimed outside, unless it has yet to get to a press in the mortar | That it gets out, and by which side. That a held press drags to the end of its reach, and then drags no more. That it waits on its own side and goes round the front. Which presses and flicks it still has to get to |
-| Lumps move with the dough | The hand grips only once it has been to the place that was pressed, or as near as it can reach. A gripping hand folds the dough by just its own movement. A fold or a blow puts every lump where the dough's flow carries it, and with neither, no lump moves. Over any stretch of time, the lumps end up where the flows that the page is told of would take them | The shape of that flow, that a press does take hold, that the creases and the edge follow the flow, and that no lump leaves the dough |
-| Lumps shrink only when struck | No lump is added or grows, and none shrinks unless a stroke lands. A stroke takes 2 plus the rhythm, and at most 6, off just the lumps under the pestle | How far the pestle reaches |
-| A greedy fold slows the retreat | A fold adds to the cling by its length, the hand's dryness and the lumps in the handful, and only leaving the mortar takes any off. In a step that drags a unit or more, one more lump, one more unit or a hand that's a tenth drier adds more, until the hand is full. The hand goes no faster than its top speed, but for rounding. More cling never raises that speed, or takes it below a crawl | How much each of those clings, how wide a handful is, how the hand dries, how much the cling slows it, and that it does reach its top speed and get out |
-| A single meal lasts a minute | The clock starts once the hand is wet, and runs through a check. The meal ends by itself just when the minute is up or the last lump goes, and time then changes nothing. It's 100% smooth just when no lump is left | The other percentages, the pause, and serving early |
-| The cut shows the remaining lumps | The cut's list has each lump that isn't gone, at its size, and no others. Each frame of the cut asks for each lump in the list that it's given to be drawn once, at that size and place. In the mortar, as many are drawn as are left, and each is one of the dough's | That the page gives it the list for the meal that was made, how large a lump's picture is, and that the lumps are apart and on the cut face |
-| The hand leaves when a finger lifts | Unless another finger holds it, the hand is aimed at a place outside the mortar once its fold is done. The time for that fold runs down with each frame, and the hand then opens | That the hand gets there, or to any other place outside that it's aimed at. That the page does the same at a pause, and when the pointer leaves the picture |
-| A best is kept | A score replaces its dish's best just when it's smoother, or quicker with both at 100%. No best is lost, and no other changes | Which score the page records, saving it as soon as the meal ends, and another tab's bests |
+| She always checks the stroke if the hand is underneath | When a stroke is due, she holds it if the hand is in the mortar, and lands it if not. She holds it until the hand is out, and no longer. While the hand is in the mortar, the pestle is at least a hand's height up. Once the hand is out, a straight arm is clear too | That the arm as it's drawn, which leans a little, is clear |
+| A check costs the rhythm | The rhythm goes to 0, so her next blow is her gentlest. A check never quickens the beat | |
+| She sets her pace from the last few exits | Each exit is judged as above, and nothing else changes her pace. Her beat comes from the last four, by the sum above, and a clean exit never slows it. A stroke is due a whole beat after the one before, or a beat less 130 ms after she resumes. Only the last stroke comes sooner | The counts of clean exits and of the best run |
+| Time runs out with a last stroke | It's due as the time runs out, unless less than 500 ms have passed since a stroke landed or the dough started. It's checked, judged and struck like any other, and the dough is served at once. A hand that she has already checked isn't judged again. No two strokes land less than 500 ms apart. Unless she's holding the pestle, the countdown for the rim's light ends just as a stroke is due. Serving early and closing change no lump | |
+| A clean exit needs a real fold | Only the gripping hand's path counts, since a stroke last landed or she resumed. With less than 30 units, the beat never quickens, and neither the rhythm nor the count of clean exits grows. If the hand is then out in time, her pace stays as it was | That the hand drags as far as the pointer did, if the press is held until it catches up. If it's let go sooner, the hand can stop short |
+| The hand leaves when the pointer does | Only that it stays out. A hand that's outside the mortar doesn't go in while it's sent to a place outside, unless it has yet to get to a press in the mortar | That it's sent where the pointer is, that it gets out at all, and by which side. That a held press drags as far as the hand can reach, and no more. That the hand waits on its own side, and goes round the front. Which presses and flicks are still carried out (REVIEWS.md has some that are lost) |
+| Lumps move with the dough | The hand takes hold only after it has got to the place that was pressed, or as near as it can reach. It then folds the dough by just its own movement. Each fold and blow carries every lump along with the dough, and nothing else moves a lump | That a press does take hold. Which way the dough flows, that its creases and edge go with it, and that no lump leaves it |
+| Lumps shrink only when struck | No lump is added or grows, and none shrinks unless a stroke lands. A stroke takes 2 plus the rhythm, and at most 6, off each lump under the pestle, and nothing off the others | How far the pestle reaches |
+| A greedy fold slows the retreat | Each fold adds cling, until the hand is full. In all but the slowest drags, a longer one, a bigger handful or a drier hand adds more. Only leaving the mortar takes it off. The hand never goes over its top speed, and more cling never raises that speed or takes it below a crawl | That cling does slow the hand, and by how much. How much clings, how wide a handful is, and how the hand dries. That the hand reaches its top speed, and gets out |
+| A single meal lasts a minute | The clock starts once the hand is wet, and runs through a check. The meal ends by itself when the minute is up or the last lump goes, and no sooner. It's 100% smooth if no lump is left, and never otherwise | The other percentages |
+| The cut shows the remaining lumps | The cut of a dough draws each lump that's left once, at its size, and no others. In the mortar, as many lumps are drawn as are left, and each is one of the dough's | That the dough that's cut is the one you made. How large a lump looks, and that the lumps are apart and on the cut face |
+| The hand leaves when a finger lifts | Unless another finger holds it, the hand is sent to a place outside the mortar. It first gets a limited time to finish its fold | That it gets there. That the time is short. That it's also sent out at a pause, and when the pointer leaves the picture |
+| A best is kept | A score replaces its dish's best if it's smoother, or quicker with both at 100%, and never otherwise. No other dish's best changes | |
 
 Each dough of a day is such a meal, so the rules of the stroke, the pace, the hand and the lumps hold
 all day. These are the chop bar's own.
 
 | Rule | Proved | Only tested |
 |-|-|-|
-| A dough's water is what the hand lost to it | It starts with none. In each step it gains exactly what a gripping hand loses, and an open hand loses none and gives none. It never falls. Its softness changes at 150, 250 and 350 drops | That 100 units take about 17 drops, the gauge, and the gloss |
-| She asks for water only while it's needed | She wants the hand dipped just when it's dry and the dough is firmer than ordered | Which remark she then makes, that she says when it's too soft, and the rings round the bowl |
-| A day has nine orders | It has each dish firm, medium and soft, once each, with medium cassava first. The doughs are made in that order | That the rest are shuffled, and the order and next order that are shown |
-| A day lasts three minutes | Its clock runs just as the dough's does, and stands still during a cut. A dough's time is its minute or what's left of the day, whichever is less, so the day's end brings the last stroke and serves it. The day closes after the cut of that plate or the ninth, and no sooner unless the player closes it | The pause, and the dough's clock as it's shown |
-| An order is served at the right time | A press on the plate calls for it just when she's pounding, and for good. It's served as a stroke lands if it was called for, or has no lump and isn't too firm. Otherwise only its minute, the day's end or closing serves it. No place on the plate is in the mortar or the bowl | That the plate is drawn where it's pressed, and shows the call |
-| The next dough starts afresh | For two seconds the served dough, the hand and the clocks don't change. The next dough then has all its lumps, a whole beat, and no water, dragging or call. The hand is outside at its resting place, with no cling and as wet as it was, and her exits and rhythm are just as they were | That a press which is still held is dropped, and that the pointer is followed meanwhile |
-| Each plate is paid once, for its own dough | A dough gets one plate as it's served, which holds that very dough and never changes. Closing adds a plate only for a dough that's in the mortar. The takings are the sum of the plates' pay. A plate pays as given above, and never the full price with a lump left | The percentage that it's paid by, when that's under 100. That the cut and the reason that are shown are that plate's, and that its row is marked and in view |
-| The best takings are kept | Recording a day leaves the larger of its takings and the best | That the page records them as soon as a day ends, and not one that's dropped. That a dish's best is left alone, and another tab's best |
+| A dough's water is what the hand lost to it | It starts with none, gains exactly what a gripping hand loses, and never falls. An open hand loses none and gives none. The softness changes at 150, 250 and 350 drops | That dragging takes water off the hand, at about 17 drops for 100 units |
+| She asks for water only while it's needed | She wants the hand dipped if it's dry and the dough is firmer than ordered, and never otherwise | When a hand counts as dry |
+| A day has nine orders | It has each dish firm, medium and soft, once each, with medium cassava first. The doughs are made in the order of that list | That the rest are shuffled |
+| A day lasts three minutes | Its clock runs with the dough's, and stands still during a cut. A dough gets its minute or what's left of the day, whichever is less. The day closes after the cut of the ninth plate, or of the one that uses up its time, and no sooner unless you close it | |
+| An order is served at the right time | A press on the plate calls for it, for good, but only while she's pounding. It's served as a stroke lands if it was called for, or if it has no lump and isn't too firm. Otherwise only its minute, the day's end or closing serves it. The plate is clear of the mortar and the bowl | |
+| The next dough starts afresh | For two seconds the served dough, the hand and the clocks stand still. The next dough then has all its lumps, a whole beat, and no water, dragging or call. The hand is at its resting place, free of cling and as wet as it was. Her exits and the rhythm carry over | That a press which is still held is dropped, and that the pointer is followed meanwhile |
+| Each plate is paid once, for its own dough | Each dough gets one plate as it's served, and that plate never changes. Closing adds one only for a dough that's in the mortar. A plate pays as given above, and never the full price with a lump left. The takings are the sum of the plates' pay | The percentage that it's paid by, when that's under 100 |
+| The best takings are kept | Recording a day leaves the larger of its takings and the best | That a dropped day isn't recorded, and that a day leaves each dish's best alone |
 
-Three things are checked as it runs: that the cut is given no lump that's gone, that the hand's easing
-never carries it past the pointer, and that the water's gauge is never asked for a soggy order's range.
+Three things are checked as it runs: that the cut is given no lump that's gone, that the hand never
+glides past the pointer, and that the water's gauge is never asked to show a soggy order.
 
-The proofs stop at the page's edge. None covers how the pointer and the clock reach the meal, what a
-view shows, or the pixels. Page tests read back the gauges, the results and the canvas, one measures
-each lump on the cut face, and some play a whole meal or sell a plate going only by what's drawn. They
-use a mouse and fingers, but no pen. The tests run the code that makes the sounds, but nobody has
-listened to them. The difficulty was tuned against a scripted player, and not people.
+Page tests read back the gauges, the results and the canvas. One measures each lump on the cut face,
+and some play a whole meal or sell a plate going only by what's drawn. They use a mouse and fingers,
+but no pen. The tests run the code that makes the sounds, but nobody has listened to them. The
+difficulty was tuned against a scripted player, and not people.
 
 ## The code
 
