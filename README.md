@@ -16,7 +16,7 @@ and can't be played by keyboard.
 It's written in Stet, whose pages are experimental, and it has been tried only in Chromium.
 
     stet run --watch    # serves it at http://127.0.0.1:8080, and needs Node 22.15 or later
-    stet test           # the page tests need Chromium
+    stet test --scripts # the page tests and test/zoom.mjs need Chromium
     stet prove
     stet release        # writes the site to site/dist
 
@@ -73,6 +73,11 @@ The finer points:
 - The rings that call the hand to the bowl show only when she would ask for water.
 - A day ends as its last plate is served, so that plate's cut can't be paused. Closing from the pause
   menu goes straight to the last screen, and serves the first dough even if she hasn't begun.
+
+## On a phone
+
+- Menus can be pinched larger, and play then opens at that size. **A pinch brings it back to normal
+  size,** anywhere on any screen. At normal size, fingers on the yard never zoom or slide the page.
 
 ## Where the brief was silent
 

@@ -37,6 +37,9 @@ canvas {
   user-select: none;
 }
 
+/* A menu can be pinched larger, and the picture may then be all that's left to pinch it back by. */
+canvas.zoomed-in { touch-action: pinch-zoom }
+
 /* The hand can lag behind the pointer, so a small cursor shows where it's headed. */
 canvas.guiding { cursor: crosshair }
 

@@ -22,6 +22,7 @@ const longest_canvas = 8192
 data Viewport { width: F64, height: F64, pixel_ratio: F64 }
 
 var viewport = measure()
+var is_zoomed_in = false
 
 live is_served = session.is_cut_shown
 live strip = gauges_height + if session.day is none { 0.0 } else { orders_height }
@@ -77,6 +78,15 @@ task follow_window {
   }
 }
 
+// A page of normal size may report a scale that's a hair over 1.
+task follow_zoom {
+  on_screen = window.visual_viewport else return
+  loop {
+    @is_zoomed_in = on_screen.scale > 1.001
+    _ = await on_screen.next_resize()
+  }
+}
+
 fn paint_backdrop(canvas: HTMLCanvasElement) {
   pen = canvas.get_context("2d") else return
   scene.begin(pen, @view_from, @viewport.pixel_ratio)
@@ -120,6 +130,7 @@ pub view Stage() {
     role="img"
     aria-label={@description}
     class.guiding={session.screen == :playing}
+    class.zoomed-in={@is_zoomed_in}
     on.pointerdown={if event.button == 0 { session.press(event.id, place_of(event)) }}
     on.pointermove={session.move(event.id, place_of(event))}
     on.pointerup={session.release(event.id, event.touch)}

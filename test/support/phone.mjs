@@ -45,13 +45,20 @@ function connect(chromium) {
 }
 
 class Phone {
-  constructor(call, address) {
-    this.call = call;
+  constructor(callBrowser, address) {
+    this.callBrowser = callBrowser;
     this.address = address;
   }
 
+  call(method, params) {
+    return this.callBrowser(method, params, this.sessionId);
+  }
+
+  // Each page gets a tab of its own, since Chromium's fingers may not reach a tab's second page.
   async open(width, height) {
-    await this.call("Page.navigate", { url: "about:blank" });
+    if (this.tab) await this.callBrowser("Target.closeTarget", this.tab);
+    this.tab = await this.callBrowser("Target.createTarget", { url: "about:blank" });
+    this.sessionId = (await this.callBrowser("Target.attachToTarget", { ...this.tab, flatten: true })).sessionId;
     await this.call("Emulation.setDeviceMetricsOverride", { width, height, deviceScaleFactor: 1, mobile: true });
     await this.call("Emulation.setTouchEmulationEnabled", { enabled: true, maxTouchPoints: 5 });
     await this.call("Page.navigate", { url: this.address });
@@ -80,9 +87,13 @@ class Phone {
     await this.frames(3);
   }
 
-  // The part of the page that's on the screen.
+  // The part of the page that's on the screen. Chromium works the scale out to only 7 digits.
   view() {
-    return this.evaluate("({ scale: visualViewport.scale, left: visualViewport.pageLeft, top: visualViewport.pageTop })");
+    return this.evaluate(`({
+      scale: Number(visualViewport.scale.toFixed(5)),
+      left: visualViewport.pageLeft,
+      top: visualViewport.pageTop,
+    })`);
   }
 
   // Each finger is [x, y] in pixels of the screen, though Chromium wants those of the zoomed page.
@@ -117,16 +128,9 @@ export async function withPhone(steps) {
   );
 
   const ended = once(chromium, "exit");
-  const call = connect(chromium);
-  async function run() {
-    const { targetId } = await call("Target.createTarget", { url: "about:blank" });
-    const { sessionId } = await call("Target.attachToTarget", { targetId, flatten: true });
-    const address = `http://127.0.0.1:${server.address().port}/`;
-    await steps(new Phone((method, params) => call(method, params, sessionId), address));
-  }
-
+  const phone = new Phone(connect(chromium), `http://127.0.0.1:${server.address().port}/`);
   try {
-    await Promise.race([run(), ended.then(() => Promise.reject(new Error("Chromium stopped")))]);
+    await Promise.race([steps(phone), ended.then(() => Promise.reject(new Error("Chromium stopped")))]);
   } finally {
     chromium.kill();
     server.close();
