@@ -205,6 +205,22 @@ test "a mouse that passes behind the mortar as the stroke falls isn't checked" {
   expect is_hand_at(tab, right) and player.gauge(tab, "beat") == "32/min"
 }
 
+test "a drag that's let go on the move is a real fold if it was long enough" {
+  set_time_limit(120s)
+  (distance, beat, clean_exits) = each((35.0, "35/min", 1), (25.0, "32/min", 0))
+  tab = open_page()
+  tab.set_frame_rate(60)
+  begin_meal(tab)
+  point(tab, Vector { y: 89.0 })
+  wait(600ms)
+  tab.pointer_down()
+  player.sweep(Vector { y: 89.0 }, Vector { y: 89.0 - distance }, 100, place => point(tab, place))
+  tab.pointer_up()
+  point(tab, player.outside)
+  wait(1300ms)
+  expect player.gauge(tab, "beat") == beat and tab.count(css(".exit-clean")) == clean_exits
+}
+
 type Loss = off_the_picture | escape | hidden_tab
 
 test "however the pointer is lost, a hand in the mortar leaves, and one outside stays put" {

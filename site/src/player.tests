@@ -69,6 +69,15 @@ pub fn fold_from(tab: BrowserTab, place: Vector) {
   tab.pointer_up()
 }
 
+// Moves steadily from one place to another, in a step for each frame of a quick screen.
+pub fn sweep(from: Vector, to: Vector, ms: Int, move: fn(Vector)) {
+  for start in 0..ms by 17 {
+    end = min(start + 17, ms)
+    wait(Duration.from_ms(end - start))
+    move(from.toward(to, F64(end) / F64(ms)))
+  }
+}
+
 // Plays one stroke that brings a lump under the pestle, and returns just after it lands.
 pub fn play_first_stroke(tab: BrowserTab) {
   begin_meal(tab)
