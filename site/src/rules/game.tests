@@ -47,3 +47,16 @@ pub fn Game.drag(edit self, from: Vector, to: Vector, ms: Int) {
   @play(ms)
   @release()
 }
+
+// Presses, moves steadily for `ms`, and lets go on the move.
+pub fn Game.flick(edit self, from: Vector, to: Vector, ms: Int, is_finger: Bool = false) {
+  @press(from)
+  for start in 0..ms by 16 {
+    end = min(start + 16, ms)
+    @play(end - start)
+    @move(from.toward(to, F64(end) / F64(ms)))
+  }
+
+  @move(to)
+  @release(is_finger: is_finger)
+}
