@@ -74,6 +74,13 @@ The finer points:
 - A day ends as its last plate is served, so that plate's cut can't be paused. Closing from the pause
   menu goes straight to the last screen, and serves the first dough even if she hasn't begun.
 
+## Finishing a fold
+
+A quick drag can be over before the hand has caught up. If it was let go on the dough, the hand finishes it.
+
+- The hand drags to within 2 units of where you let go, or as near as it can reach, unless cling slows it
+  so much that its time runs out.
+
 ## On a phone
 
 - Menus can be pinched larger, and play then opens at that size. **A pinch brings it back to normal
@@ -135,7 +142,7 @@ only tested:
 | A check costs the rhythm | The rhythm goes to 0, so her next blow is her gentlest. A check never quickens the beat | |
 | She sets her pace from the last few exits | Each exit is judged as above, and nothing else changes her pace. Her beat comes from the last four, by the sum above, and a clean exit never slows it. A stroke is due a whole beat after the one before, or a beat less 130 ms after she resumes. Only the last stroke comes sooner | The counts of clean exits and of the best run |
 | Time runs out with a last stroke | It's due as the time runs out, unless less than 500 ms have passed since a stroke landed or the dough started. It's checked, judged and struck like any other, and the dough is served at once. A hand that she has already checked isn't judged again. No two strokes land less than 500 ms apart. Unless she's holding the pestle, the countdown for the rim's light ends just as a stroke is due. Serving early and closing change no lump | |
-| A clean exit needs a real fold | Only the gripping hand's path counts, since a stroke last landed or she resumed. With less than 30 units, the beat never quickens, and neither the rhythm nor the count of clean exits grows. If the hand is then out in time, her pace stays as it was | That the hand drags as far as the pointer did, if the press is held until it catches up. If it's let go sooner, the hand can stop short |
+| A clean exit needs a real fold | Only the gripping hand's path counts, since a stroke last landed or she resumed. With less than 30 units, the beat never quickens, and neither the rhythm nor the count of clean exits grows. If the hand is then out in time, her pace stays as it was | That the hand drags as far as the pointer did, or to within 2 units if it's let go on the move |
 | The hand leaves when the pointer does | Only that it stays out. A hand that's outside the mortar doesn't go in while it's sent to a place outside, unless it has yet to get to a press in the mortar | That it's sent where the pointer is, that it gets out at all, and by which side. That a held press drags as far as the hand can reach, and no more. That the hand waits on its own side, and goes round the front. Which presses and flicks are still carried out (REVIEWS.md has some that are lost) |
 | Lumps move with the dough | The hand takes hold only after it has got to the place that was pressed, or as near as it can reach. It then folds the dough by just its own movement. Each fold and blow carries every lump along with the dough, and nothing else moves a lump | That a press does take hold. Which way the dough flows, that its creases and edge go with it, and that no lump leaves it |
 | Lumps shrink only when struck | No lump is added or grows, and none shrinks unless a stroke lands. A stroke takes 2 plus the rhythm, and at most 6, off each lump under the pestle, and nothing off the others | How far the pestle reaches |

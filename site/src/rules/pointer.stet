@@ -5,7 +5,7 @@ import ./yard { is_in_mortar, is_on_dough, resting_place, within_reach }
 
 // A quick drag can be over before the hand has caught up, so the hand gets this long to finish it.
 const follow_through_ms = 250
-const near_enough = 14.0
+const near_enough = 2.0
 
 // There's only one hand, so while one pointer is `down` the others are ignored.
 type Contact = up | down(id: Int) | finishing(next_aim: Vector, ms_left: Int)
@@ -92,7 +92,7 @@ pub fn Pointer.keep_up(edit self, hand: Hand, ms: Int) {
   }
 
   :finishing(next_aim, ms_left) = @contact else return
-  is_done = hand.is_gripping and hand.at.distance_to(@guide.aim) < near_enough
+  is_done = hand.is_gripping and hand.at.distance_to(within_reach(@guide.aim)) <= near_enough
   if is_done or ms_left <= 0 {
     @let_go(next_aim)
   } else {

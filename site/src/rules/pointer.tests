@@ -19,7 +19,7 @@ test "a flick that's over before the hand arrives is still carried out" {
   pointer.move(1, Vector {})
   pointer.release(1, false)
   pointer.move(1, water_bowl)
-  expect let_go_place(edit pointer).length() < 14.0
+  expect let_go_place(edit pointer).length() <= 2.0
   expect pointer.guide == Guide { aim: water_bowl }
 }
 
