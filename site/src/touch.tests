@@ -1,7 +1,7 @@
 import test_tabs { BrowserTab, css, wait }
 
 import ./player { bowl, find_lump, gauge, is_lump_at, middle, open_page, pixel_of }
-import ./rules/vector { Vector }
+import ./rules/vector { Vector, polar }
 
 with test_tabs
 
@@ -63,4 +63,60 @@ test "a flick that overshoots the mortar doesn't leave the hand in it" {
   tab.finger_up()
   wait(1400ms)
   expect gauge(tab, "beat") == "35/min"
+}
+
+// A new meal on a quick screen, about this long into its first beat, and a lump at the back left.
+fn begun_for(ms: Int) -> (BrowserTab, Vector) {
+  tab = open_page()
+  tab.tap("Start turning")
+  tab.set_frame_rate(60)
+  touch(tab, bowl)
+  tab.finger_up()
+  while gauge(tab, "water") == "Dry" { wait(8ms) }
+  wait(Duration.from_ms(ms))
+  places = List.filled_by(24, i => polar(3.14 + F64(i) * 0.07, 130.0))
+  on_lump = places.filter(place => is_lump_at(tab, place))
+  (tab, on_lump.first() else panic("there's no lump at the back left"))
+}
+
+fn flick_to_middle(tab: BrowserTab, from: Vector, ms: Int) {
+  touch(tab, from)
+  player.sweep(from, middle, ms, place => slide(tab, place))
+  tab.finger_up()
+}
+
+fn is_lump_in_ring(tab: BrowserTab) -> Bool {
+  List.filled_by(25, i => polar(F64(i) * 2.4, F64(i))).any(place => is_lump_at(tab, place))
+}
+
+fn is_fully_wet(tab: BrowserTab) -> Bool {
+  tab.bounding_box(css(".water .bar span")).width == tab.bounding_box(css(".water .bar")).width
+}
+
+fn expect_a_clean_hit(tab: BrowserTab) {
+  expect gauge(tab, "smooth") != "0%" and gauge(tab, "beat") == "35/min"
+  expect tab.count(css(".exit-clean")) == 1 and tab.count(css(".exit-late")) == 0
+}
+
+test "a flick is finished before a tap on the bowl is answered" {
+  set_time_limit(120s)
+  (tab, lump) = begun_for(500)
+  flick_to_middle(tab, lump, 80)
+  wait(each(50ms, 100ms))
+  touch(tab, bowl, finger: 2)
+  tab.finger_up(finger: 2)
+  wait(1s)
+  expect is_lump_in_ring(tab) and is_fully_wet(tab)
+  wait(400ms)
+  expect_a_clean_hit(tab)
+}
+
+test "a flick just as a stroke lands waits for the pestle to lift" {
+  set_time_limit(120s)
+  (tab, lump) = begun_for(1900)
+  flick_to_middle(tab, lump, each(33, 50))
+  wait(1s)
+  expect is_lump_in_ring(tab) and gauge(tab, "beat") == "32/min"
+  wait(1s)
+  expect_a_clean_hit(tab)
 }
