@@ -4,6 +4,7 @@ import math { tau }
 import ./game { Game, begun }
 import ./hand { Hand }
 import ./vector { Vector, polar }
+import ./yard { plate_place, water_bowl }
 
 // Any place on the dough, out to its very edge.
 data Spot { direction: u8, distance: Int where 0 <= it <= 171 }
@@ -42,4 +43,71 @@ test "however soon a drag is let go, the hand drags to that place unless it's he
   hand = hand_as_it_opens(edit game, 400)
   expect hand.is_gripping and not game.meal.hand.is_gripping
   expect hand.at.distance_to(to.within_reach()) <= 2.0 or hand.cling >= heavy_cling
+}
+
+// Somewhere outside the mortar for the hand to wait.
+table Post | place: Vector {
+  bowl     | water_bowl
+  plate    | plate_place
+  front    | Vector { y: 290.0 }
+  left     | Vector { x: -260.0, y: -100.0 }
+}
+
+// A finger's flick, which starts from 200 ms before the first stroke lands to 310 ms after.
+data Flick { hand_at: Post, moment: u8, from: Spot, to: Spot, ms: Int where 0 <= it <= 120 }
+
+fn after(flick: Flick) -> Game {
+  var game = begun()
+  game.play(200)
+  game.move(flick.hand_at.place)
+  game.play(1500 + 2 * Int(flick.moment))
+  game.flick(flick.from.place(), flick.to.place(), flick.ms, is_finger: true)
+  game
+}
+
+test "wherever the hand and the pestle are, a flick is carried out, and the hand then leaves" (
+  flick: Flick,
+) {
+  var game = after(flick)
+  hand = hand_as_it_opens(edit game, 1600)
+  expect hand.is_gripping and not game.meal.hand.is_underneath()
+  expect hand.at.distance_to(flick.to.within_reach()) <= 2.0 or hand.cling >= heavy_cling
+}
+
+type Target = outside(Post) | dough(Spot) | flick_start | flick_end
+type Touch = press(Target) | slide(Target) | lift | next_frame
+
+fn Touch.perform(self, edit game: Game, flick: Flick) {
+  match self {
+    :press(target) => if not game.is_button_down { game.press(target.place(flick)) }
+    :slide(target) => if game.is_button_down { game.move(target.place(flick)) }
+    :lift => if game.is_button_down { game.release(is_finger: true) }
+    :next_frame => {}
+  }
+}
+
+fn Target.place(self, flick: Flick) -> Vector {
+  match self {
+    :outside(post) => post.place
+    :dough(spot) => spot.place()
+    :flick_start => flick.from.place()
+    :flick_end => flick.to.place()
+  }
+}
+
+test "a flick folds the dough just the same, whatever is pressed while it's being finished" (
+  flick: Flick,
+  touches: List<Touch>,
+) {
+  if flick.from.place() == flick.to.place() { return }
+  var left_alone = after(flick), game = after(flick), frame = 0
+  loop {
+    if touches.get(frame) is some(touch) { touch.perform(edit game, flick) }
+    frame += 1
+    was_gripping = left_alone.meal.hand.is_gripping
+    left_alone.play(16)
+    if was_gripping and not left_alone.meal.hand.is_gripping or frame > 60 { return }
+    game.play(16)
+    expect game.meal.dough == left_alone.meal.dough
+  }
 }
