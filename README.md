@@ -80,6 +80,15 @@ A quick drag can be over before the hand has caught up. If it was let go on the 
 
 - The hand drags to within 2 units of where you let go, or as near as it can reach, unless cling slows it
   so much that its time runs out.
+- It has 250 ms to get to where the drag began, and 250 ms to drag. Only time in the mortar counts, so
+  waiting at the rim for the pestle uses none. Before she begins there's nothing to wait for, and the
+  time runs wherever the hand is.
+- It finishes before it answers the next press. If several come meanwhile, it answers the latest, and a
+  tap on the bowl that's already over still wets it. A press on the plate calls at once.
+- A second drag that's let go meanwhile is carried out next, even if a tap follows it. Only a third
+  such drag takes its place.
+- A tap on the dough is no drag, so the next press is answered at once.
+- A pause, or serving the dough, drops every unfinished fold.
 
 ## On a phone
 
@@ -143,7 +152,7 @@ only tested:
 | She sets her pace from the last few exits | Each exit is judged as above, and nothing else changes her pace. Her beat comes from the last four, by the sum above, and a clean exit never slows it. A stroke is due a whole beat after the one before, or a beat less 130 ms after she resumes. Only the last stroke comes sooner | The counts of clean exits and of the best run |
 | Time runs out with a last stroke | It's due as the time runs out, unless less than 500 ms have passed since a stroke landed or the dough started. It's checked, judged and struck like any other, and the dough is served at once. A hand that she has already checked isn't judged again. No two strokes land less than 500 ms apart. Unless she's holding the pestle, the countdown for the rim's light ends just as a stroke is due. Serving early and closing change no lump | |
 | A clean exit needs a real fold | Only the gripping hand's path counts, since a stroke last landed or she resumed. With less than 30 units, the beat never quickens, and neither the rhythm nor the count of clean exits grows. If the hand is then out in time, her pace stays as it was | That the hand drags as far as the pointer did, or to within 2 units if it's let go on the move |
-| The hand leaves when the pointer does | Only that it stays out. A hand that's outside the mortar doesn't go in while it's sent to a place outside, unless it has yet to get to a press in the mortar | That it's sent where the pointer is, that it gets out at all, and by which side. That a held press drags as far as the hand can reach, and no more. That the hand waits on its own side, and goes round the front. Which presses and flicks are still carried out (REVIEWS.md has some that are lost) |
+| The hand leaves when the pointer does | Only that it stays out. A hand that's outside the mortar doesn't go in while it's sent to a place outside, unless it has yet to get to a press in the mortar | That it's sent where the pointer is, that it gets out at all, and by which side. That a held press drags as far as the hand can reach, and no more. That the hand waits on its own side, and goes round the front. Which presses and flicks are still carried out |
 | Lumps move with the dough | The hand takes hold only after it has got to the place that was pressed, or as near as it can reach. It then folds the dough by just its own movement. Each fold and blow carries every lump along with the dough, and nothing else moves a lump | That a press does take hold. Which way the dough flows, that its creases and edge go with it, and that no lump leaves it |
 | Lumps shrink only when struck | No lump is added or grows, and none shrinks unless a stroke lands. A stroke takes 2 plus the rhythm, and at most 6, off each lump under the pestle, and nothing off the others | How far the pestle reaches |
 | A greedy fold slows the retreat | Each fold adds cling, until the hand is full. In all but the slowest drags, a longer one, a bigger handful or a drier hand adds more. Only leaving the mortar takes it off. The hand never goes over its top speed, and more cling never raises that speed or takes it below a crawl | That cling does slow the hand, and by how much. How much clings, how wide a handful is, and how the hand dries. That the hand reaches its top speed, and gets out |

@@ -185,8 +185,8 @@ pub fn advance(ms: Int) {
 fn advance_day(ms: Int) {
   was_served = @meal.stage == :served
   if was_served { @player.drop_press() }
-  @player.keep_up(@meal.hand, ms)
-  cook(ms, @player.guide)
+  @player.keep_up(@meal.hand, ms, @meal.stage != :waiting)
+  cook(ms, @player.guide())
   today = @day else return
   if today.is_between_doughs() and not was_served { hand_over_plate() }
   if was_served and not today.is_between_doughs() { clear_mortar() }
@@ -201,8 +201,8 @@ fn advance_single_meal(ms: Int) {
     }
     :playing => {
       was_over = @meal.stage == :served
-      @player.keep_up(@meal.hand, ms)
-      cook(ms, @player.guide)
+      @player.keep_up(@meal.hand, ms, @meal.stage != :waiting)
+      cook(ms, @player.guide())
       if @meal.stage == :served and not was_over { record_score() }
     }
     :paused | :served => {}

@@ -12,8 +12,8 @@ fn Shift.play(edit self, ms: Int) {
   for start in 0..ms by 16 {
     frame_ms = min(ms - start, 16)
     if @day.is_between_doughs() { @pointer.drop_press() }
-    @pointer.keep_up(@day.meal.hand, frame_ms)
-    _ = @day.advance(frame_ms, @pointer.guide)
+    @pointer.keep_up(@day.meal.hand, frame_ms, @day.meal.stage != :waiting)
+    _ = @day.advance(frame_ms, @pointer.guide())
   }
 }
 
@@ -113,6 +113,32 @@ test "four clean exits carry over to the next dough, and so does the hand's wate
   expect shift.day.meal.dough.lumps[0].size == lump.size - 6
 }
 
+fn Shift.flick(edit self, from: Vector) {
+  @pointer.press(1, from)
+  @pointer.move(1, middle)
+  @pointer.release(1, true)
+}
+
+test "a press on the plate during a fold calls at once, and the fold is struck" {
+  var shift = begun()
+  shift.play(500)
+  shift.flick(shift.day.meal.dough.lumps[1].at)
+  shift.click_plate()
+  expect shift.day.meal.is_called
+  shift.finish_stroke()
+  expect shift.day.plates.size == 1 and shift.day.plates[0].meal.dough.lumps[1].size == 8
+}
+
+test "flicks that are waiting for the pestle as the dough is served don't go on in the next" {
+  var shift = begun()
+  shift.click_plate()
+  shift.play(1890)
+  for from in [Vector { x: -100.0 }, Vector { y: 100.0 }] { shift.flick(from) }
+  shift.play(3000)
+  expect shift.day.plates.size == 1 and shift.day.meal.elapsed_ms > 900
+  expect shift.day.meal.dragged == 0.0 and shift.day.meal.hand.at == resting_place
+}
+
 test "a drag that's cut short by the minute doesn't go on in the next dough" {
   is_finger_lifted = each(false, true)
   var shift = begun()
@@ -183,7 +209,8 @@ test "the day's end brings a last stroke" {
   shift.pointer.release(1, false)
   shift.go_to(water_bowl, 599)
   size = shift.day.meal.dough.lumps[0].size
-  expect shift.day.advance(16, shift.pointer.guide).any(event => event is :landed(some(:clean), _))
+  expect shift.day.advance(16, shift.pointer.guide())
+    .any(event => event is :landed(some(:clean), _))
   expect shift.day.plates.size == 4 and shift.day.ms_left() == 0
   expect shift.day.plates[3].meal.dough.lumps[0].size == size - 2
 }

@@ -1,10 +1,11 @@
 // How the hand finishes a drag that has been let go on the dough.
 import math { tau }
 
-import ./game { Game, begun }
-import ./hand { Hand }
+import ./game { Game, begun, middle }
+import ./hand { Hand, full }
+import ./meal { Meal }
 import ./vector { Vector, polar }
-import ./yard { plate_place, water_bowl }
+import ./yard { is_under_pestle, plate_place, resting_place, water_bowl }
 
 // Any place on the dough, out to its very edge.
 data Spot { direction: u8, distance: Int where 0 <= it <= 171 }
@@ -110,4 +111,113 @@ test "a flick folds the dough just the same, whatever is pressed while it's bein
     game.play(16)
     expect game.meal.dough == left_alone.meal.dough
   }
+}
+
+fn Game.tap(edit self, place: Vector) { @flick(place, place, 0, is_finger: true) }
+
+// These three lumps are too far apart for a fold of one to bring another into the ring.
+fn Game.flick_lump(edit self, which: Int) {
+  @flick(@meal.dough.lumps[1 + 3 * which].at, middle, 0, is_finger: true)
+}
+
+// Plays until the hand is idle, and gives each of those lumps that it brought into the ring.
+fn Game.lumps_folded(edit self) -> List<Int> {
+  var folded = List<Int>()
+  for _ in 0..75 {
+    @play(16)
+    for which in 0..3 {
+      is_in = is_under_pestle(@meal.dough.lumps[1 + 3 * which].at)
+      if is_in and not folded.has(which) { folded.push(which) }
+    }
+  }
+
+  folded
+}
+
+fn after_a_flick() -> Game {
+  var game = begun()
+  game.play(300)
+  game.flick_lump(0)
+  game
+}
+
+test "of several presses during a fold, the hand answers the latest" {
+  (earlier, later) =
+    each((Post.bowl.place, Post.left.place), (middle, water_bowl), (plate_place, water_bowl))
+  var game = after_a_flick()
+  game.tap(earlier)
+  game.tap(later)
+  expect game.lumps_folded() == [0] and game.meal.hand.at == later
+  expect (game.meal.hand.wetness == full) == (later == water_bowl)
+}
+
+test "a click on the bowl during a fold wets the hand, though the mouse has moved on" {
+  var game = after_a_flick()
+  game.drag(water_bowl, water_bowl, 16)
+  game.move(Post.left.place)
+  expect game.lumps_folded() == [0]
+  expect game.meal.hand.wetness == full and game.meal.hand.at == Post.left.place
+}
+
+test "a tap on the dough is no fold, so the next press is answered at once" {
+  var game = begun()
+  game.play(300)
+  game.tap(middle)
+  game.tap(water_bowl)
+  for _ in 0..30 {
+    game.play(16)
+    expect not game.meal.hand.is_underneath()
+  }
+}
+
+test "a second flick waits its turn, and isn't lost to a tap" {
+  var game = after_a_flick()
+  game.flick_lump(1)
+  game.tap(each(water_bowl, plate_place, middle))
+  expect game.lumps_folded() == [0, 1] and not game.meal.hand.is_underneath()
+}
+
+test "of several flicks during a fold, the hand carries out the latest" {
+  var game = after_a_flick()
+  game.flick_lump(1)
+  game.flick_lump(2)
+  expect game.lumps_folded() == [0, 2] and game.meal.hand.at == resting_place
+}
+
+test "a press just where the last one was doesn't drag its lump back out" {
+  var game = after_a_flick()
+  place = game.meal.dough.lumps[1].at
+  game.press(place)
+  game.play(800)
+  expect game.meal.hand.at == place and game.meal.hand.is_gripping
+  expect is_under_pestle(game.meal.dough.lumps[1].at)
+}
+
+test "a hand that's slowed by cling gives up a long drag after 250 ms" {
+  var game = begun()
+  game.play(200)
+  game.press(Vector { x: -170.0 })
+  game.play(500)
+  game.move(Vector { x: 170.0 })
+  game.release(is_finger: true)
+  game.play(250)
+  expect game.meal.hand.is_gripping and game.meal.hand.at.x < 150.0
+  game.play(1)
+  expect not game.meal.hand.is_gripping
+}
+
+test "a pause drops a fold that's unfinished, and one that's waiting" {
+  var game = after_a_flick()
+  game.flick_lump(1)
+  game.play(100)
+  game.pointer.release_all()
+  expect game.lumps_folded().is_empty() and game.meal.hand.at == resting_place
+}
+
+test "before she begins, a flick doesn't keep the hand from the bowl" {
+  var game = Game { meal: Meal(:cassava, 1) }
+  game.flick_lump(0)
+  game.tap(water_bowl)
+  game.play(500)
+  expect game.meal.stage == :pounding and game.meal.dragged == 0.0
 }

@@ -21,8 +21,8 @@ pub fn begun(ordered: Softness? = none) -> Game {
 pub fn Game.play(edit self, ms: Int) {
   for start in 0..ms by 16 {
     frame_ms = min(ms - start, 16)
-    @pointer.keep_up(@meal.hand, frame_ms)
-    _ = @meal.advance(frame_ms, @pointer.guide)
+    @pointer.keep_up(@meal.hand, frame_ms, @meal.stage != :waiting)
+    _ = @meal.advance(frame_ms, @pointer.guide())
   }
 }
 

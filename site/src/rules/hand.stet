@@ -37,8 +37,9 @@ const wet_cling = 13.0
 const dry_cling = 44.0
 const cling_per_lump = 3.0
 
-// What the player asks of the hand. `pressed_at` is where the pointer went down, while it's down.
-pub data Guide { aim: Vector = resting_place, pressed_at: Vector? = none }
+// What the player asks of the hand. `pressed_at` is where the pointer went down, while it's down,
+// and `press_number` tells that press from an earlier one in just the same place.
+pub data Guide { aim: Vector = resting_place, pressed_at: Vector? = none, press_number: Int = 0 }
 
 // A press outside the mortar can't lead the hand behind it, or away from a pointer that's there.
 fn Guide.press_to_go_to(self) -> Vector? {
@@ -54,6 +55,7 @@ pub type Hand {
   pub readonly is_gripping: Bool = false,
   // The press whose place the hand has already got to.
   reached_press: Vector? = none,
+  press_number: Int = 0,
   // It has given up on a pointer that went behind the mortar, and is open until that comes back in.
   has_given_up: Bool = false,
 }
@@ -79,6 +81,12 @@ pub proof fn arm_is_clear(hand: Hand, on_arm: Vector) {
 
 pub fn Hand.is_dry(self) -> Bool { @wetness < full / 4 }
 
+pub fn Hand.has_reached_press(self, guide: Guide) -> Bool {
+  @reached_press is some(press)
+    and guide.pressed_at == press
+    and guide.press_number == @press_number
+}
+
 pub fn top_speed(cling: Level) -> Int { free_speed * halving_cling / (halving_cling + cling) }
 
 // More dough on the hand never makes it faster, and no amount can trap it in the mortar.
@@ -94,8 +102,8 @@ pub spec fn keeps_to_speed(before: Hand, after: Hand, ms: Step) -> Bool {
 
 // Whether the pointer is outside the mortar, with no press in it that the hand has yet to get to.
 pub spec fn Hand.is_called_out(self, guide: Guide) -> Bool {
-  is_awaited = guide.pressed_at is some(press) and is_in_mortar(press) and @reached_press != press
-  not is_in_mortar(guide.aim) and not is_awaited
+  is_pressed_in = guide.pressed_at is some(press) and is_in_mortar(press)
+  not is_in_mortar(guide.aim) and (not is_pressed_in or @has_reached_press(guide))
 }
 
 // Moves for one step. If the hand is gripping afterward, it took the dough with it.
@@ -118,7 +126,9 @@ pub fn Hand.follow(edit self, guide: Guide, step: Step, is_pestle_down: Bool) {
   claim if @reached_press is some(press) {
     has_just_arrived = old @at.distance_to(within_reach(press)) <= 10.0
     (has_just_arrived and identical(guide.pressed_at, some(press)))
-      or (old @reached_press == press and guide.pressed_at == press)
+      or (old @reached_press == press
+        and guide.pressed_at == press
+        and guide.press_number == old @press_number)
   }
 
   target = @choose_target(guide)
@@ -143,7 +153,8 @@ fn Hand.can_drag(self) -> Bool {
 // After a press, the hand goes there first, and stays open on the way. Otherwise it would drag
 // whatever dough it was over, and a quick player's drag would miss its lump.
 fn Hand.choose_target(edit self, guide: Guide) -> Vector {
-  if @reached_press != guide.pressed_at { @reached_press = none }
+  if not @has_reached_press(guide) { @reached_press = none }
+  @press_number = guide.press_number
   if guide.press_to_go_to() is some(press) and @reached_press is none {
     place = within_reach(press)
     if @at.distance_to(place) > grip_distance { return place }

@@ -5,9 +5,9 @@ const lump = Vector { x: 100.0 }
 // Runs a hand until the pointer lets it open, and returns where it is by then.
 fn let_go_place(edit pointer: Pointer, is_pestle_down: Bool = false) -> Vector {
   var hand = Hand()
-  while pointer.guide.pressed_at is not none {
-    hand.follow(pointer.guide, 10, is_pestle_down)
-    pointer.keep_up(hand, 10)
+  while pointer.guide().pressed_at is not none {
+    hand.follow(pointer.guide(), 10, is_pestle_down)
+    pointer.keep_up(hand, 10, not is_pestle_down)
   }
 
   hand.at
@@ -20,10 +20,10 @@ test "a flick that's over before the hand arrives is still carried out" {
   pointer.release(1, false)
   pointer.move(1, water_bowl)
   expect let_go_place(edit pointer).length() <= 2.0
-  expect pointer.guide == Guide { aim: water_bowl }
+  expect pointer.guide() == Guide { aim: water_bowl }
 }
 
-test "a fold that can't be carried out is given up" {
+test "before she begins, a fold can't be carried out, and is given up" {
   var pointer = Pointer()
   pointer.press(1, lump)
   pointer.release(1, true)
@@ -35,17 +35,17 @@ test "a mouse leaves the hand where it let go, and a finger sends it out" {
   var pointer = Pointer()
   pointer.press(1, lump)
   pointer.move(1, Vector {})
-  expect pointer.guide == Guide { aim: Vector {}, pressed_at: lump }
+  expect pointer.guide() == Guide { aim: Vector {}, pressed_at: lump, press_number: 1 }
   pointer.release(1, is_finger)
   _ = let_go_place(edit pointer)
-  expect pointer.guide == Guide { aim: if is_finger { resting_place } else { Vector {} } }
+  expect pointer.guide() == Guide { aim: if is_finger { resting_place } else { Vector {} } }
 }
 
 test "a tap on the bowl leaves the hand in the water" {
   var pointer = Pointer()
   pointer.press(1, water_bowl)
   pointer.release(1, true)
-  expect pointer.guide == Guide { aim: water_bowl }
+  expect pointer.guide() == Guide { aim: water_bowl }
 }
 
 test "a second finger neither steers the hand nor opens it" {
@@ -54,7 +54,7 @@ test "a second finger neither steers the hand nor opens it" {
   pointer.press(2, water_bowl)
   pointer.move(2, water_bowl)
   pointer.release(2, true)
-  expect pointer.guide == Guide { aim: lump, pressed_at: lump }
+  expect pointer.guide() == Guide { aim: lump, pressed_at: lump, press_number: 1 }
 }
 
 test "a finger that lifts behind the mortar sends the hand out by that side, as a mouse would" {
@@ -63,7 +63,7 @@ test "a finger that lifts behind the mortar sends the hand out by that side, as 
   play_frames(edit pointer, edit hand, 30)
   pointer.move(1, Vector { x: -20.0, y: -260.0 })
   pointer.release(1, true)
-  expect pointer.guide == Guide { aim: Vector { x: -20.0, y: -260.0 } }
+  expect pointer.guide() == Guide { aim: Vector { x: -20.0, y: -260.0 } }
   play_frames(edit pointer, edit hand, 30)
   expect hand.at.x < -200.0
 }
@@ -78,7 +78,7 @@ test "a second finger that outstays the first sends the hand out when it lifts" 
   pointer.move(2, Vector {})
   pointer.release(2, true)
   _ = let_go_place(edit pointer)
-  expect pointer.guide == Guide { aim: resting_place }
+  expect pointer.guide() == Guide { aim: resting_place }
 }
 
 type Finger = first | second | third
@@ -86,8 +86,8 @@ data Touch { finger: Finger, x: i8, y: i8, lifts: Bool, frames: Int where 0 <= i
 
 fn play_frames(edit pointer: Pointer, edit hand: Hand, frames: Int, is_pestle_down: Bool = false) {
   for _ in 0..frames {
-    pointer.keep_up(hand, 10)
-    hand.follow(pointer.guide, 10, is_pestle_down)
+    pointer.keep_up(hand, 10, not is_pestle_down)
+    hand.follow(pointer.guide(), 10, is_pestle_down)
   }
 }
 
