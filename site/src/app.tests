@@ -1,17 +1,12 @@
 import test_tabs { BrowserTab, TestColor, css, wait }
 
-import ./player { begin_meal, bowl, color, is_pestle_raised, middle, open_page, point }
+import ./player { begin_meal, bowl, color, is_hand_in_bowl, is_pestle_raised, middle, open_page, point }
 import ./rules/vector { Vector, polar }
 import ./rules/yard { resting_place }
 
 with test_tabs
 
 const skin = TestColor { r: 152, g: 90, b: 56, a: 255 }
-
-fn is_hand_in_bowl(tab: BrowserTab) -> Bool {
-  seen = color(tab, bowl + Vector { y: 50.0 })
-  seen.r > seen.b
-}
 
 test "the hand follows the pointer, and the pestle lifts once it's wet" {
   tab = open_page()

@@ -41,6 +41,11 @@ pub fn is_pestle_raised(tab: BrowserTab) -> Bool {
   tab.color_at(css("#scene"), 312.0, 410.0).a == 255
 }
 
+pub fn is_hand_in_bowl(tab: BrowserTab) -> Bool {
+  seen = color(tab, bowl + Vector { y: 50.0 })
+  seen.r > seen.b
+}
+
 // Only a lump is this far from white, among the colors of the cassava dough.
 pub fn is_lump_at(tab: BrowserTab, place: Vector) -> Bool {
   seen = color(tab, place)

@@ -10,9 +10,9 @@ fn touch(tab: BrowserTab, place: Vector, finger: Int = 1) {
   tab.finger_down(css("#scene"), x, y, finger: finger)
 }
 
-fn slide(tab: BrowserTab, place: Vector) {
+fn slide(tab: BrowserTab, place: Vector, finger: Int = 1) {
   (x, y) = pixel_of(place)
-  tab.finger_move(css("#scene"), x, y)
+  tab.finger_move(css("#scene"), x, y, finger: finger)
 }
 
 fn begun_with_a_tap() -> BrowserTab {
@@ -119,4 +119,31 @@ test "a flick just as a stroke lands waits for the pestle to lift" {
   expect is_lump_in_ring(tab) and gauge(tab, "beat") == "32/min"
   wait(1s)
   expect_a_clean_hit(tab)
+}
+
+test "a second thumb takes hold of its lump once the first has lifted" {
+  set_time_limit(120s)
+  (tab, lump) = begun_for(500)
+  touch(tab, bowl)
+  touch(tab, lump, finger: 2)
+  tab.finger_up()
+  wait(200ms)
+  player.sweep(lump, middle, 300, place => slide(tab, place, finger: 2))
+  tab.finger_up(finger: 2)
+  wait(600ms)
+  expect is_lump_in_ring(tab)
+  wait(400ms)
+  expect_a_clean_hit(tab)
+}
+
+test "a finger on the bowl ends a check, but only once the one in the mortar has lifted" {
+  set_time_limit(120s)
+  (tab, _) = begun_for(500)
+  touch(tab, middle)
+  touch(tab, bowl, finger: 2)
+  wait(1600ms)
+  expect player.remark(tab) == "Ei! Take your hand out." and not player.is_hand_in_bowl(tab)
+  tab.finger_up()
+  wait(400ms)
+  expect player.remark(tab) != "Ei! Take your hand out." and player.is_hand_in_bowl(tab)
 }
