@@ -110,6 +110,39 @@ test "whatever the fingers did, the hand leaves once they've all lifted" (touche
   expect not hand.is_underneath() and not hand.is_gripping
 }
 
+// The lone finger presses, moves and lifts for whichever of the others should be guiding.
+test "several fingers guide the hand as one would that pressed afresh for each" (
+  touches: List<Touch>,
+) {
+  var pointer = Pointer(), hand = Hand(), lone = Pointer(), lone_hand = Hand()
+  var down = Map<Int, Vector>(), guiding: Int? = none
+  for touch in touches {
+    (id, place) = (Int(touch.finger), Vector { x: F64(touch.x), y: F64(touch.y) } * 3.0)
+    if down.has(id) { pointer.move(id, place) } else { pointer.press(id, place) }
+    down[id] = place
+    if guiding == id { lone.move(0, place) }
+    if guiding is none {
+      guiding = id
+      lone.press(0, place)
+    }
+
+    if touch.lifts {
+      // The page hears a finger lift, and then hears it leave.
+      for _ in 0..2 { pointer.release(id, true) }
+      down.retain((other, _) => other != id)
+      if guiding == id {
+        lone.release(0, true)
+        guiding = down.keys().last()
+        if guiding is some(newest) { lone.press(0, down[newest]) }
+      }
+    }
+
+    play_frames(edit pointer, edit hand, touch.frames)
+    play_frames(edit lone, edit lone_hand, touch.frames)
+    expect hand.at == lone_hand.at and hand.is_gripping == lone_hand.is_gripping
+  }
+}
+
 // Until the hand is wet, the pestle stays down.
 test "before she begins, a hand at the back of the mortar comes round it to the bowl" {
   var pointer = Pointer(), hand = Hand()
