@@ -9,7 +9,7 @@ one minute to get it smooth, and then it's cut open to show the lumps that are l
 
 Clean exits quicken her beat, strengthen her blow and bring in the music. A long drag, a big handful
 or a dry hand makes the dough cling, which slows your way out. On a touch screen, the hand leaves by
-itself when you lift your finger. Escape pauses. There are three dishes, and the browser keeps your
+itself when you lift your last finger. Escape pauses. There are three dishes, and the browser keeps your
 best with each. There's also a chop bar, with a day of orders. It needs a mouse, a pen or a finger,
 and can't be played by keyboard.
 
@@ -94,6 +94,9 @@ A quick drag can be over before the hand has caught up. If it was let go on the 
 
 - Menus can be pinched larger, and play then opens at that size. **A pinch brings it back to normal
   size,** anywhere on any screen. At normal size, fingers on the yard never zoom or slide the page.
+- A second finger can't move the hand while the first is down. When the guiding finger lifts, the one
+  that came down last takes over, as if it had just pressed where it now is. That never calls for the
+  dough. A finger that's held through a cut or a pause has to press again to take hold.
 
 ## Where the brief was silent
 

@@ -1,6 +1,8 @@
 import test_tabs { BrowserTab, TestColor, css, wait }
 
-import ./player { begin_meal, bowl, color, is_hand_in_bowl, is_pestle_raised, middle, open_page, point }
+import ./player {
+  begin_meal, bowl, color, is_hand_in_bowl, is_pestle_raised, middle, open_page, point,
+}
 import ./rules/vector { Vector, polar }
 import ./rules/yard { resting_place }
 

@@ -11,6 +11,7 @@ import ./rules/vector { Vector, polar }
 with test_tabs
 
 const enamel = TestColor { r: 251, g: 247, b: 234, a: 255 }
+const skin = TestColor { r: 152, g: 90, b: 56, a: 255 }
 const gold = TestColor { r: 244, g: 181, b: 35, a: 255 }
 
 // This is above the plate's word, and the hand's fingers.
@@ -40,6 +41,22 @@ test "a finger can call for the dough while another is in the mortar" {
 
   wait(2500ms)
   expect color(tab, plate_edge) == gold and remark(tab) == "Ei! Take your hand out."
+}
+
+test "a finger that takes over on the plate doesn't call for the dough" {
+  tab = open_bar()
+  begin_day(tab)
+  for finger, place in [bowl, outside] {
+    (x, y) = player.pixel_of(place + bar_player.shift)
+    tab.finger_down(css("#scene"), x, y, finger: finger + 1)
+  }
+
+  (x, y) = player.pixel_of(plate + bar_player.shift)
+  tab.finger_move(css("#scene"), x, y, finger: 2)
+  tab.finger_up()
+  wait(2500ms)
+  expect color(tab, plate + Vector { x: -5.0, y: 24.0 }) == skin
+  expect color(tab, plate_edge) == enamel and receipt(tab).is_empty()
 }
 
 test "a single meal has no plate" {
@@ -129,6 +146,6 @@ test "the hand goes to a pointer that moved during the cut, but a press made the
   tab.pointer_down()
   point(tab, Vector { x: -100.0 })
   wait(2600ms)
-  expect color(tab, Vector { x: -105.0, y: 24.0 }) == TestColor { r: 152, g: 90, b: 56, a: 255 }
+  expect color(tab, Vector { x: -105.0, y: 24.0 }) == skin
   expect gauge(tab, "softness") == "0 drops, firm"
 }

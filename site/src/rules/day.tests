@@ -139,6 +139,20 @@ test "flicks that are waiting for the pestle as the dough is served don't go on 
   expect shift.day.meal.dragged == 0.0 and shift.day.meal.hand.at == resting_place
 }
 
+test "a finger that's held through a cut doesn't take over in the next dough" {
+  var shift = begun()
+  shift.click_plate()
+  shift.pointer.press(1, water_bowl)
+  shift.pointer.press(2, Vector { y: 100.0 })
+  shift.play(4200)
+  shift.pointer.press(3, water_bowl)
+  for id in [1, 3] { shift.pointer.release(id, true) }
+  shift.pointer.move(2, middle)
+  shift.play(600)
+  expect shift.day.plates.size == 1 and shift.day.meal.hand.at == middle
+  expect shift.day.meal.dragged == 0.0
+}
+
 test "a drag that's cut short by the minute doesn't go on in the next dough" {
   is_finger_lifted = each(false, true)
   var shift = begun()

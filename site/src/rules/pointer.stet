@@ -17,8 +17,9 @@ type Errand {
   ms_to_drag: Int = follow_through_ms,
 }
 
-// There's only one hand, so while one pointer is `down` the others are ignored.
+// There's only one hand, so while one pointer is `down` the others wait for their turn.
 type Contact = up | down(id: Int, has_moved: Bool)
+type WaitingFinger { id: Int, at: Vector }
 
 // The hand does its errands first. It then takes any dip that was asked for meanwhile, and then
 // answers `latest`, which is what the pointer is asking for now.
@@ -27,6 +28,8 @@ pub type Pointer {
   dip: Vector? = none,
   latest: Guide = Guide {},
   contact: Contact = :up,
+  // These are in the order that they came down.
+  waiting: List<WaitingFinger> = [],
   presses: Int = 0,
 }
   claim (@contact is :up) == (@latest.pressed_at is none)
@@ -39,7 +42,10 @@ pub fn Pointer.guide(self) -> Guide {
 }
 
 pub fn Pointer.press(edit self, id: Int, place: Vector) {
-  if @contact is :down(holder, _) and holder != id { return }
+  if @is_held_by_another(id) {
+    @waiting.push(WaitingFinger { id, at: place })
+    return
+  }
 
   // A press takes the place of a tap that hasn't been answered, but never of a drag.
   @errands.retain(errand => errand.is_drag)
@@ -50,33 +56,52 @@ pub fn Pointer.press(edit self, id: Int, place: Vector) {
 }
 
 pub fn Pointer.move(edit self, id: Int, place: Vector) {
-  if @contact is :down(holder, has_moved) {
-    if holder != id { return }
-    @contact = :down(id, has_moved or place != @latest.aim)
+  if @is_held_by_another(id) {
+    for edit finger in @waiting {
+      if finger.id == id { finger.at = place }
+    }
+
+    return
   }
 
+  if @contact is :down(_, _) and place != @latest.aim { @contact = :down(id, true) }
   @latest.aim = place
 }
 
 // A pointer is gone if it's a finger that has lifted, or if it has left the picture. It can't guide
-// the hand any more, so the hand then leaves the mortar by itself.
+// the hand any more, so the hand then leaves the mortar by itself, unless another takes over.
 pub fn Pointer.release(edit self, id: Int, is_gone: Bool) {
-  spec is_ignored = old @contact is :down(holder, _) and holder != id
-  claim if is_ignored { identical(self, old self) } else { @contact is :up }
-  claim if is_gone and not is_ignored { not is_in_mortar(@latest.aim) }
-
-  if @contact is :down(holder, has_moved) {
-    if holder != id { return }
-    if is_on_dough(@latest.aim) {
-      // Only the latest drag waits its turn, or a flurry of them could keep the hand in.
-      if has_moved { @errands.truncate(1) }
-      @errands.push(Errand { guide: @latest, is_drag: has_moved })
-    } else if is_in_water(@latest.aim) and not @errands.is_empty() {
-      @dip = @latest.aim
-    }
+  claim if old @is_held_by_another(id) {
+    identical(self, Pointer { ..old self, waiting: @waiting })
+  } else if old @waiting.last() is some(newest) {
+    @contact == :down(newest.id, false) and identical(@latest.pressed_at, some(newest.at))
+  } else {
+    @contact is :up and not (is_gone and is_in_mortar(@latest.aim))
   }
 
+  if @is_held_by_another(id) {
+    @waiting.retain(finger => finger.id != id)
+    return
+  }
+
+  if @contact is :down(_, has_moved) { @leave_errand(has_moved) }
   @let_go(aim_once_lifted(@latest.aim, is_gone))
+  if @waiting.pop() is some(newest) { @press(newest.id, newest.at) }
+}
+
+fn Pointer.is_held_by_another(self, id: Int) -> Bool {
+  @contact is :down(holder, _) and holder != id
+}
+
+// Notes what the hand still has to do for the press that's being let go.
+fn Pointer.leave_errand(edit self, is_drag: Bool) {
+  if is_on_dough(@latest.aim) {
+    // Only the latest drag waits its turn, or a flurry of them could keep the hand in.
+    if is_drag { @errands.truncate(1) }
+    @errands.push(Errand { guide: @latest, is_drag })
+  } else if is_in_water(@latest.aim) and not @errands.is_empty() {
+    @dip = @latest.aim
+  }
 }
 
 // Treats every pointer as gone.
@@ -91,8 +116,10 @@ pub fn Pointer.release_all(edit self) {
 // Forgets every press, whether it's held or being finished, so that none can drag the next dough.
 pub fn Pointer.drop_press(edit self) {
   claim @guide().pressed_at is none and identical(@guide().aim, old @latest.aim)
+  claim @errands.is_empty() and @waiting.is_empty()
 
   @errands.clear()
+  @waiting.clear()
   @dip = none
   @let_go(@latest.aim)
 }

@@ -70,11 +70,11 @@ test "a finger that lifts behind the mortar sends the hand out by that side, as 
 
 test "a second finger that outstays the first sends the hand out when it lifts" {
   is_fold_over = each(false, true)
-  var pointer = Pointer()
+  var pointer = Pointer(), hand = Hand()
   pointer.press(1, lump)
   pointer.press(2, lump)
   pointer.release(1, true)
-  if is_fold_over { _ = let_go_place(edit pointer) }
+  if is_fold_over { play_frames(edit pointer, edit hand, 60) }
   pointer.move(2, Vector {})
   pointer.release(2, true)
   _ = let_go_place(edit pointer)
