@@ -1,6 +1,7 @@
 import test_tabs { BrowserTab, css, wait }
 
 import ./player { begin_meal, bowl, find_lump, gauge, middle, open_page, point }
+import ./stage { expect_the_cut_and_verdict_in_view }
 
 with test_tabs
 
@@ -37,8 +38,10 @@ test "someone who goes only by what's drawn can make the fufu smooth" {
   }
 
   expect player.remark(tab) == "Ayekoo! Not one lump."
-  wait(1500ms)
+  tab.resize(568, 320)
+  wait(3100ms)
   expect tab.texts(css("h1")) == ["Smooth as silk"]
+  expect_the_cut_and_verdict_in_view(tab)
   expect tab.name_of(css("#scene")) == "The fufu cut open, showing 0 lumps"
 
   // The first four strokes take 6.4 seconds, and each of the rest takes 1.1.
