@@ -2,6 +2,7 @@ import test_tabs { BrowserTab, css, wait }
 
 import ./bar_player { begin_day, close_now, open_bar, point, press_plate, receipt, serve_dough }
 import ./player { gauge, middle, remark }
+import ./stage { expect_the_cut_and_verdict_in_view }
 
 with test_tabs
 
@@ -98,7 +99,7 @@ fn marked_rows(tab: BrowserTab) -> List<Int> {
 
 test "the last screen opens with the ninth row in view, and only a click moves its mark" {
   set_time_limit(240s)
-  (width, height) = each((390, 700), (568, 320))
+  (width, height) = each((390, 700), (568, 320), (320, 454), (568, 300))
   tab = open_bar()
   tab.set_frame_rate(10)
   begin_day(tab)
@@ -115,7 +116,8 @@ test "the last screen opens with the ninth row in view, and only a click moves i
   ninth = tab.bounding_box(css(".sales tbody tr:nth-child(9)"))
   expect heading.y + heading.height <= ninth.y
   expect (ninth.y + ninth.height).floor() <= min(list.y + list.height, F64(height)).ceil()
-  expect marked_rows(tab) == [9]
+  expect marked_rows(tab) == [9] and not ninth.overlaps(tab.bounding_box(css(".choices")))
+  expect_the_cut_and_verdict_in_view(tab)
   tab.scroll_by(css(".sales"), 0.0, -300.0)
   tab.hover(second)
   expect marked_rows(tab) == [9]

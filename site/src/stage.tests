@@ -1,7 +1,9 @@
 // Where the cut face is drawn, and that the page leaves it clear.
 import test_tabs { BoundingBox, BrowserTab, css, wait }
 
+import ./bar_player { add_handful, open_bar, serve_dough }
 import ./player { begin_meal, fold_from, open_page, outside, point, serve_now }
+import ./takings { make_first_dough }
 
 with test_tabs
 
@@ -20,7 +22,12 @@ fn face_of(tab: BrowserTab) -> BoundingBox {
   }
 
   corner = camera.to_window(Vector { x: -280.0, y: -206.5 })
-  BoundingBox { x: corner.x, y: corner.y, width: 392.0 * camera.scale, height: 345.0 * camera.scale }
+  BoundingBox {
+    x: corner.x,
+    y: corner.y,
+    width: 392.0 * camera.scale,
+    height: 345.0 * camera.scale,
+  }
 }
 
 // A box that's scrolled to can be a fraction of a pixel out.
@@ -34,7 +41,8 @@ fn is_inside(inner: BoundingBox, outer: BoundingBox) -> Bool {
 fn expect_a_clear_face(tab: BrowserTab) {
   face = face_of(tab)
   expect is_inside(face, tab.bounding_box(css("#scene")))
-  for box in tab.bounding_boxes(css("main > :not(canvas)")) { expect not box.overlaps(face) }
+  covers = tab.bounding_boxes(css("main > :not(canvas, dialog)"))
+  expect covers.filter(box => box.overlaps(face)) == []
 }
 
 pub fn expect_the_cut_and_verdict_in_view(tab: BrowserTab) {
@@ -73,4 +81,49 @@ test "in a short upright window, the results leave all 18 lumps in view" {
   expect_the_cut_and_verdict_in_view(tab)
   tab.tap(button)
   expect tab.is_visible(next_screen)
+}
+
+// The smallest windows either way up, those where the layout changes, and some common ones.
+const windows: List<(Int, Int)> = [
+  (320, 454), (320, 568), (375, 553), (390, 700), (454, 454), (599, 639), (640, 640), (768, 1024),
+  (568, 300), (568, 320), (568, 378), (568, 379), (568, 567), (600, 400), (700, 300), (844, 390),
+  (960, 640), (1280, 300), (1280, 720),
+]
+
+fn in_each_window(tab: BrowserTab, check: fn()) {
+  for (width, height) in windows {
+    tab.resize(width, height)
+    wait(100ms)
+    check()
+  }
+}
+
+test "in any window, a meal's results leave the cut clear, and show the verdict and both buttons" {
+  set_time_limit(240s)
+  tab = serve_cocoyam_in(568, 300)
+  in_each_window(tab, () => expect_the_cut_and_verdict_in_view(tab))
+
+  // They also open that way, though a button takes the focus.
+  tab.set_frame_rate(10)
+  in_each_window(tab, () => {
+    tab.click("Pound another")
+    serve_now(tab)
+    wait(1700ms)
+    expect_the_cut_and_verdict_in_view(tab)
+  })
+}
+
+test "in any window, a day's cut is clear of its receipt, its gauges and the last screen" {
+  set_time_limit(240s)
+  tab = open_bar()
+  make_first_dough(tab)
+
+  // The wrong softness makes for the longest receipt.
+  for _ in 0..2 { add_handful(tab) }
+  serve_dough(tab)
+  expect tab.has_text(css(".receipt"), "halved")
+  tab.click("Pause")
+  in_each_window(tab, () => expect_a_clear_face(tab))
+  tab.click("Close for the day")
+  in_each_window(tab, () => expect_the_cut_and_verdict_in_view(tab))
 }

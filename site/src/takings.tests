@@ -16,8 +16,7 @@ fn number_on(tab: BrowserTab, name: Str) -> Int {
 }
 
 // Flicks in a lump each stroke until the cassava is 60% smooth, with water only while it's firm.
-// It then calls for the dough, and returns while the plate is shown.
-fn sell_first_plate(tab: BrowserTab) {
+pub fn make_first_dough(tab: BrowserTab) {
   begin_day(tab)
   wait(250ms)
   var beat = 1900ms
@@ -31,7 +30,11 @@ fn sell_first_plate(tab: BrowserTab) {
     wait(beat - 100ms)
     beat = max(beat - 200ms, 1100ms)
   }
+}
 
+// Returns while the plate is shown.
+fn sell_first_plate(tab: BrowserTab) {
+  make_first_dough(tab)
   press_plate(tab)
   wait(1s)
   expect receipt(tab).first() == "Medium cassava: 8 cedis" and gauge(tab, "takings") == "8 cedis"
