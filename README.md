@@ -97,6 +97,8 @@ A quick drag can be over before the hand has caught up. If it was let go on the 
 - A second finger can't move the hand while the first is down. When the guiding finger lifts, the one
   that came down last takes over, as if it had just pressed where it now is. That never calls for the
   dough. A finger that's held through a cut or a pause has to press again to take hold.
+- In any window from 320 by 454 upright, or from 568 by 300 on its side, the whole cut face is clear. If
+  the results don't fit, their figures scroll, and the verdict and both buttons stay in view.
 
 ## Where the brief was silent
 

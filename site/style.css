@@ -149,6 +149,20 @@ canvas.guiding { cursor: crosshair }
 
 .choices { display: grid; grid-template-columns: 3fr 2fr; gap: 10px }
 
+/* Where there's no room for it all, this scrolls, so that the verdict and the buttons stay in view. */
+.results .details {
+  display: grid;
+  flex: 0 1 auto;
+  gap: inherit;
+  overflow-y: auto;
+  /* A shadow says that there's more below, until the end scrolls up and covers it. */
+  background:
+    linear-gradient(var(--cream) 0 0) bottom / 100% 14px no-repeat local,
+    linear-gradient(transparent, #74523a55) bottom / 100% 12px no-repeat;
+
+  & > * { margin: 0 }
+}
+
 /* The list of plates scrolls, so that the takings and the buttons stay in view. */
 .closing {
   h1 { font-size: 2rem }
@@ -326,7 +340,9 @@ canvas.guiding { cursor: crosshair }
     border-radius: 18px 18px 0 0;
   }
 
-  .closing { max-height: 54% }
+  /* A panel may hide some of the soup, but the cut face ends 30% of the way down at most. */
+  .results { max-height: 66% }
+  .closing { max-height: clamp(54%, 290px, 66%) }
 }
 
 @media (aspect-ratio <= 3/2) {
@@ -407,6 +423,11 @@ canvas.guiding { cursor: crosshair }
     .gauges dd { font-size: 0.95rem }
     .bar { margin-top: 4px }
   }
+}
+
+/* Under both strips of gauges, a short window has little room for the cut and its receipt. */
+@media (aspect-ratio <= 3/2) and (height < 450px) {
+  .receipt { bottom: 4px; max-width: none; padding-block: 4px }
 }
 
 @media (orientation: landscape) and (width < 700px) {

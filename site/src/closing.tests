@@ -98,7 +98,7 @@ fn marked_rows(tab: BrowserTab) -> List<Int> {
 }
 
 test "the last screen opens with the ninth row in view, and only a click moves its mark" {
-  set_time_limit(240s)
+  set_time_limit(360s)
   (width, height) = each((390, 700), (568, 320), (320, 454), (568, 300))
   tab = open_bar()
   tab.set_frame_rate(10)

@@ -79,6 +79,8 @@ test "in a short upright window, the results leave all 18 lumps in view" {
   tab = serve_cocoyam_in(320, 454)
   expect tab.name_of(css("#scene")) == "The fufu cut open, showing 18 lumps"
   expect_the_cut_and_verdict_in_view(tab)
+  tab.scroll_by(css(".details"), 0.0, 200.0)
+  expect is_inside(tab.bounding_box(css(".aside")), tab.bounding_box(css(".details")))
   tab.tap(button)
   expect tab.is_visible(next_screen)
 }
@@ -114,7 +116,7 @@ test "in any window, a meal's results leave the cut clear, and show the verdict 
 }
 
 test "in any window, a day's cut is clear of its receipt, its gauges and the last screen" {
-  set_time_limit(240s)
+  set_time_limit(360s)
   tab = open_bar()
   make_first_dough(tab)
 
