@@ -41,7 +41,18 @@ pub fn Pointer.guide(self) -> Guide {
   if @dip is some(place) { Guide { aim: place } } else { @latest }
 }
 
+// Whether the hand is still sent on any drag that it was finishing, with as much time to do it.
+spec fn keeps_the_fold(before: Pointer, after: Pointer) -> Bool {
+  if before.errands.first() is some(errand) and errand.is_drag {
+    identical(after.errands.first(), some(errand)) and identical(after.guide(), errand.guide)
+  } else {
+    true
+  }
+}
+
 pub fn Pointer.press(edit self, id: Int, place: Vector) {
+  claim keeps_the_fold(old self, self)
+
   if @is_held_by_another(id) {
     @waiting.push(WaitingFinger { id, at: place })
     return
@@ -56,6 +67,8 @@ pub fn Pointer.press(edit self, id: Int, place: Vector) {
 }
 
 pub fn Pointer.move(edit self, id: Int, place: Vector) {
+  claim keeps_the_fold(old self, self)
+
   if @is_held_by_another(id) {
     for edit finger in @waiting {
       if finger.id == id { finger.at = place }
@@ -71,6 +84,7 @@ pub fn Pointer.move(edit self, id: Int, place: Vector) {
 // A pointer is gone if it's a finger that has lifted, or if it has left the picture. It can't guide
 // the hand any more, so the hand then leaves the mortar by itself, unless another takes over.
 pub fn Pointer.release(edit self, id: Int, is_gone: Bool) {
+  claim keeps_the_fold(old self, self)
   claim if old @is_held_by_another(id) {
     identical(self, Pointer { ..old self, waiting: @waiting })
   } else if old @waiting.last() is some(newest) {
@@ -136,6 +150,13 @@ pub fn Pointer.keep_up(edit self, hand: Hand, ms: Int, has_begun: Bool) {
   claim if old @errands.first() is some(errand) and (hand.is_underneath() or not has_begun) {
     had_ms = errand.ms_left(hand)
     @errands.size < old @errands.size or (had_ms > 0 and @errands[0].ms_left(hand) == had_ms - ms)
+  }
+
+  // Until then the hand keeps at it, and a wait outside for the pestle uses none of that time.
+  claim if old @errands.first() is some(errand) and errand.ms_left(hand) > 0 {
+    hand.at.distance_to(within_reach(errand.guide.aim)) <= 2.0
+      or (identical(@guide(), errand.guide)
+        and (hand.is_underneath() or not has_begun or identical(@errands, old @errands)))
   }
 
   // Once the pointer and the hand are both outside, a press in the mortar is called off, or the
