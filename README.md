@@ -20,6 +20,13 @@ It's written in Stet, whose pages are experimental, and it has been tried only i
     stet prove
     stet release        # writes the site to site/dist
 
+## An open question
+
+When several presses come while a fold is being finished, the hand is to answer the latest. But a fold is
+never to be lost to the next press, and one of those presses may be a flick of its own. For now, such a
+flick is kept through any tap, and gives way only to a later flick. Keeping them all would let a flurry of
+flicks hold the hand in the mortar long after the last finger has lifted.
+
 ## The last stroke
 
 As time runs out she brings down one last stroke, and the dough is served straight after it. That goes
@@ -77,6 +84,7 @@ The finer points:
 ## Finishing a fold
 
 A quick drag can be over before the hand has caught up. If it was let go on the dough, the hand finishes it.
+One that's let go on the mortar's wall, or outside it, ends there and then.
 
 - The hand drags to within 2 units of where you let go, or as near as it can reach, unless cling slows it
   so much that its time runs out.
@@ -93,7 +101,8 @@ A quick drag can be over before the hand has caught up. If it was let go on the 
 ## On a phone
 
 - Menus can be pinched larger, and play then opens at that size. **A pinch brings it back to normal
-  size,** anywhere on any screen. At normal size, fingers on the yard never zoom or slide the page.
+  size,** anywhere on any screen. Meanwhile the clocks run, and its fingers count as presses where they
+  land. At normal size, fingers on the yard never zoom or slide the page.
 - A second finger can't move the hand while the first is down. When the guiding finger lifts, the one
   that came down last takes over, as if it had just pressed where it now is. That never calls for the
   dough. A finger that's held through a cut or a pause has to press again to take hold.
@@ -147,6 +156,7 @@ only tested:
 - How the browser's clock reaches it. All times are the game's own, which runs slow under 10 frames a second.
 - What you see and hear: the picture, the gauges, her remarks, the results, the list of plates and the
   sounds. The one exception is which lumps are drawn, as the table says.
+- That a pinch brings the whole yard back, and that nothing covers the cut face.
 - That the right score or takings are saved, as soon as a meal or a day ends, and that another tab's
   bests are kept.
 
@@ -163,7 +173,8 @@ only tested:
 | A greedy fold slows the retreat | Each fold adds cling, until the hand is full. In all but the slowest drags, a longer one, a bigger handful or a drier hand adds more. Only leaving the mortar takes it off. The hand never goes over its top speed, and more cling never raises that speed or takes it below a crawl | That cling does slow the hand, and by how much. How much clings, how wide a handful is, and how the hand dries. That the hand reaches its top speed, and gets out |
 | A single meal lasts a minute | The clock starts once the hand is wet, and runs through a check. The meal ends by itself when the minute is up or the last lump goes, and no sooner. It's 100% smooth if no lump is left, and never otherwise | The other percentages |
 | The cut shows the remaining lumps | The cut of a dough draws each lump that's left once, at its size, and no others. In the mortar, as many lumps are drawn as are left, and each is one of the dough's | That the dough that's cut is the one you made. How large a lump looks, and that the lumps are apart and on the cut face |
-| The hand leaves when a finger lifts | Unless another finger holds it, the hand is sent to a place outside the mortar. It first gets a limited time to finish its fold | That it gets there. That the time is short. That it's also sent out at a pause, and when the pointer leaves the picture |
+| A fold is finished | No press, move or lift changes the drag that the hand is finishing. The hand is sent on it until it's within 2 units of the end, or as near as it can reach, or its time is up. That time runs while the hand is in the mortar, and not while it waits outside, once she has begun | That a drag which is let go on the dough is taken up at all, and that the time is enough for it. What becomes of a second drag, and of the other presses that come meanwhile. That a pause or a serving drops it |
+| The hand leaves when the last finger lifts | If another finger is known to be down, one takes over. Otherwise the hand's aim, for when it has finished its folds, is a place outside the mortar | That it gets there, and soon. That the finger which takes over is the latest, takes hold where it now is, and calls nothing. That the hand is also sent out at a pause, and when the pointer leaves the picture |
 | A best is kept | A score replaces its dish's best if it's smoother, or quicker with both at 100%, and never otherwise. No other dish's best changes | |
 
 Each dough of a day is such a meal, so the rules of the stroke, the pace, the hand and the lumps hold
@@ -185,18 +196,19 @@ glides past the pointer, and that the water's gauge is never asked to show a sog
 
 Page tests read back the gauges, the results and the canvas. One measures each lump on the cut face,
 and some play a whole meal or sell a plate going only by what's drawn. They use a mouse and fingers,
-but no pen. The tests run the code that makes the sounds, but nobody has listened to them. The
-difficulty was tuned against a scripted player, and not people.
+but no pen. Pinching is tested on Chromium's emulated phone, and not on a real one. The tests run
+the code that makes the sounds, but nobody has listened to them. The difficulty was tuned against a scripted player, and not people.
 
 ## The code
 
 - `site/src/rules/` has the game, with no vars or views. Start at `meal.stet`, where `Meal.step` states
   the rules. `day.stet` strings meals into a day at the chop bar. `laws.stet` and `replay.stet` are
   only for their proofs. `game.tests` plays a meal by pointer with nothing drawn, for `leaving.tests`,
-  `folding.tests`, `water.tests` and `last_stroke.tests`.
+  `folding.tests`, `finishing.tests`, `water.tests` and `last_stroke.tests`.
 - `site/src/picture/` draws it. Start at `scene.stet`.
 - `session.stet` holds the page's state, `stage.stet` has the canvases and the pointer, and
   `speaker.stet` makes the sounds. The other files in `site/src/` are views and page tests.
+- `test/zoom.mjs` pinches the built page, which a page test can't do.
 
 Of Stet's parts it uses the look, the icons, the dialog and the data table. It leaves
 widgets/shortcuts, since its one key needs no palette or help sheet.
