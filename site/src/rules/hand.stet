@@ -102,8 +102,10 @@ pub spec fn keeps_to_speed(before: Hand, after: Hand, ms: Step) -> Bool {
 
 // Whether the pointer is outside the mortar, with no press in it that the hand has yet to get to.
 pub spec fn Hand.is_called_out(self, guide: Guide) -> Bool {
-  is_pressed_in = guide.pressed_at is some(press) and is_in_mortar(press)
-  not is_in_mortar(guide.aim) and (not is_pressed_in or @has_reached_press(guide))
+  is_awaited = guide.pressed_at is some(press)
+    and is_in_mortar(press)
+    and (@reached_press != press or @press_number != guide.press_number)
+  not is_in_mortar(guide.aim) and not is_awaited
 }
 
 // Moves for one step. If the hand is gripping afterward, it took the dough with it.
