@@ -177,6 +177,31 @@ test "a second flick waits its turn, and isn't lost to a tap" {
   expect game.lumps_folded() == [0, 1] and not game.meal.hand.is_underneath()
 }
 
+test "a second flick that began outside the mortar brings the hand out, back in, and out for good" {
+  var game = begun(), entries = 0
+  game.drag(Vector { y: -63.0 }, middle, 0)
+  game.drag(Vector { x: 213.0, y: -57.0 }, middle, 0)
+  game.move(Post.left.place)
+  for _ in 0..150 {
+    was_underneath = game.meal.hand.is_underneath()
+    game.play(10)
+    if game.meal.hand.is_underneath() and not was_underneath { entries += 1 }
+  }
+
+  // Neither drag is this long by itself, since the dough ends 172 from the middle.
+  expect entries == 2 and game.meal.dragged > 200.0 and game.meal.hand.at == Post.left.place
+}
+
+test "a flick from the far corner of the yard is carried out, though the hand has far to go" {
+  var game = begun()
+  game.move(Post.left.place)
+  game.play(600)
+  game.flick(Vector { x: 351.0, y: 369.0 }, middle, 0, is_finger: true)
+  expect hand_as_it_opens(edit game, 1000).at.length() <= 2.0
+  game.finish_stroke()
+  expect game.meal.pace.recent == [:clean]
+}
+
 test "of several flicks during a fold, the hand carries out the latest" {
   var game = after_a_flick()
   game.flick_lump(1)

@@ -181,19 +181,30 @@ test "whatever went before, a pointer outside the mortar brings the hand out for
   }
 }
 
-// A fold may be owed for a moment after the button goes down or up in the mortar.
+// A fold may be owed for a moment after the button goes down or up in the mortar. One that's let go
+// while another is being finished has its moment after that one's, and one that began outside has
+// two, since the hand has to go there and come back.
 test "a hand that's outside stays out while the pointer does, and on its side if that's behind" (
   gestures: Gestures,
 ) {
-  var game = begun(), owed_ms = 0
+  var game = begun(), owed_ms = 0, finishing_ms = 0, fold_ms = 0
   for gesture in gestures {
     place = gesture.place()
-    if is_in_mortar(place) and gesture.is_held != game.is_button_down { owed_ms = 500 }
+    if not game.is_button_down {
+      fold_ms = if is_in_mortar(place) { 500 } else { 1000 }
+    }
+
+    if is_in_mortar(place) and gesture.is_held != game.is_button_down {
+      if game.is_button_down { finishing_ms = max(finishing_ms, 0) + fold_ms }
+      owed_ms = max(finishing_ms, 500)
+    }
+
     perform(edit game, gesture)
     for _ in 0..gesture.ms / 4 {
       before = copy game.meal.hand
       game.play(10)
       owed_ms -= 10
+      finishing_ms -= 10
       if owed_ms >= 0 or is_in_mortar(place) or before.is_underneath() { continue }
       expect not game.meal.hand.is_underneath()
       if place.y < -150.0 and place.x.abs() < 132.0 {
