@@ -202,6 +202,12 @@ test "a flick from the far corner of the yard is carried out, though the hand ha
   expect game.meal.pace.recent == [:clean]
 }
 
+test "a flick along the dough's very edge isn't over until the hand has taken hold" {
+  (from, to) = (Spot { direction: 9, distance: 169 }, Spot { direction: 10, distance: 171 })
+  var game = after(Flick { hand_at: :bowl, moment: 0, from, to, ms: 0 })
+  expect hand_as_it_opens(edit game, 1600).is_gripping
+}
+
 test "of several flicks during a fold, the hand carries out the latest" {
   var game = after_a_flick()
   game.flick_lump(1)

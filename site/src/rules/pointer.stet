@@ -179,7 +179,7 @@ pub fn Pointer.keep_up(edit self, hand: Hand, ms: Int, has_begun: Bool) {
 
 fn Errand.is_over(self, hand: Hand) -> Bool {
   is_there = hand.at.distance_to(within_reach(@guide.aim)) <= near_enough
-  (hand.has_reached_press(@guide) and is_there) or @ms_left(hand) <= 0
+  (hand.has_reached_press(@guide) and hand.is_gripping and is_there) or @ms_left(hand) <= 0
 }
 
 fn Errand.ms_left(self, hand: Hand) -> Int {
