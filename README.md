@@ -20,13 +20,6 @@ It's written in Stet, whose pages are experimental, and it has been tried only i
     stet prove
     stet release        # writes the site to site/dist
 
-## An open question
-
-When several presses come while a fold is being finished, the hand is to answer the latest. But a fold is
-never to be lost to the next press, and one of those presses may be a flick of its own. For now, such a
-flick is kept through any tap, and gives way only to a later flick. Keeping them all would let a flurry of
-flicks hold the hand in the mortar long after the last finger has lifted.
-
 ## The last stroke
 
 As time runs out she brings down one last stroke, and the dough is served straight after it. That goes
@@ -93,8 +86,8 @@ One that's let go on the mortar's wall, or outside it, ends there and then.
   time runs wherever the hand is.
 - It finishes before it answers the next press. If several come meanwhile, it answers the latest, and a
   tap on the bowl that's already over still wets it. A press on the plate calls at once.
-- A second drag that's let go meanwhile is carried out next, even if a tap follows it. Only a third
-  such drag takes its place.
+- A second drag that's let go meanwhile waits, and is carried out next. It's kept through any tap, and
+  gives way only to a later such drag.
 - A tap on the dough is no drag, so the next press is answered at once.
 - A pause, or serving the dough, drops every unfinished fold.
 
