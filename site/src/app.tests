@@ -1,14 +1,13 @@
 import test_tabs { BrowserTab, TestColor, css, wait }
 
 import ./player {
-  begin_meal, bowl, color, is_hand_in_bowl, is_pestle_raised, middle, open_page, point,
+  begin_meal, bowl, color, is_hand_at, is_hand_in_bowl, is_pestle_raised, middle, open_page, point,
+  skin,
 }
 import ./rules/vector { Vector, polar }
 import ./rules/yard { resting_place }
 
 with test_tabs
-
-const skin = TestColor { r: 152, g: 90, b: 56, a: 255 }
 
 test "the hand follows the pointer, and the pestle lifts once it's wet" {
   tab = open_page()
@@ -169,11 +168,6 @@ test "a pause just before the stroke doesn't get a hand that's beside the mortar
   tab.press("escape")
   wait(500ms)
   expect player.gauge(tab, "beat") == "32/min"
-}
-
-// This looks for the skin of the middle finger.
-fn is_hand_at(tab: BrowserTab, place: Vector) -> Bool {
-  color(tab, place + Vector { x: -5.0, y: 24.0 }) == skin
 }
 
 test "a mouse that carries on over the far rim makes a clean exit, by the side that it's on" {

@@ -1,24 +1,18 @@
-// Plays a day at the chop bar as a person would. As in player.tests, a unit is a pixel.
-import test_tabs { BrowserTab, TestColor, css, wait }
+// What a person does at the chop bar, beyond what player.tests has.
+import test_tabs { BrowserTab, css, wait }
 
-import ./player { bowl, middle, open_page, outside }
+import ./player { bowl, drag, find_lump, flick, gauge, middle, open_page, outside, point }
 import ./rules/vector { Vector }
-
-// The day's gauges push the scene down by 91 pixels, which is this far in the yard.
-pub const shift = Vector { y: 130.0 }
 
 pub const plate = Vector { x: 308.0, y: -30.0 }
 
+// The window is taller by the day's gauges, so that a unit is still a pixel.
 pub fn open_bar() -> BrowserTab {
   tab = open_page()
   tab.resize(650, 1081)
   tab.click("Open the chop bar")
   tab
 }
-
-pub fn point(tab: BrowserTab, place: Vector) { player.point(tab, place + shift) }
-
-pub fn color(tab: BrowserTab, place: Vector) -> TestColor { player.color(tab, place + shift) }
 
 // Returns as she begins her first stroke.
 pub fn begin_day(tab: BrowserTab) {
@@ -32,31 +26,35 @@ pub fn press_plate(tab: BrowserTab) {
   tab.pointer_up()
 }
 
-// Drags from `place` to the middle and slips out, which takes 700 ms.
-pub fn fold_from(tab: BrowserTab, place: Vector) {
-  point(tab, place)
-  wait(200ms)
-  tab.pointer_down()
-  point(tab, middle)
-  wait(300ms)
-  tab.pointer_up()
-  point(tab, outside)
-  wait(200ms)
-}
-
 // Fills the hand and stirs until it's dry, which adds 100 drops in under 5 s. She has to check.
 pub fn add_handful(tab: BrowserTab) {
+  (left, right) = (Vector { x: -110.0, y: 110.0 }, Vector { x: 110.0, y: 110.0 })
   point(tab, bowl)
   wait(500ms)
   for _ in 0..3 {
-    point(tab, Vector { x: -110.0, y: 110.0 })
+    point(tab, left)
     wait(300ms)
-    tab.pointer_down()
-    point(tab, Vector { x: 110.0, y: 110.0 })
-    wait(600ms)
-    tab.pointer_up()
+    drag(tab, left, right, 600ms)
     point(tab, outside)
     wait(500ms)
+  }
+}
+
+fn number_on(tab: BrowserTab, name: Str) -> Int {
+  gauge(tab, name).replace("%", " ").cut(' ').0.to_int()
+    else panic("the gauge should start with a number")
+}
+
+// Flicks in a lump each stroke until the cassava is 60% smooth, with water only while it's firm.
+pub fn make_first_dough(tab: BrowserTab) {
+  begin_day(tab)
+  wait(250ms)
+  var beat = 1900ms
+  while number_on(tab, "smooth") < 60 {
+    flick(tab, find_lump(tab), middle)
+    point(tab, if number_on(tab, "softness") < 130 { bowl } else { outside })
+    wait(beat - 100ms)
+    beat = max(beat - 200ms, 1100ms)
   }
 }
 

@@ -1,7 +1,7 @@
 import test_tabs { BrowserTab, css, wait }
 
-import ./bar_player { begin_day, close_now, open_bar, point, press_plate, receipt, serve_dough }
-import ./player { gauge, middle, remark }
+import ./bar_player { begin_day, close_now, open_bar, press_plate, receipt, serve_dough }
+import ./player { gauge, middle, point, remark }
 import ./stage { expect_the_cut_and_verdict_in_view }
 
 with test_tabs

@@ -1,7 +1,7 @@
 import test_tabs { BrowserTab, css, wait }
 
-import ./bar_player { add_handful, begin_day, fold_from, open_bar, point }
-import ./player { bowl, gauge, middle, open_page, outside, remark }
+import ./bar_player { add_handful, begin_day, open_bar }
+import ./player { bowl, drag, gauge, middle, open_page, outside, point, remark }
 import ./rules/vector { Vector }
 
 with test_tabs
@@ -17,7 +17,11 @@ test "a day opens with medium cassava, and its clocks wait for a wet hand" {
 
   begin_day(tab)
   wait(300ms)
-  fold_from(tab, Vector { y: 103.0 })
+  point(tab, Vector { y: 103.0 })
+  wait(200ms)
+  drag(tab, Vector { y: 103.0 }, middle, 300ms)
+  point(tab, outside)
+  wait(200ms)
   expect gauge(tab, "softness") == "17 drops, firm"
   for place in [bowl, middle, outside] {
     point(tab, place)

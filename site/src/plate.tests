@@ -3,15 +3,17 @@
 import test_tabs { BrowserTab, TestColor, css, wait }
 
 import ./bar_player {
-  add_handful, begin_day, color, open_bar, plate, point, press_plate, receipt, wait_for_plate,
+  add_handful, begin_day, open_bar, plate, press_plate, receipt, wait_for_plate,
 }
-import ./player { bowl, gauge, middle, open_page, outside, remark }
+import ./player {
+  begin_meal, bowl, color, gauge, is_hand_at, middle, open_page, outside, point, remark, slide,
+  touch,
+}
 import ./rules/vector { Vector, polar }
 
 with test_tabs
 
 const enamel = TestColor { r: 251, g: 247, b: 234, a: 255 }
-const skin = TestColor { r: 152, g: 90, b: 56, a: 255 }
 const gold = TestColor { r: 244, g: 181, b: 35, a: 255 }
 
 // This is above the plate's word, and the hand's fingers.
@@ -34,11 +36,8 @@ test "a press on the plate calls for the dough, but only once she has begun" {
 test "a finger can call for the dough while another is in the mortar" {
   tab = open_bar()
   begin_day(tab)
-  for finger, place in [middle, plate] {
-    (x, y) = player.pixel_of(place + bar_player.shift)
-    tab.finger_down(css("#scene"), x, y, finger: finger + 1)
-  }
-
+  touch(tab, middle)
+  touch(tab, plate, finger: 2)
   wait(2500ms)
   expect color(tab, plate_edge) == gold and remark(tab) == "Ei! Take your hand out."
 }
@@ -46,26 +45,22 @@ test "a finger can call for the dough while another is in the mortar" {
 test "a finger that takes over on the plate doesn't call for the dough" {
   tab = open_bar()
   begin_day(tab)
-  for finger, place in [bowl, outside] {
-    (x, y) = player.pixel_of(place + bar_player.shift)
-    tab.finger_down(css("#scene"), x, y, finger: finger + 1)
-  }
-
-  (x, y) = player.pixel_of(plate + bar_player.shift)
-  tab.finger_move(css("#scene"), x, y, finger: 2)
+  touch(tab, bowl)
+  touch(tab, outside, finger: 2)
+  slide(tab, plate, finger: 2)
   tab.finger_up()
   wait(2500ms)
-  expect color(tab, plate + Vector { x: -5.0, y: 24.0 }) == skin
+  expect is_hand_at(tab, plate)
   expect color(tab, plate_edge) == enamel and receipt(tab).is_empty()
 }
 
 test "a single meal has no plate" {
   tab = open_page()
-  player.begin_meal(tab)
-  player.point(tab, plate)
+  begin_meal(tab)
+  point(tab, plate)
   tab.pointer_down()
   wait(2s)
-  expect player.color(tab, plate_edge).a == 0
+  expect color(tab, plate_edge).a == 0
   expect remark(tab) == "Drag a lump into the ring, then slip out."
 }
 
@@ -146,6 +141,6 @@ test "the hand goes to a pointer that moved during the cut, but a press made the
   tab.pointer_down()
   point(tab, Vector { x: -100.0 })
   wait(2600ms)
-  expect color(tab, Vector { x: -105.0, y: 24.0 }) == skin
+  expect is_hand_at(tab, Vector { x: -100.0 })
   expect gauge(tab, "softness") == "0 drops, firm"
 }

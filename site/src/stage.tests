@@ -1,9 +1,8 @@
 // Where the cut face is drawn, and that the page leaves it clear.
 import test_tabs { BoundingBox, BrowserTab, css, wait }
 
-import ./bar_player { add_handful, open_bar, serve_dough }
+import ./bar_player { add_handful, make_first_dough, open_bar, serve_dough }
 import ./player { begin_meal, fold_from, open_page, outside, point, serve_now }
-import ./takings { make_first_dough }
 
 with test_tabs
 

@@ -1,36 +1,12 @@
 // Days that earn something, played by going only by what's drawn.
 import test_tabs { BrowserTab, css, wait }
 
-import ./bar_player {
-  begin_day, close_now, open_bar, point, press_plate, receipt, serve_dough, shift,
-}
-import ./player { bowl, find_lump, gauge, middle, outside }
+import ./bar_player { close_now, make_first_dough, open_bar, press_plate, receipt, serve_dough }
+import ./player { gauge, open_page }
 
 with test_tabs
 
 const old_bests = `{"by_dish":{"cassava":{"smoothness":40,"ms":60000}}}`
-
-fn number_on(tab: BrowserTab, name: Str) -> Int {
-  gauge(tab, name).replace("%", " ").cut(' ').0.to_int()
-    else panic("the gauge should start with a number")
-}
-
-// Flicks in a lump each stroke until the cassava is 60% smooth, with water only while it's firm.
-pub fn make_first_dough(tab: BrowserTab) {
-  begin_day(tab)
-  wait(250ms)
-  var beat = 1900ms
-  while number_on(tab, "smooth") < 60 {
-    point(tab, find_lump(tab, shift: shift))
-    tab.pointer_down()
-    point(tab, middle)
-    wait(100ms)
-    tab.pointer_up()
-    point(tab, if number_on(tab, "softness") < 130 { bowl } else { outside })
-    wait(beat - 100ms)
-    beat = max(beat - 200ms, 1100ms)
-  }
-}
 
 // Returns while the plate is shown.
 fn sell_first_plate(tab: BrowserTab) {
@@ -91,7 +67,7 @@ test "the best is kept as the ninth plate is served, before its cut has gone" {
 }
 
 test "a best day that can't be read is ignored" {
-  tab = player.open_page()
+  tab = open_page()
   tab.store(:local, "best_day", each(`{"takings":-5}`, `{"takings":`))
   tab.reload()
   expect tab.count(css(".best-day")) == 0

@@ -3,9 +3,10 @@ import test_tabs { BrowserTab, TestColor, css, wait }
 
 import ./bar_player { begin_day, close_now, open_bar, receipt }
 import ./player {
-  begin_meal, bowl, find_lump, gauge, is_pestle_raised, middle, open_page, point, serve_now,
+  begin_meal, bowl, find_lump, flick, gauge, has_lump_within, is_pestle_raised, open_page, point,
+  serve_now,
 }
-import ./rules/vector { Vector, polar }
+import ./rules/vector { Vector }
 
 with test_tabs
 
@@ -16,21 +17,10 @@ const amber = TestColor { r: 255, g: 162, b: 31, a: 255 }
 fn figures(tab: BrowserTab) -> List<Text> { tab.texts(css(".figures dd")) }
 
 // Flicks just one lump into the ring, by the side that's away from its neighbor. That takes 100 ms.
-// The scene is lower by `shift`.
-fn flick_in(tab: BrowserTab, shift: Vector = middle) {
-  lump = find_lump(tab, shift: shift)
-  grip = lump.turned(-0.15) + shift
-  point(tab, grip)
-  tab.pointer_down()
-  point(tab, grip - lump.with_length(92.0))
-  wait(100ms)
-  tab.pointer_up()
-}
-
-fn has_lump_in_ring(tab: BrowserTab, shift: Vector) -> Bool {
-  List
-    .filled_by(100, i => polar(F64(i) * 2.4, 5.0 * F64(i).sqrt()))
-    .any(place => player.is_lump_at(tab, place + shift))
+fn flick_one_lump_in(tab: BrowserTab) {
+  lump = find_lump(tab)
+  grip = lump.turned(-0.15)
+  flick(tab, grip, grip - lump.with_length(92.0))
 }
 
 // Returns 300 ms after the 31st stroke, if she has just begun.
@@ -46,7 +36,7 @@ test "the last fold is struck and sets a best, and the pestle stays down until t
   tab = open_page()
   begin_meal(tab)
   wait_for_last_beat(tab)
-  flick_in(tab)
+  flick_one_lump_in(tab)
   point(tab, bowl)
   wait(500ms)
   expect is_pestle_raised(tab) and gauge(tab, "smooth") == "0%"
@@ -67,7 +57,7 @@ test "the rim's light warns of the last stroke, and a hand that stays is checked
   tab = open_page()
   begin_meal(tab)
   wait_for_last_beat(tab)
-  flick_in(tab)
+  flick_one_lump_in(tab)
   wait(400ms)
   expect player.color(tab, back_of_rim) == amber
   wait(2s)
@@ -79,8 +69,8 @@ test "a plate is of the dough as its last stroke left it" {
   tab = open_bar()
   begin_day(tab)
   wait_for_last_beat(tab)
-  flick_in(tab, shift: bar_player.shift)
-  bar_player.point(tab, bowl)
+  flick_one_lump_in(tab)
+  point(tab, bowl)
   wait(800ms)
   expect receipt(tab) == ["Medium cassava: 0 cedis", "1% smooth is too lumpy to sell."]
   wait(2s)
@@ -89,15 +79,14 @@ test "a plate is of the dough as its last stroke left it" {
 
 test "serving or closing from the pause menu leaves a lump in the ring unstruck" {
   is_at_bar = each(false, true)
-  shift = if is_at_bar { bar_player.shift } else { middle }
   tab = if is_at_bar { open_bar() } else { open_page() }
   if is_at_bar { begin_day(tab) } else { begin_meal(tab) }
   wait(2200ms)
-  expect not has_lump_in_ring(tab, shift)
-  flick_in(tab, shift: shift)
-  point(tab, bowl + shift)
+  expect not has_lump_within(tab, 50.0)
+  flick_one_lump_in(tab)
+  point(tab, bowl)
   wait(600ms)
-  expect has_lump_in_ring(tab, shift)
+  expect has_lump_within(tab, 50.0)
   if is_at_bar {
     close_now(tab)
     expect tab.texts(css(".sales td:nth-child(2)")) == ["0%"]

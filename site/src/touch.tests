@@ -1,31 +1,26 @@
 import test_tabs { BrowserTab, css, wait }
 
-import ./player { bowl, find_lump, gauge, is_lump_at, middle, open_page, pixel_of }
+import ./player {
+  bowl, find_lump, gauge, has_lump_within, is_lump_at, lump_among, middle, open_page, slide, touch,
+}
 import ./rules/vector { Vector, polar }
 
 with test_tabs
 
-fn touch(tab: BrowserTab, place: Vector, finger: Int = 1) {
-  (x, y) = pixel_of(place)
-  tab.finger_down(css("#scene"), x, y, finger: finger)
-}
-
-fn slide(tab: BrowserTab, place: Vector, finger: Int = 1) {
-  (x, y) = pixel_of(place)
-  tab.finger_move(css("#scene"), x, y, finger: finger)
-}
-
-fn begun_with_a_tap() -> BrowserTab {
+// A new meal that was begun by a tap on the bowl, about this long into its first beat.
+fn begun_for(time: Duration, frame_rate: Int = 20) -> BrowserTab {
   tab = open_page()
   tab.tap("Start turning")
+  tab.set_frame_rate(frame_rate)
   touch(tab, bowl)
   tab.finger_up()
-  wait(550ms)
+  while gauge(tab, "water") == "Dry" { wait(8ms) }
+  wait(time)
   tab
 }
 
 test "a flick folds a lump in, and the hand leaves when the finger lifts" {
-  tab = begun_with_a_tap()
+  tab = begun_for(450ms)
   touch(tab, find_lump(tab))
   slide(tab, middle)
   wait(100ms)
@@ -37,7 +32,7 @@ test "a flick folds a lump in, and the hand leaves when the finger lifts" {
 }
 
 test "a touch that the browser takes over doesn't leave the hand in the mortar" {
-  tab = begun_with_a_tap()
+  tab = begun_for(450ms)
   touch(tab, Vector { y: 60.0 })
   slide(tab, middle)
   wait(300ms)
@@ -47,7 +42,7 @@ test "a touch that the browser takes over doesn't leave the hand in the mortar" 
 }
 
 test "a second finger doesn't rescue a hand that the first holds in the mortar" {
-  tab = begun_with_a_tap()
+  tab = begun_for(450ms)
   touch(tab, middle)
   touch(tab, bowl, finger: 2)
   tab.finger_up(finger: 2)
@@ -56,7 +51,7 @@ test "a second finger doesn't rescue a hand that the first holds in the mortar" 
 }
 
 test "a flick that overshoots the mortar doesn't leave the hand in it" {
-  tab = begun_with_a_tap()
+  tab = begun_for(450ms)
   touch(tab, Vector { y: 110.0 })
   slide(tab, Vector { y: -260.0 })
   wait(200ms)
@@ -65,28 +60,15 @@ test "a flick that overshoots the mortar doesn't leave the hand in it" {
   expect gauge(tab, "beat") == "35/min"
 }
 
-// A new meal on a quick screen, about this long into its first beat, and a lump at the back left.
-fn begun_for(ms: Int) -> (BrowserTab, Vector) {
-  tab = open_page()
-  tab.tap("Start turning")
-  tab.set_frame_rate(60)
-  touch(tab, bowl)
-  tab.finger_up()
-  while gauge(tab, "water") == "Dry" { wait(8ms) }
-  wait(Duration.from_ms(ms))
-  places = List.filled_by(24, i => polar(3.14 + F64(i) * 0.07, 130.0))
-  on_lump = places.filter(place => is_lump_at(tab, place))
-  (tab, on_lump.first() else panic("there's no lump at the back left"))
+fn lump_at_back_left(tab: BrowserTab) -> Vector {
+  lump_among(tab, List.filled_by(24, i => polar(3.14 + F64(i) * 0.07, 130.0)))
+    else panic("there's no lump at the back left")
 }
 
 fn flick_to_middle(tab: BrowserTab, from: Vector, ms: Int) {
   touch(tab, from)
   player.sweep(from, middle, ms, place => slide(tab, place))
   tab.finger_up()
-}
-
-fn is_lump_in_ring(tab: BrowserTab) -> Bool {
-  List.filled_by(25, i => polar(F64(i) * 2.4, F64(i))).any(place => is_lump_at(tab, place))
 }
 
 fn is_fully_wet(tab: BrowserTab) -> Bool {
@@ -100,30 +82,33 @@ fn expect_a_clean_hit(tab: BrowserTab) {
 
 test "a flick is finished before a tap on the bowl is answered" {
   set_time_limit(120s)
-  (tab, lump) = begun_for(500)
+  tab = begun_for(500ms, frame_rate: 60)
+  lump = lump_at_back_left(tab)
   flick_to_middle(tab, lump, 80)
   wait(each(50ms, 100ms))
   touch(tab, bowl, finger: 2)
   tab.finger_up(finger: 2)
   wait(1s)
-  expect is_lump_in_ring(tab) and is_fully_wet(tab)
+  expect has_lump_within(tab, 24.0) and is_fully_wet(tab)
   wait(400ms)
   expect_a_clean_hit(tab)
 }
 
 test "a flick just as a stroke lands waits for the pestle to lift" {
   set_time_limit(120s)
-  (tab, lump) = begun_for(1900)
+  tab = begun_for(1900ms, frame_rate: 60)
+  lump = lump_at_back_left(tab)
   flick_to_middle(tab, lump, each(33, 50))
   wait(1s)
-  expect is_lump_in_ring(tab) and gauge(tab, "beat") == "32/min"
+  expect has_lump_within(tab, 24.0) and gauge(tab, "beat") == "32/min"
   wait(1s)
   expect_a_clean_hit(tab)
 }
 
 test "a second thumb takes hold of its lump once the first has lifted" {
   set_time_limit(120s)
-  (tab, lump) = begun_for(500)
+  tab = begun_for(500ms, frame_rate: 60)
+  lump = lump_at_back_left(tab)
   touch(tab, bowl)
   touch(tab, lump, finger: 2)
   tab.finger_up()
@@ -131,14 +116,14 @@ test "a second thumb takes hold of its lump once the first has lifted" {
   player.sweep(lump, middle, 300, place => slide(tab, place, finger: 2))
   tab.finger_up(finger: 2)
   wait(600ms)
-  expect is_lump_in_ring(tab)
+  expect has_lump_within(tab, 24.0)
   wait(400ms)
   expect_a_clean_hit(tab)
 }
 
 test "a finger on the bowl ends a check, but only once the one in the mortar has lifted" {
   set_time_limit(120s)
-  (tab, _) = begun_for(500)
+  tab = begun_for(500ms, frame_rate: 60)
   touch(tab, middle)
   touch(tab, bowl, finger: 2)
   wait(1600ms)

@@ -1,6 +1,6 @@
 import test_tabs { BrowserTab, css, wait }
 
-import ./player { begin_meal, bowl, find_lump, gauge, middle, open_page, point }
+import ./player { begin_meal, bowl, find_lump, flick, gauge, middle, open_page, point }
 import ./stage { expect_the_cut_and_verdict_in_view }
 
 with test_tabs
@@ -17,11 +17,7 @@ table beat_shown_as(shown: Str) -> Duration {
 // Flicks one lump in and goes back to the water. It starts and ends 300 ms after a stroke.
 fn turn_once(tab: BrowserTab) {
   beat = beat_shown_as(gauge(tab, "beat"))
-  point(tab, find_lump(tab))
-  tab.pointer_down()
-  point(tab, middle)
-  wait(100ms)
-  tab.pointer_up()
+  flick(tab, find_lump(tab), middle)
   point(tab, bowl)
   wait(beat - 100ms)
 }
