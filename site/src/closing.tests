@@ -1,7 +1,7 @@
 import test_tabs { BrowserTab, css, wait }
 
 import ./bar_player { begin_day, close_now, open_bar, press_plate, receipt, serve_dough }
-import ./player { gauge, middle, point, remark }
+import ./player { gauge, middle, open_page, play_first_stroke, point, remark, serve_now }
 import ./stage { expect_the_cut_and_verdict_in_view }
 
 with test_tabs
@@ -26,6 +26,29 @@ test "closing serves the dough in the mortar, even before she has begun" {
   tab.click("Open again")
   expect gauge(tab, "day") == "180 s"
     and remark(tab) == "Wet your hand in the bowl, and I'll begin."
+}
+
+test "each day opens with medium cassava, and the dish that was chosen outlasts them all" {
+  tab = open_page()
+  tab.click("Yam")
+  tab.click("Open the chop bar")
+  close_now(tab)
+  tab.click("Open again")
+  expect gauge(tab, "order") == "Medium cassava"
+  close_now(tab)
+  tab.click("First screen")
+  expect tab.is_checked("Yam")
+}
+
+test "a meal's new best isn't announced again at the end of a day" {
+  tab = open_page()
+  play_first_stroke(tab)
+  serve_now(tab)
+  expect tab.texts(css(".aside")) == ["Your best yet!"]
+  tab.click("Change dish")
+  tab.click("Open the chop bar")
+  close_now(tab)
+  expect tab.texts(css("h1")) == ["Takings: 0 cedis"] and not tab.has_text(css(".panel"), "best")
 }
 
 test "closing during a cut adds no plate, and each row shows its own cut" {

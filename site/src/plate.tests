@@ -1,6 +1,6 @@
 // What the yard shows during a day: the plate and its cut, the dough's gloss and the call to the
 // bowl.
-import test_tabs { BrowserTab, TestColor, css, wait }
+import test_tabs { BrowserTab, TestColor, becomes_true, css, wait }
 
 import ./bar_player {
   add_handful, begin_day, open_bar, plate, press_plate, receipt, wait_for_plate,
@@ -31,6 +31,31 @@ test "a press on the plate calls for the dough, but only once she has begun" {
     wait(100ms)
     expect color(tab, plate_edge) == gold and remark(tab) == "One more stroke, and I'll serve it."
   }
+}
+
+test "a call matters more to her than a dry hand, but less than a dough that's too soft" {
+  set_time_limit(120s)
+  too_soft = "Ei, too much water! It's too soft."
+  (handfuls, water, before, after) = each(
+    (
+      1,
+      "100 drops, firm",
+      "Your hand is dry. Dip it, or it will stick.",
+      "One more stroke, and I'll serve it.",
+    ),
+    (3, "300 drops, soft", too_soft, too_soft),
+  )
+
+  tab = open_bar()
+  for _ in 0..handfuls { add_handful(tab) }
+  expect gauge(tab, "softness") == water and gauge(tab, "water") == "Dry"
+  expect remark(tab) == before
+  press_plate(tab)
+  wait(50ms)
+  expect remark(tab) == after
+
+  // Her checks have slowed her so much that there's no time for a second stroke.
+  expect becomes_true(2s, () => receipt(tab).first() == "Medium cassava: 0 cedis")
 }
 
 test "a finger can call for the dough while another is in the mortar" {

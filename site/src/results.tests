@@ -1,6 +1,7 @@
 import math { tau }
 import test_tabs { BrowserTab, css, wait }
 
+import ./bar_player { begin_day, open_bar, serve_dough }
 import ./picture/camera { Area, Camera }
 import ./picture/serving { serving_frame }
 import ./player { begin_meal, middle, open_page, outside, play_first_stroke, point, serve_now }
@@ -41,21 +42,24 @@ test "the figures count what was done, and the next meal starts afresh" {
   expect tab.texts(css(".gauges dd")) == ["0%", "60 s", "Dry", "32/min"]
 }
 
+// Where the cut is drawn: above a meal's results, or under a day's gauges.
+const above_results = Area { width: 650.0, height: 455.4 }
+const under_gauges = Area { top: 161.0, width: 650.0, height: 920.0 }
+
 // Whether the cut face has a lump's color at `place`, which is measured from its middle.
-fn is_lump_on_face(tab: BrowserTab, place: Vector) -> Bool {
-  view_from = Camera(serving_frame, Area { width: 650.0, height: 455.4 })
-  pixel = view_from.to_window(place + Vector { x: -84.0, y: -34.0 })
+fn is_lump_on_face(tab: BrowserTab, room: Area, place: Vector) -> Bool {
+  pixel = Camera(serving_frame, room).to_window(place + Vector { x: -84.0, y: -34.0 })
   tab.color_at(css("#scene"), pixel.x, pixel.y).b < 120
 }
 
 // Finds the middle of each separate patch of a lump's color, on a grid over the cut face.
-fn lumps_drawn(tab: BrowserTab) -> List<Vector> {
+fn lumps_drawn(tab: BrowserTab, room: Area) -> List<Vector> {
   var found = List<Vector>()
   for row in -11..=11 {
     for column in -13..=13 {
       place = Vector { x: F64(column) * 12.0, y: F64(row) * 12.0 }
       if place.x.hypot(place.y / 0.88) > 160.0 { continue }
-      if is_lump_on_face(tab, place) { found.push(place) }
+      if is_lump_on_face(tab, room, place) { found.push(place) }
     }
   }
 
@@ -85,7 +89,8 @@ fn radius_drawn(tab: BrowserTab, inside: Vector) -> F64 {
     outward = Vector { x: direction.x, y: direction.y * 0.85 }
     var reach = 16.0
     for stride in [8.0, 4.0, 2.0, 1.0, 0.5] {
-      reach += if is_lump_on_face(tab, inside + outward * reach) { stride } else { -stride }
+      is_inside = is_lump_on_face(tab, above_results, inside + outward * reach)
+      reach += if is_inside { stride } else { -stride }
     }
 
     squares += reach * reach
@@ -100,13 +105,33 @@ test "the cut face shows as many lumps as the figures say, each at its size" {
   tab.click("Start turning")
   serve_now(tab)
   wait(2s)
-  radii = lumps_drawn(tab).map(place => radius_drawn(tab, place)).sorted()
+  radii = lumps_drawn(tab, above_results).map(place => radius_drawn(tab, place)).sorted()
   expect radii.size == 10
 
   // A lump's outline is ragged, and its corners are rounded off, so it measures a little small.
   for i, size in [8, 9, 10, 10, 12, 13, 14, 16, 18, 20] {
     expect 0.85 < radii[i] / (4.0 + 0.9 * F64(size)) < 1.05
   }
+}
+
+test "a meal is served whole, and then cut open" {
+  set_time_limit(120s)
+  tab = open_page()
+  tab.click("Start turning")
+  serve_now(tab)
+  wait(100ms)
+  expect lumps_drawn(tab, above_results).is_empty()
+  wait(1600ms)
+  expect lumps_drawn(tab, above_results).size == 10
+}
+
+test "a day's plate is already cut open when its receipt comes" {
+  set_time_limit(120s)
+  tab = open_bar()
+  begin_day(tab)
+  serve_dough(tab)
+  wait(50ms)
+  expect lumps_drawn(tab, under_gauges).size == 10
 }
 
 test "a best is kept for its own dish, through a worse meal and a reload" {

@@ -1,10 +1,10 @@
 // What the page shows of the last stroke, and of a dough that's served without one.
-import test_tabs { BrowserTab, TestColor, css, wait }
+import test_tabs { BrowserTab, TestColor, becomes_true, css, wait }
 
 import ./bar_player { begin_day, close_now, open_bar, receipt }
 import ./player {
   begin_meal, bowl, find_lump, flick, gauge, has_lump_within, is_pestle_raised, open_page, point,
-  serve_now,
+  remark, serve_now,
 }
 import ./rules/vector { Vector }
 
@@ -62,6 +62,26 @@ test "the rim's light warns of the last stroke, and a hand that stays is checked
   expect player.color(tab, back_of_rim) == amber
   wait(2s)
   expect figures(tab) == ["0%", "10", "60.0 s", "31", "0", "1"]
+}
+
+test "the clock is red for its last ten seconds, and the results come a moment after it stops" {
+  set_time_limit(120s)
+  tab = open_page()
+  tab.set_frame_rate(10)
+  begin_meal(tab)
+  wait(49_900ms)
+  expect gauge(tab, "time") == "11 s" and tab.count(css(".time.low")) == 0
+  wait(100ms)
+  expect gauge(tab, "time") == "10 s" and tab.count(css(".time.low")) == 1
+
+  wait(9800ms)
+  tab.set_frame_rate(20)
+  expect becomes_true(1s, () => remark(tab) == "The soup is ready. Let's see.")
+  wait(1200ms)
+  tab.click("Pause")
+  expect figures(tab).is_empty() and not tab.is_visible("Taking a breath")
+  wait(300ms)
+  expect figures(tab) == ["0%", "10", "60.0 s", "32", "0", "0"]
 }
 
 test "a plate is of the dough as its last stroke left it" {

@@ -132,3 +132,27 @@ test "a finger on the bowl ends a check, but only once the one in the mortar has
   wait(400ms)
   expect player.remark(tab) != "Ei! Take your hand out." and player.is_hand_in_bowl(tab)
 }
+
+test "a finger that's held through a pause doesn't take over" {
+  set_time_limit(120s)
+  (is_paused, beat, clean_exits) = each((true, "32/min", 0), (false, "35/min", 1))
+  front = Vector { y: 100.0 }
+  tab = open_page()
+  tab.tap("Start turning")
+  touch(tab, bowl)
+  wait(500ms)
+  touch(tab, front, finger: 2)
+  if is_paused {
+    tab.press("escape")
+    expect tab.is_visible("Taking a breath")
+    tab.press("escape")
+  }
+
+  tab.finger_up()
+  wait(200ms)
+  player.sweep(front, middle, 300, place => slide(tab, place, finger: 2))
+  tab.finger_up(finger: 2)
+  wait(1200ms)
+  expect gauge(tab, "beat") == beat and tab.count(css(".exit-clean")) == clean_exits
+  if is_paused { expect gauge(tab, "smooth") == "0%" }
+}
