@@ -36,7 +36,7 @@ pub fn draw(pen: Pen, meal: Meal, dough_surface: Surface) {
   pen.clip()
   draw_creases(pen, dough_surface, tones)
   draw_gloss(pen, meal.smoothness())
-  if meal.ordered is not none { draw_wet_sheen(pen, meal.drops(), tones) }
+  if not meal.is_single() { draw_wet_sheen(pen, meal.drops(), tones) }
   if dough_surface.flap is some(flap) { draw_flap(pen, flap, tones) }
   draw_target(pen, meal, tones)
   pen.restore()

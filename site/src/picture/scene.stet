@@ -37,7 +37,7 @@ pub fn draw(pen: Pen, meal: Meal, dough_surface: Surface, effects: Flourishes) {
     fufu.draw(pen, meal, dough_surface)
   })
 
-  if meal.ordered is not none { vessels.draw_plate(pen, meal.is_called) }
+  if not meal.is_single() { vessels.draw_plate(pen, meal.is_called) }
   vessels.draw_water_bowl(pen)
   cues.draw_call_to_water(pen, meal, effects.clock_ms)
   turner.draw(pen, meal.hand, dough_surface, tones)

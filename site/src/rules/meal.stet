@@ -110,9 +110,14 @@ pub fn Meal.followed_by(self, order: Order, seed: Int, day_ms_left: Int) -> Meal
   }
 }
 
+// A single meal is made by itself, and not for an order at the chop bar.
+pub fn Meal.is_single(self) -> Bool { @ordered is none }
+
 pub fn Meal.ms_left(self) -> Int { @allowed_ms - @elapsed_ms }
 
 fn Meal.has_time_to_lift(self) -> Bool { @allowed_ms - @landed_ms >= last_lift_ms }
+
+fn Meal.is_last_stroke_due(self, step: Step) -> Bool { step == @ms_left() and @has_time_to_lift() }
 
 // How long the hand has to get out, which is less than her beat says if the last stroke is next.
 pub fn Meal.ms_to_stroke(self) -> Int {
@@ -436,15 +441,20 @@ fn Meal.swing(edit self, step: Step) -> List<Event> {
   claim is_explained(old self, self, result)
   claim @elapsed_ms == old @elapsed_ms + step and @stage == stage_once_begun(self, lands)
 
-  // A last stroke can land just as the hand gets out of a check, and that's no second exit.
-  has_exit = @has_folded() and not @pounder.is_holding
-  is_last = step == @ms_left() and @has_time_to_lift()
-  stroke = @pounder.advance(step, @hand.is_underneath(), is_last: is_last)
+  // Whatever the hand did while she waited for it to get out earns it no exit.
+  if @pounder.is_holding and not @hand.is_underneath() { @dragged = 0.0 }
+
+  stroke = if @is_last_stroke_due(step) {
+    @pounder.bring_down(@hand.is_underneath())
+  } else {
+    @pounder.advance(step, @hand.is_underneath())
+  }
+
   events: List<Event> = match stroke {
     :underway => []
     :landed => {
       struck = @dough.remaining().filter(lump => is_under_pestle(lump.at))
-      exit = if has_exit { some(exit_with(@clear_ms)) } else { none }
+      exit = if @has_folded() { some(exit_with(@clear_ms)) } else { none }
       @dough.strike(@blow())
       @tally.strokes += 1
       if exit is some(judged) { note_exit(judged, edit @pace, edit @pounder, edit @tally) }
@@ -456,11 +466,7 @@ fn Meal.swing(edit self, step: Step) -> List<Event> {
       note_exit(:late, edit @pace, edit @pounder, edit @tally)
       [:checked]
     }
-    :resumed => {
-      // Whatever the hand did while she waited earns it no clean exit.
-      @dragged = 0.0
-      [:resumed]
-    }
+    :resumed => [:resumed]
   }
 
   @elapsed_ms += step
@@ -470,7 +476,7 @@ fn Meal.swing(edit self, step: Step) -> List<Event> {
 
 fn Meal.is_done(self, has_landed: Bool) -> Bool {
   is_smooth = @dough.lumpiness() == 0
-  if @ordered is none { return is_smooth }
+  if @is_single() { return is_smooth }
   has_landed and (@is_called or (is_smooth and not @is_too_firm()))
 }
 

@@ -56,17 +56,12 @@ fn eased(ms: Int, total_ms: Int) -> Int {
   1000 - 1000 * left * left / (total_ms * total_ms)
 }
 
-// A last stroke comes due in this step, wherever she is in her beat.
-pub fn Pounder.advance(
-  edit self,
-  step: Step,
-  is_hand_underneath: Bool,
-  is_last: Bool = false,
-) -> Stroke {
-  spec is_due = is_last or old @is_due(step)
+// Goes on with her beat for one step.
+pub fn Pounder.advance(edit self, step: Step, is_hand_underneath: Bool) -> Stroke {
+  spec is_due = old @is_due(step)
   claim (result == :checked) == (is_due and is_hand_underneath and not old @is_holding)
   claim (result == :landed) == (is_due and not is_hand_underneath)
-  claim (result == :resumed) == (old @is_holding and not is_hand_underneath and not is_last)
+  claim (result == :resumed) == (old @is_holding and not is_hand_underneath)
   claim @is_holding == (result == :checked or (old @is_holding and is_hand_underneath))
 
   // A stroke comes due when its beat is up, and one that lands starts the next beat.
@@ -76,16 +71,28 @@ pub fn Pounder.advance(
   // The pestle never comes down on a hand.
   claim if is_hand_underneath and not old @is_down() { not @is_down() }
 
-  if @is_holding and is_hand_underneath { return :underway }
-  if @is_holding and not is_last {
-    @is_holding = false
-    return :resumed
+  if @is_holding {
+    @is_holding = is_hand_underneath
+    return if is_hand_underneath { :underway } else { :resumed }
   }
 
-  if not is_last and not @is_due(step) {
-    @elapsed_ms += step
-    return :underway
-  }
+  if @is_due(step) { return @bring_down(is_hand_underneath) }
+  @elapsed_ms += step
+  :underway
+}
+
+// Makes the stroke now, wherever she is in her beat, and even if she's holding it.
+pub fn Pounder.bring_down(edit self, is_hand_underneath: Bool) -> Stroke {
+  claim (result == :checked) == (is_hand_underneath and not old @is_holding)
+  claim (result == :landed) == not is_hand_underneath
+  claim result != :resumed
+  claim @is_holding == is_hand_underneath
+  claim if result == :landed { @ms_to_fall() == @beat }
+
+  // The pestle never comes down on a hand.
+  claim if is_hand_underneath { not @is_down() }
+
+  if @is_holding and is_hand_underneath { return :underway }
 
   // A checked stroke starts again from the height that she held it at.
   @is_holding = is_hand_underneath
@@ -95,7 +102,7 @@ pub fn Pounder.advance(
 
 pub fn Pounder.is_between_strokes(self) -> Bool { @elapsed_ms <= lift_ms }
 
-// She changes her pace only between strokes, so a stroke never comes sooner than it promised to.
+// She changes her pace only between strokes, so a new beat never hurries one that's under way.
 pub fn Pounder.take_up(edit self, beat: Beat) {
   proved require @is_between_strokes()
 

@@ -19,7 +19,7 @@ pub fn wants_water(meal: Meal) -> Bool {
     result == meal.hand.is_dry()
   }
 
-  meal.hand.is_dry() and (meal.ordered is none or meal.is_too_firm())
+  meal.hand.is_dry() and (meal.is_single() or meal.is_too_firm())
 }
 
 fn advice(meal: Meal) -> Str {
