@@ -1,7 +1,7 @@
 // A turner who plays by herself, with the same pointer that a player has. She shows how it's done
 // on the first screen, and the tests use her to check that each dish can be made smooth.
 import ./flow { handful }
-import ./hand { Guide, full }
+import ./hand { Guide, Press, full }
 import ./meal { Meal }
 import ./vector { Vector }
 import ./yard { mortar_radius, water_bowl }
@@ -25,11 +25,11 @@ pub fn Demo.steer(edit self, meal: Meal, ms: Int) {
   match @intent {
     :wait if has_arrived and is_time_to_fold(meal) => @intent = :reach(best_handful(meal))
     :reach(_) if has_arrived => {
-      @guide.pressed_at = @guide.aim
+      @guide.press = Press { at: @guide.aim }
       @intent = :drag
     }
     :drag if has_arrived or meal.hand.cling == full => {
-      @guide.pressed_at = none
+      @guide.press = none
       @intent = :leave
     }
     :leave if not meal.hand.is_underneath() => @intent = :wait

@@ -28,7 +28,8 @@ test "a turner who makes her wait for several folds at a time does worse" {
     _ = meal.advance(400, Guide { aim: water_bowl })
     for _ in 0..3 {
       outside = meal.dough.remaining().max_by(lump => lump.at.length().to_int_clamped())
-      _ = meal.advance(700, Guide { aim: Vector {}, pressed_at: outside?.at })
+      press = outside.map(lump => Press { at: lump.at })
+      _ = meal.advance(700, Guide { aim: Vector {}, press })
     }
 
     strokes = meal.tally.strokes

@@ -37,15 +37,18 @@ const wet_cling = 13.0
 const dry_cling = 44.0
 const cling_per_lump = 3.0
 
-// What the player asks of the hand. `pressed_at` is where the pointer went down, while it's down,
-// and `press_number` tells that press from an earlier one in just the same place.
-pub data Guide { aim: Vector = resting_place, pressed_at: Vector? = none, press_number: Int = 0 }
+// Where the pointer went down. `number` tells a press from an earlier one in just the same place.
+pub data Press { at: Vector, number: Int = 0 }
+
+// What the hand is asked to do: go to `aim` and, if there's a press, drag the dough from there. The
+// press may be one that has been let go, and that the hand has yet to carry out.
+pub data Guide { aim: Vector = resting_place, press: Press? = none }
 
 // A press outside the mortar can't lead the hand behind it, or away from a pointer that's there.
-fn Guide.press_to_go_to(self) -> Vector? {
-  press = try @pressed_at
-  if is_in_mortar(press) or is_in_mortar(@aim) { return press }
-  if is_behind_mortar(press) or is_behind_mortar(@aim) { none } else { press }
+fn Guide.press_to_go_to(self) -> Press? {
+  press = try @press
+  if is_in_mortar(press.at) or is_in_mortar(@aim) { return press }
+  if is_behind_mortar(press.at) or is_behind_mortar(@aim) { none } else { press }
 }
 
 pub type Hand {
@@ -54,8 +57,7 @@ pub type Hand {
   pub readonly cling: Level = 0,
   pub readonly is_gripping: Bool = false,
   // The press whose place the hand has already got to.
-  reached_press: Vector? = none,
-  press_number: Int = 0,
+  reached_press: Press? = none,
   // It has given up on a pointer that went behind the mortar, and is open until that comes back in.
   has_given_up: Bool = false,
 }
@@ -82,9 +84,7 @@ pub proof fn arm_is_clear(hand: Hand, on_arm: Vector) {
 pub fn Hand.is_dry(self) -> Bool { @wetness < full / 4 }
 
 pub fn Hand.has_reached_press(self, guide: Guide) -> Bool {
-  @reached_press is some(press)
-    and guide.pressed_at == press
-    and guide.press_number == @press_number
+  @reached_press is some(press) and guide.press == press
 }
 
 pub fn top_speed(cling: Level) -> Int { free_speed * halving_cling / (halving_cling + cling) }
@@ -102,9 +102,7 @@ pub spec fn keeps_to_speed(before: Hand, after: Hand, ms: Step) -> Bool {
 
 // Whether the pointer is outside the mortar, with no press in it that the hand has yet to get to.
 pub spec fn Hand.is_called_out(self, guide: Guide) -> Bool {
-  is_awaited = guide.pressed_at is some(press)
-    and is_in_mortar(press)
-    and (@reached_press != press or @press_number != guide.press_number)
+  is_awaited = guide.press is some(press) and is_in_mortar(press.at) and @reached_press != press
   not is_in_mortar(guide.aim) and not is_awaited
 }
 
@@ -113,7 +111,7 @@ pub fn Hand.follow(edit self, guide: Guide, step: Step, is_pestle_down: Bool) {
   claim if is_pestle_down and not old @is_underneath() { not @is_underneath() }
   claim if old @is_called_out(guide) and not old @is_underneath() { not @is_underneath() }
   claim keeps_to_speed(old self, self, step)
-  claim if @is_gripping { guide.pressed_at is not none and is_on_dough(old @at) }
+  claim if @is_gripping { guide.press is not none and is_on_dough(old @at) }
   claim if @is_underneath() {
     @cling == old @cling and @wetness == old @wetness
   } else {
@@ -126,11 +124,9 @@ pub fn Hand.follow(edit self, guide: Guide, step: Step, is_pestle_down: Bool) {
   // It takes hold only once it has been to the place that was pressed, so it drags nothing there.
   claim if @is_gripping { @reached_press is not none }
   claim if @reached_press is some(press) {
-    has_just_arrived = old @at.distance_to(within_reach(press)) <= 10.0
-    (has_just_arrived and identical(guide.pressed_at, some(press)))
-      or (old @reached_press == press
-        and guide.pressed_at == press
-        and guide.press_number == old @press_number)
+    has_just_arrived = old @at.distance_to(within_reach(press.at)) <= 10.0
+    (has_just_arrived and identical(guide.press, some(press)))
+      or (old @reached_press == press and guide.press == press)
   }
 
   target = @choose_target(guide)
@@ -156,9 +152,8 @@ fn Hand.can_drag(self) -> Bool {
 // whatever dough it was over, and a quick player's drag would miss its lump.
 fn Hand.choose_target(edit self, guide: Guide) -> Vector {
   if not @has_reached_press(guide) { @reached_press = none }
-  @press_number = guide.press_number
   if guide.press_to_go_to() is some(press) and @reached_press is none {
-    place = within_reach(press)
+    place = within_reach(press.at)
     if @at.distance_to(place) > grip_distance { return place }
     @reached_press = press
     @has_given_up = false

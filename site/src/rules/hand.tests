@@ -47,14 +47,14 @@ test "the dough lets go once the hand is out" {
 
 test "a hand that's too full can't grip" {
   var hand = Hand { at: Vector {}, cling: full }
-  guide_for(edit hand, Guide { aim: Vector {}, pressed_at: Vector {} }, 100)
+  guide_for(edit hand, Guide { aim: Vector {}, press: Press { at: Vector {} } }, 100)
   expect not hand.is_gripping
 }
 
 test "a hand with any room left can grip, right out to the dough's edge" {
   edge = Vector { x: 171.0 }
   var hand = Hand { at: edge, cling: full - 1 }
-  hand.follow(Guide { aim: edge, pressed_at: edge }, 10, false)
+  hand.follow(Guide { aim: edge, press: Press { at: edge } }, 10, false)
   expect hand.is_gripping
 }
 
@@ -63,7 +63,7 @@ test "the hand takes hold where the press was, though the pointer has moved on" 
   var hand = Hand(), gripped_at = resting_place
   while not hand.is_gripping {
     gripped_at = hand.at
-    hand.follow(Guide { aim: Vector {}, pressed_at: press }, 1, false)
+    hand.follow(Guide { aim: Vector {}, press: Press { at: press } }, 1, false)
   }
 
   expect gripped_at.distance_to(press) <= 10.0
@@ -73,9 +73,9 @@ test "the hand takes hold where the press was, though the pointer has moved on" 
 
 test "a press outside the mortar scoops from the dough's edge" {
   var hand = Hand()
-  guide_for(edit hand, Guide { pressed_at: resting_place }, 100)
+  guide_for(edit hand, Guide { press: Press { at: resting_place } }, 100)
   expect not hand.is_gripping
-  guide_for(edit hand, Guide { aim: Vector { y: 150.0 }, pressed_at: resting_place }, 200)
+  guide_for(edit hand, Guide { aim: Vector { y: 150.0 }, press: Press { at: resting_place } }, 200)
   expect hand.is_gripping
 }
 

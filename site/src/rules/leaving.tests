@@ -110,7 +110,7 @@ test "a flick that's over within a frame is carried out, and the hand then leave
   dough = copy game.meal.dough
   game.drag(Vector { x: 100.0 }, middle, 0)
   game.move(far_behind)
-  while game.pointer.guide().pressed_at is not none { game.play(10) }
+  while game.pointer.guide().press is not none { game.play(10) }
   expect game.meal.dough != dough and game.meal.hand.at.length() < 30.0
   expect way_out(edit game).x > 130.0
   game.finish_stroke()

@@ -186,7 +186,7 @@ pub fn Meal.advance(edit self, ms: Int, guide: Guide) -> List<Event> {
   claim is_explained(old self, self, result)
 
   // Unless the player presses, nothing but a stroke disturbs a lump.
-  claim if guide.pressed_at is none and @tally.strokes == old @tally.strokes {
+  claim if guide.press is none and @tally.strokes == old @tally.strokes {
     identical(@dough, old @dough)
   }
 
@@ -312,7 +312,7 @@ fn Meal.step(edit self, step: Step, guide: Guide) -> List<Event> {
   }
 
   claim is_explained(old self, self, result)
-  claim if @hand.is_gripping { guide.pressed_at is not none }
+  claim if @hand.is_gripping { guide.press is not none }
 
   // The clock starts once the hand is wet. It then runs even while she holds a stroke, until the
   // time is up or the dough is done.
@@ -339,7 +339,7 @@ fn Meal.step(edit self, step: Step, guide: Guide) -> List<Event> {
 
 fn Meal.move_hand(edit self, step: Step, guide: Guide) -> List<Event> {
   claim is_explained(old self, self, result)
-  claim if @hand.is_gripping { guide.pressed_at is not none }
+  claim if @hand.is_gripping { guide.press is not none }
   claim identical(self, Meal {
     ..old self,
     hand: @hand,

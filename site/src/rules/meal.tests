@@ -1,4 +1,5 @@
 import ./day { Plate }
+import ./hand { Press }
 import ./remarks { remark_on }
 import ./yard { water_bowl }
 
@@ -17,15 +18,15 @@ fn wait_until(edit meal: Meal, ms_to_fall: Int, guide: Guide) {
 
 fn finish_stroke(edit meal: Meal) { wait_until(edit meal, 0, Guide {}) }
 
-const short_fold = Guide { aim: middle, pressed_at: Vector { y: 40.0 } }
+const short_fold = Guide { aim: middle, press: Press { at: Vector { y: 40.0 } } }
 
 fn fold_lump(edit meal: Meal, index: Int) {
-  _ = meal.advance(600, Guide { aim: middle, pressed_at: meal.dough.lumps[index].at })
+  _ = meal.advance(600, Guide { aim: middle, press: Press { at: meal.dough.lumps[index].at } })
 }
 
 test "nothing starts until the hand is wet" {
   var meal = Meal(:cassava, 1)
-  expect meal.advance(5000, Guide { aim: middle, pressed_at: middle }).is_empty()
+  expect meal.advance(5000, Guide { aim: middle, press: Press { at: middle } }).is_empty()
   expect meal.ms_left() == 60_000 and not meal.hand.is_underneath()
   expect meal.advance(500, Guide { aim: water_bowl }) == [:dipped, :began]
 }
@@ -127,7 +128,7 @@ test "however the pointer moves, no stroke lands on the hand or its arm" (
   var meal = begun()
   for (x, y, is_pressed, ticks) in moves {
     aim = Vector { x: F64(x), y: F64(y) } * 3.0
-    guide = Guide { aim, pressed_at: if is_pressed { some(aim * 0.5) } else { none } }
+    guide = Guide { aim, press: if is_pressed { some(Press { at: aim * 0.5 }) } else { none } }
     for _ in 0..ticks {
       has_landed = meal.advance(10, guide).any(event => event is :landed(_, _))
 
@@ -194,7 +195,7 @@ test "a slow screen's long frames play just as many short ones would" (
   var at_once = begun(), bit_by_bit = begun()
   for (x, y, is_pressed, ticks) in moves {
     aim = Vector { x: F64(x), y: F64(y) } * 3.0
-    guide = Guide { aim, pressed_at: if is_pressed { some(aim * 0.5) } else { none } }
+    guide = Guide { aim, press: if is_pressed { some(Press { at: aim * 0.5 }) } else { none } }
     var events = List<Event>()
     for _ in 0..ticks { events.append(bit_by_bit.advance(10, guide)) }
     expect at_once.advance(Int(ticks) * 10, guide) == events
@@ -217,14 +218,14 @@ test "a press on the bowl, just after a fold, leaves the lump in the ring" {
   var meal = begun()
   fold_lump(edit meal, 0)
   folded = copy meal.dough
-  _ = meal.advance(600, Guide { aim: water_bowl, pressed_at: water_bowl })
+  _ = meal.advance(600, Guide { aim: water_bowl, press: Press { at: water_bowl } })
   expect is_under_pestle(meal.dough.lumps[0].at) and meal.dough == folded
 }
 
 test "a hand that crosses the mortar to a press on the bowl takes no dough with it" {
   var meal = begun()
   _ = meal.advance(600, Guide { aim: Vector { x: -230.0, y: -100.0 } })
-  expect meal.advance(600, Guide { aim: water_bowl, pressed_at: water_bowl }) == [:dipped]
+  expect meal.advance(600, Guide { aim: water_bowl, press: Press { at: water_bowl } }) == [:dipped]
 }
 
 // An order for medium cassava, just after the stroke that took its last lump. The fold adds no
@@ -245,7 +246,11 @@ test "a smooth order that's too firm is served only after a stroke that finds it
   var meal = order_made_smooth(12_000)
   _ = meal.advance(500, Guide { aim: water_bowl })
   expect meal.stage == :pounding and remark_on(meal) == "Smooth, but too firm. Work in more water."
-  _ = meal.advance(800, Guide { aim: Vector { y: 118.0 }, pressed_at: Vector { y: -118.0 } })
+  _ = meal.advance(800, Guide {
+    aim: Vector { y: 118.0 },
+    press: Press { at: Vector { y: -118.0 } },
+  })
+
   wait_until(edit meal, 1, Guide {})
   expect 158 <= meal.drops() <= 162 and meal.stage == :pounding
   finish_stroke(edit meal)

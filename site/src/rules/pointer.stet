@@ -1,5 +1,5 @@
 // Turns a mouse, a pen or a finger into a guide for the hand.
-import ./hand { Guide, Hand, full }
+import ./hand { Guide, Hand, Press, full }
 import ./vector { Vector }
 import ./yard { is_in_mortar, is_in_water, is_on_dough, resting_place, within_reach }
 
@@ -32,7 +32,7 @@ pub type Pointer {
   waiting: List<WaitingFinger> = [],
   presses: Int = 0,
 }
-  claim (@contact is :up) == (@latest.pressed_at is none)
+  claim (@contact is :up) == (@latest.press is none)
 
 pub fn Pointer.new() -> Pointer { Pointer {} }
 
@@ -63,7 +63,7 @@ pub fn Pointer.press(edit self, id: Int, place: Vector) {
   @dip = none
   @presses += 1
   @contact = :down(id, false)
-  @latest = Guide { aim: place, pressed_at: place, press_number: @presses }
+  @latest = Guide { aim: place, press: Press { at: place, number: @presses } }
 }
 
 pub fn Pointer.move(edit self, id: Int, place: Vector) {
@@ -88,7 +88,7 @@ pub fn Pointer.release(edit self, id: Int, is_gone: Bool) {
   claim if old @is_held_by_another(id) {
     identical(self, Pointer { ..old self, waiting: @waiting })
   } else if old @waiting.last() is some(newest) {
-    @contact == :down(newest.id, false) and identical(@latest.pressed_at, some(newest.at))
+    @contact == :down(newest.id, false) and identical(@latest.press?.at, some(newest.at))
   } else {
     @contact is :up and not (is_gone and is_in_mortar(@latest.aim))
   }
@@ -120,7 +120,7 @@ fn Pointer.leave_errand(edit self, is_drag: Bool) {
 
 // Treats every pointer as gone.
 pub fn Pointer.release_all(edit self) {
-  claim @guide().pressed_at is none and not is_in_mortar(@guide().aim)
+  claim @guide().press is none and not is_in_mortar(@guide().aim)
   claim is_in_mortar(old @latest.aim) or identical(@guide().aim, old @latest.aim)
 
   @drop_press()
@@ -129,7 +129,7 @@ pub fn Pointer.release_all(edit self) {
 
 // Forgets every press, whether it's held or being finished, so that none can drag the next dough.
 pub fn Pointer.drop_press(edit self) {
-  claim @guide().pressed_at is none and identical(@guide().aim, old @latest.aim)
+  claim @guide().press is none and identical(@guide().aim, old @latest.aim)
   claim @errands.is_empty() and @waiting.is_empty()
 
   @errands.clear()
@@ -161,10 +161,8 @@ pub fn Pointer.keep_up(edit self, hand: Hand, ms: Int, has_begun: Bool) {
 
   // Once the pointer and the hand are both outside, a press in the mortar is called off, or the
   // hand would still try to get in to it. The button counts as pressed where it is now.
-  if @latest.pressed_at is some(press) and leads_into_mortar(press) {
-    if not leads_into_mortar(@latest.aim) and not hand.is_underneath() {
-      @latest.pressed_at = @latest.aim
-    }
+  if edit @latest.press is some(press) and leads_into_mortar(press.at) {
+    if not leads_into_mortar(@latest.aim) and not hand.is_underneath() { press.at = @latest.aim }
   }
 
   if @errands.is_empty() {

@@ -5,7 +5,7 @@ const lump = Vector { x: 100.0 }
 // Runs a hand until the pointer lets it open, and returns where it is by then.
 fn let_go_place(edit pointer: Pointer, is_pestle_down: Bool = false) -> Vector {
   var hand = Hand()
-  while pointer.guide().pressed_at is not none {
+  while pointer.guide().press is not none {
     hand.follow(pointer.guide(), 10, is_pestle_down)
     pointer.keep_up(hand, 10, not is_pestle_down)
   }
@@ -35,7 +35,7 @@ test "a mouse leaves the hand where it let go, and a finger sends it out" {
   var pointer = Pointer()
   pointer.press(1, lump)
   pointer.move(1, Vector {})
-  expect pointer.guide() == Guide { aim: Vector {}, pressed_at: lump, press_number: 1 }
+  expect pointer.guide() == Guide { aim: Vector {}, press: Press { at: lump, number: 1 } }
   pointer.release(1, is_finger)
   _ = let_go_place(edit pointer)
   expect pointer.guide() == Guide { aim: if is_finger { resting_place } else { Vector {} } }
@@ -54,7 +54,7 @@ test "a second finger neither steers the hand nor opens it" {
   pointer.press(2, water_bowl)
   pointer.move(2, water_bowl)
   pointer.release(2, true)
-  expect pointer.guide() == Guide { aim: lump, pressed_at: lump, press_number: 1 }
+  expect pointer.guide() == Guide { aim: lump, press: Press { at: lump, number: 1 } }
 }
 
 test "a finger that lifts behind the mortar sends the hand out by that side, as a mouse would" {

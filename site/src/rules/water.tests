@@ -1,5 +1,5 @@
 import ./game { Game, begun, middle }
-import ./hand { Guide, full }
+import ./hand { Guide, Press, full }
 import ./meal { Meal }
 import ./remarks { remark_on }
 import ./softness { Softness }
@@ -34,7 +34,7 @@ test "however the pointer moves, the dough has just what the hand has lost" (
   var meal = begun().meal, lost = 0
   for (x, y, is_pressed, ticks) in moves {
     aim = if x > 80 { water_bowl } else { Vector { x: F64(x), y: F64(y) } * 2.0 }
-    guide = Guide { aim, pressed_at: if is_pressed { some(aim * 0.3) } else { none } }
+    guide = Guide { aim, press: if is_pressed { some(Press { at: aim * 0.3 }) } else { none } }
     for _ in 0..ticks {
       had = meal.hand.wetness
       _ = meal.advance(10, guide)
