@@ -116,7 +116,7 @@ pub fn pause() {
   @screen = :paused
 
   // The pointer may be let go during the pause, and that would never be heard.
-  @player.release_all()
+  @player.drop_presses_and_withdraw()
 }
 
 pub fn resume() {
@@ -176,7 +176,7 @@ pub fn press(id: Int, place: Vector) {
 
 pub fn move(id: Int, place: Vector) { @player.move(id, place) }
 
-pub fn release(id: Int, is_gone: Bool) { @player.release(id, is_gone) }
+pub fn lift(id: Int, is_gone: Bool) { @player.lift(id, is_gone) }
 
 pub fn advance(ms: Int) {
   if @day is none { advance_single_meal(ms) } else if @screen == :playing { advance_day(ms) }
@@ -184,7 +184,7 @@ pub fn advance(ms: Int) {
 
 fn advance_day(ms: Int) {
   was_served = @meal.stage == :served
-  if was_served { @player.drop_press() }
+  if was_served { @player.drop_presses() }
   @player.keep_up(@meal.hand, ms, @meal.stage != :waiting)
   cook(ms, @player.guide())
   today = @day else return

@@ -133,9 +133,9 @@ pub view Stage() {
     class.zoomed-in={@is_zoomed_in}
     on.pointerdown={if event.button == 0 { session.press(event.id, place_of(event)) }}
     on.pointermove={session.move(event.id, place_of(event))}
-    on.pointerup={session.release(event.id, event.touch)}
-    on.pointercancel={session.release(event.id, event.touch)}
-    on.pointerleave={session.release(event.id, true)}
+    on.pointerup={session.lift(event.id, event.touch)}
+    on.pointercancel={session.lift(event.id, event.touch)}
+    on.pointerleave={session.lift(event.id, true)}
     on.contextmenu.prevent={}
     on.mount={await animate(element)}
   ></canvas>

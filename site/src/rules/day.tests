@@ -11,7 +11,7 @@ data Shift { day: Day, pointer: Pointer = Pointer() }
 fn Shift.play(edit self, ms: Int) {
   for start in 0..ms by 16 {
     frame_ms = min(ms - start, 16)
-    if @day.is_between_doughs() { @pointer.drop_press() }
+    if @day.is_between_doughs() { @pointer.drop_presses() }
     @pointer.keep_up(@day.meal.hand, frame_ms, @day.meal.stage != :waiting)
     _ = @day.advance(frame_ms, @pointer.guide())
   }
@@ -25,14 +25,14 @@ fn Shift.go_to(edit self, place: Vector, ms: Int) {
 fn Shift.click_plate(edit self) {
   @pointer.press(1, plate_place)
   @day.press(plate_place)
-  @pointer.release(1, false)
+  @pointer.lift(1, false)
 }
 
 // Drags to the middle, and slips out, in 700 ms.
 fn Shift.fold_from(edit self, place: Vector) {
   @pointer.press(1, place)
   @go_to(middle, 400)
-  @pointer.release(1, false)
+  @pointer.lift(1, false)
   @go_to(resting_place, 300)
 }
 
@@ -116,7 +116,7 @@ test "four clean exits carry over to the next dough, and so does the hand's wate
 fn Shift.flick(edit self, from: Vector) {
   @pointer.press(1, from)
   @pointer.move(1, middle)
-  @pointer.release(1, true)
+  @pointer.lift(1, true)
 }
 
 test "a press on the plate during a fold calls at once, and the fold is struck" {
@@ -146,7 +146,7 @@ test "a finger that's held through a cut doesn't take over in the next dough" {
   shift.pointer.press(2, Vector { y: 100.0 })
   shift.play(4200)
   shift.pointer.press(3, water_bowl)
-  for id in [1, 3] { shift.pointer.release(id, true) }
+  for id in [1, 3] { shift.pointer.lift(id, true) }
   shift.pointer.move(2, middle)
   shift.play(600)
   expect shift.day.plates.size == 1 and shift.day.meal.hand.at == middle
@@ -160,7 +160,7 @@ test "a drag that's cut short by the minute doesn't go on in the next dough" {
   shift.pointer.press(1, Vector { y: 100.0 })
   shift.go_to(middle, 300)
   expect shift.day.meal.hand.is_gripping and shift.day.meal.has_folded()
-  if is_finger_lifted { shift.pointer.release(1, true) }
+  if is_finger_lifted { shift.pointer.lift(1, true) }
   shift.play(2000)
   fresh = copy shift.day.meal.dough
   shift.play(1000)
@@ -220,7 +220,7 @@ test "the day's end brings a last stroke" {
   expect shift.day.meal.tally.strokes == 30 and shift.day.meal.landed_ms == 57_000
   shift.pointer.press(1, shift.day.meal.dough.lumps[0].at)
   shift.go_to(middle, 500)
-  shift.pointer.release(1, false)
+  shift.pointer.lift(1, false)
   shift.go_to(water_bowl, 599)
   size = shift.day.meal.dough.lumps[0].size
   expect shift.day.advance(16, shift.pointer.guide())

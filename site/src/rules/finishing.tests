@@ -241,7 +241,7 @@ test "a pause drops a fold that's unfinished, and one that's waiting" {
   var game = after_a_flick()
   game.flick_lump(1)
   game.play(100)
-  game.pointer.release_all()
+  game.pointer.drop_presses_and_withdraw()
   expect game.lumps_folded().is_empty() and game.meal.hand.at == resting_place
 }
 

@@ -37,7 +37,7 @@ pub fn Game.press(edit self, place: Vector) {
 
 pub fn Game.release(edit self, is_finger: Bool = false) {
   @is_button_down = false
-  @pointer.release(1, is_finger)
+  @pointer.lift(1, is_finger)
 }
 
 // Presses, moves at once, and lets go after `ms`.

@@ -1,4 +1,8 @@
 // Turns a mouse, a pen or a finger into a guide for the hand.
+//
+// A press starts in `press`, and is part of `latest` while it's held. If it's let go on the dough,
+// `lift` queues it as an errand, which `keep_up` ends once the hand has carried it out or run out
+// of time. A pause or a serving drops it, whether it's held or queued.
 import ./hand { Guide, Hand, Press, full }
 import ./vector { Vector }
 import ./yard { is_in_mortar, is_in_water, is_on_dough, resting_place, within_reach }
@@ -81,9 +85,10 @@ pub fn Pointer.move(edit self, id: Int, place: Vector) {
   @latest.aim = place
 }
 
-// A pointer is gone if it's a finger that has lifted, or if it has left the picture. It can't guide
-// the hand any more, so the hand then leaves the mortar by itself, unless another takes over.
-pub fn Pointer.release(edit self, id: Int, is_gone: Bool) {
+// Lets go of one pointer's press, which the hand may still finish. A pointer is gone if it's a
+// finger, or if it has left the picture. It can't guide the hand any more, so the hand then leaves
+// the mortar by itself, unless another takes over.
+pub fn Pointer.lift(edit self, id: Int, is_gone: Bool) {
   claim keeps_the_fold(old self, self)
   claim if old @is_held_by_another(id) {
     identical(self, Pointer { ..old self, waiting: @waiting })
@@ -98,8 +103,8 @@ pub fn Pointer.release(edit self, id: Int, is_gone: Bool) {
     return
   }
 
-  if @contact is :down(_, has_moved) { @leave_errand(has_moved) }
-  @let_go(aim_once_lifted(@latest.aim, is_gone))
+  if @contact is :down(_, has_moved) { @queue_errand(has_moved) }
+  @hover_at(aim_once_lifted(@latest.aim, is_gone))
   if @waiting.pop() is some(newest) { @press(newest.id, newest.at) }
 }
 
@@ -108,7 +113,7 @@ fn Pointer.is_held_by_another(self, id: Int) -> Bool {
 }
 
 // Notes what the hand still has to do for the press that's being let go.
-fn Pointer.leave_errand(edit self, is_drag: Bool) {
+fn Pointer.queue_errand(edit self, is_drag: Bool) {
   if is_on_dough(@latest.aim) {
     // Only the latest drag waits its turn, or a flurry of them could keep the hand in.
     if is_drag { @errands.truncate(1) }
@@ -118,31 +123,37 @@ fn Pointer.leave_errand(edit self, is_drag: Bool) {
   }
 }
 
-// Treats every pointer as gone.
-pub fn Pointer.release_all(edit self) {
-  claim @guide().press is none and not is_in_mortar(@guide().aim)
-  claim is_in_mortar(old @latest.aim) or identical(@guide().aim, old @latest.aim)
-
-  @drop_press()
-  @latest.aim = aim_once_lifted(@latest.aim, true)
-}
-
 // Forgets every press, whether it's held or being finished, so that none can drag the next dough.
-pub fn Pointer.drop_press(edit self) {
+pub fn Pointer.drop_presses(edit self) {
   claim @guide().press is none and identical(@guide().aim, old @latest.aim)
   claim @errands.is_empty() and @waiting.is_empty()
 
   @errands.clear()
   @waiting.clear()
   @dip = none
-  @let_go(@latest.aim)
+  @hover_at(@latest.aim)
+}
+
+// Also treats every pointer as gone, so that a hand which is aimed into the mortar is sent out.
+pub fn Pointer.drop_presses_and_withdraw(edit self) {
+  claim @guide().press is none and not is_in_mortar(@guide().aim)
+  claim is_in_mortar(old @latest.aim) or identical(@guide().aim, old @latest.aim)
+
+  @drop_presses()
+  @latest.aim = aim_once_lifted(@latest.aim, true)
+}
+
+// The pointer goes on aiming the hand, with nothing pressed.
+fn Pointer.hover_at(edit self, aim: Vector) {
+  @latest = Guide { aim }
+  @contact = :up
 }
 
 fn aim_once_lifted(aim: Vector, is_gone: Bool) -> Vector {
   if is_gone and is_in_mortar(aim) { resting_place } else { aim }
 }
 
-// Call this before each frame's move.
+// Takes in what the hand has done so far. Call this before each frame's move.
 pub fn Pointer.keep_up(edit self, hand: Hand, ms: Int, has_begun: Bool) {
   claim identical(@latest.aim, old @latest.aim)
 
@@ -159,15 +170,28 @@ pub fn Pointer.keep_up(edit self, hand: Hand, ms: Int, has_begun: Bool) {
         and (hand.is_underneath() or not has_begun or identical(@errands, old @errands)))
   }
 
-  // Once the pointer and the hand are both outside, a press in the mortar is called off, or the
-  // hand would still try to get in to it. The button counts as pressed where it is now.
+  @call_off_press_if_outside(hand)
+  if @errands.is_empty() { @end_dip_once_wet(hand) } else { @time_errand(hand, ms, has_begun) }
+}
+
+// Once the pointer and the hand are both outside, a press in the mortar is called off, or the hand
+// would still try to get in to it. The button counts as pressed where it is now.
+fn Pointer.call_off_press_if_outside(edit self, hand: Hand) {
   if edit @latest.press is some(press) and leads_into_mortar(press.at) {
     if not leads_into_mortar(@latest.aim) and not hand.is_underneath() { press.at = @latest.aim }
   }
+}
 
-  if @errands.is_empty() {
-    if is_in_water(hand.at) and hand.wetness == full { @dip = none }
-  } else if @errands[0].is_over(hand) {
+// A drag that starts or ends behind the mortar does so at the far end of the hand's reach.
+fn leads_into_mortar(place: Vector) -> Bool { is_in_mortar(within_reach(place)) }
+
+fn Pointer.end_dip_once_wet(edit self, hand: Hand) {
+  if is_in_water(hand.at) and hand.wetness == full { @dip = none }
+}
+
+// Ends the errand that the hand is on, or else counts the frame against its time.
+fn Pointer.time_errand(edit self, hand: Hand, ms: Int, has_begun: Bool) {
+  if @errands[0].is_over(hand) {
     _ = @errands.remove(0)
   } else if hand.is_underneath() or not has_begun {
     // The wait for the pestle is free, except before she begins, when it would never end.
@@ -186,12 +210,4 @@ fn Errand.ms_left(self, hand: Hand) -> Int {
 
 fn Errand.spend(edit self, ms: Int, hand: Hand) {
   if hand.has_reached_press(@guide) { @ms_to_drag -= ms } else { @ms_to_reach -= ms }
-}
-
-// A drag that starts or ends behind the mortar does so at the far end of the hand's reach.
-fn leads_into_mortar(place: Vector) -> Bool { is_in_mortar(within_reach(place)) }
-
-fn Pointer.let_go(edit self, aim: Vector) {
-  @latest = Guide { aim }
-  @contact = :up
 }

@@ -17,7 +17,7 @@ test "a flick that's over before the hand arrives is still carried out" {
   var pointer = Pointer()
   pointer.press(1, lump)
   pointer.move(1, Vector {})
-  pointer.release(1, false)
+  pointer.lift(1, false)
   pointer.move(1, water_bowl)
   expect let_go_place(edit pointer).length() <= 2.0
   expect pointer.guide() == Guide { aim: water_bowl }
@@ -26,7 +26,7 @@ test "a flick that's over before the hand arrives is still carried out" {
 test "before she begins, a fold can't be carried out, and is given up" {
   var pointer = Pointer()
   pointer.press(1, lump)
-  pointer.release(1, true)
+  pointer.lift(1, true)
   expect not is_in_mortar(let_go_place(edit pointer, is_pestle_down: true))
 }
 
@@ -36,7 +36,7 @@ test "a mouse leaves the hand where it let go, and a finger sends it out" {
   pointer.press(1, lump)
   pointer.move(1, Vector {})
   expect pointer.guide() == Guide { aim: Vector {}, press: Press { at: lump, number: 1 } }
-  pointer.release(1, is_finger)
+  pointer.lift(1, is_finger)
   _ = let_go_place(edit pointer)
   expect pointer.guide() == Guide { aim: if is_finger { resting_place } else { Vector {} } }
 }
@@ -44,7 +44,7 @@ test "a mouse leaves the hand where it let go, and a finger sends it out" {
 test "a tap on the bowl leaves the hand in the water" {
   var pointer = Pointer()
   pointer.press(1, water_bowl)
-  pointer.release(1, true)
+  pointer.lift(1, true)
   expect pointer.guide() == Guide { aim: water_bowl }
 }
 
@@ -53,7 +53,7 @@ test "a second finger neither steers the hand nor opens it" {
   pointer.press(1, lump)
   pointer.press(2, water_bowl)
   pointer.move(2, water_bowl)
-  pointer.release(2, true)
+  pointer.lift(2, true)
   expect pointer.guide() == Guide { aim: lump, press: Press { at: lump, number: 1 } }
 }
 
@@ -62,7 +62,7 @@ test "a finger that lifts behind the mortar sends the hand out by that side, as 
   pointer.press(1, lump)
   play_frames(edit pointer, edit hand, 30)
   pointer.move(1, Vector { x: -20.0, y: -260.0 })
-  pointer.release(1, true)
+  pointer.lift(1, true)
   expect pointer.guide() == Guide { aim: Vector { x: -20.0, y: -260.0 } }
   play_frames(edit pointer, edit hand, 30)
   expect hand.at.x < -200.0
@@ -73,10 +73,10 @@ test "a second finger that outstays the first sends the hand out when it lifts" 
   var pointer = Pointer(), hand = Hand()
   pointer.press(1, lump)
   pointer.press(2, lump)
-  pointer.release(1, true)
+  pointer.lift(1, true)
   if is_fold_over { play_frames(edit pointer, edit hand, 60) }
   pointer.move(2, Vector {})
-  pointer.release(2, true)
+  pointer.lift(2, true)
   _ = let_go_place(edit pointer)
   expect pointer.guide() == Guide { aim: resting_place }
 }
@@ -98,14 +98,14 @@ test "whatever the fingers did, the hand leaves once they've all lifted" (touche
     if down.has(id) { pointer.move(id, place) } else { pointer.press(id, place) }
     _ = down.add(id)
     if touch.lifts {
-      pointer.release(id, true)
+      pointer.lift(id, true)
       _ = down.swap_remove(id)
     }
 
     play_frames(edit pointer, edit hand, touch.frames)
   }
 
-  for id in down { pointer.release(id, true) }
+  for id in down { pointer.lift(id, true) }
   play_frames(edit pointer, edit hand, 100)
   expect not hand.is_underneath() and not hand.is_gripping
 }
@@ -128,10 +128,10 @@ test "several fingers guide the hand as one would that pressed afresh for each" 
 
     if touch.lifts {
       // The page hears a finger lift, and then hears it leave.
-      for _ in 0..2 { pointer.release(id, true) }
+      for _ in 0..2 { pointer.lift(id, true) }
       down.retain((other, _) => other != id)
       if guiding == id {
-        lone.release(0, true)
+        lone.lift(0, true)
         guiding = down.keys().last()
         if guiding is some(newest) { lone.press(0, down[newest]) }
       }
@@ -177,7 +177,7 @@ test "wherever it has been, the hand gets to a pointer that's outside the mortar
     place = Vector { x: F64(gesture.x), y: F64(gesture.y) } * 3.0
     pointer.move(1, place)
     if gesture.is_held and not was_held { pointer.press(1, place) }
-    if was_held and not gesture.is_held { pointer.release(1, false) }
+    if was_held and not gesture.is_held { pointer.lift(1, false) }
     was_held = gesture.is_held
 
     frames = if gesture.is_hurried { 5 } else { 150 }
