@@ -14,19 +14,19 @@ view Page() {
   // Escape's default would close the dialog that it has just opened.
   <main
     class="light"
-    class.at-bar={session.day is not none and session.screen != :served}
+    class.at-bar={session.is_at_bar and session.screen != :results}
     on.keydown.escape.prevent={if not event.repeat { session.pause() }}
   >
     <Stage/>
     match session.screen {
       :title => <Title/>
-      :served => if session.day is some(day) {
+      :results => if session.cooking is :bar(day) {
         <Closing day={day}/>
       } else {
         <Results meal={session.meal}/>
       }
       :playing | :paused => {
-        if session.day is some(day) {
+        if session.cooking is :bar(day) {
           <Counter day={day}/>
         } else {
           <Gauges clock="Soup in" ms_left={session.meal.ms_left()}/>
@@ -63,13 +63,13 @@ view Pause() {
   >
     <h2>"Taking a breath"</h2>
     <button class="primary" autofocus on.click={session.resume()}>"Keep turning"</button>
-    if session.day is none {
-      <button on.click={session.serve()}>"Serve it as it is"</button>
-      <button on.click={session.show_title(session.meal.recipe)}>"Change dish"</button>
-    } else {
-      <button on.click={session.close_bar()}>"Close for the day"</button>
-      <button on.click={session.leave_bar()}>"Back to the first screen"</button>
+    if session.is_at_bar {
+      <button on.click={session.end_early()}>"Close for the day"</button>
+      <button on.click={session.show_title()}>"Back to the first screen"</button>
       <small>"Going back drops the day, unscored."</small>
+    } else {
+      <button on.click={session.end_early()}>"Serve it as it is"</button>
+      <button on.click={session.show_title()}>"Change dish"</button>
     }
   </dialog.Dialog>
 }

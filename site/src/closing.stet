@@ -63,7 +63,7 @@ pub view Closing(day: Day) {
     }
     <div class="choices">
       <button class="primary" autofocus on.click={session.open_bar()}>"Open again"</button>
-      <button on.click={session.leave_bar()}>"First screen"</button>
+      <button on.click={session.show_title()}>"First screen"</button>
     </div>
   </section>
 }

@@ -32,10 +32,8 @@ pub view Results(meal: Meal) {
       </p>
     </div>
     <div class="choices">
-      <button class="primary" autofocus on.click={session.start(meal.recipe)}>
-        "Pound another"
-      </button>
-      <button on.click={session.show_title(meal.recipe)}>"Change dish"</button>
+      <button class="primary" autofocus on.click={session.start_meal()}>"Pound another"</button>
+      <button on.click={session.show_title()}>"Change dish"</button>
     </div>
   </section>
 }

@@ -24,14 +24,18 @@ data Viewport { width: F64, height: F64, pixel_ratio: F64 }
 var viewport = measure()
 var is_zoomed_in = false
 
-live is_served = session.is_cut_shown
-live strip = gauges_height + if session.day is none { 0.0 } else { orders_height }
-live room = room_in(@viewport, has_panel: session.screen is :title | :served, strip_height: @strip)
+live strip = gauges_height + if session.is_at_bar { orders_height } else { 0.0 }
+live room = room_in(@viewport, has_panel: session.screen is :title | :results, strip_height: @strip)
 live yard_view = Camera(yard_frame, @room)
-live cut_room = if session.screen == :served { @room } else { beside_gauges(@room) }
-pub live view_from = if @is_served { Camera(serving_frame, @cut_room) } else { @yard_view }
+live cut_room = if session.screen == :results { @room } else { beside_gauges(@room) }
 
-live description = if @is_served {
+pub live view_from = if session.is_cut_shown {
+  Camera(serving_frame, @cut_room)
+} else {
+  @yard_view
+}
+
+live description = if session.is_cut_shown {
   "The fufu cut open, showing {session.cut_lumps.size.with_noun("lump", "lumps")}"
 } else {
   "Auntie Esi pounding fufu in a mortar, with a bowl of water beside it"
@@ -90,7 +94,7 @@ task follow_zoom {
 fn paint_backdrop(canvas: HTMLCanvasElement) {
   pen = canvas.get_context("2d") else return
   scene.begin(pen, @view_from, @viewport.pixel_ratio)
-  if @is_served { serving.draw_cloth(pen) } else { courtyard.draw(pen) }
+  if session.is_cut_shown { serving.draw_cloth(pen) } else { courtyard.draw(pen) }
 }
 
 fn animate(canvas: HTMLCanvasElement) {
@@ -101,10 +105,8 @@ fn animate(canvas: HTMLCanvasElement) {
     session.advance(min(now - last_frame, longest_frame_ms))
     last_frame = now
     scene.begin(pen, @view_from, @viewport.pixel_ratio)
-    if @is_served {
-      // A day's plate isn't shown for long, so it's open from the start.
-      age_ms = if session.day is none { session.waited_ms } else { serving.open_ms }
-      serving.draw(pen, session.cut_lumps, colors_of(session.cut_meal.recipe), age_ms)
+    if session.is_cut_shown {
+      serving.draw(pen, session.cut_lumps, colors_of(session.cut_meal.recipe), session.cut_age_ms)
     } else {
       scene.draw(pen, session.meal, session.dough_surface, session.effects)
     }
@@ -117,7 +119,7 @@ pub view Stage() {
 
   // A new key replaces the backdrop, which is then painted afresh.
   <canvas
-    key="{@is_served} {@width} {@height} {@view_from.origin.x} {@view_from.origin.y}"
+    key="{session.is_cut_shown} {@width} {@height} {@view_from.origin.x} {@view_from.origin.y}"
     width={@width}
     height={@height}
     aria-hidden="true"

@@ -20,9 +20,7 @@ pub view Title() {
       <legend class="sr-only">"Dish"</legend>
       for recipe in Recipe.all { <Dish recipe={recipe}/> }
     </fieldset>
-    <button class="primary" autofocus on.click={session.start(session.meal.recipe)}>
-      "Start turning"
-    </button>
+    <button class="primary" autofocus on.click={session.start_meal()}>"Start turning"</button>
     <div class="chop-bar">
       <button on.click={session.open_bar()}>"Open the chop bar"</button>
       <p>
@@ -42,8 +40,8 @@ view Dish(recipe: Recipe) {
       type="radio"
       name="dish"
       aria-label={recipe.title}
-      checked={session.meal.recipe == recipe}
-      on.change={session.show_title(recipe)}
+      checked={session.chosen_dish == recipe}
+      on.change={session.choose_dish(recipe)}
     />
     <b>{recipe.title}</b>
     <small>{recipe.character}</small>
