@@ -16,11 +16,11 @@ fn Spot.within_reach(self) -> Vector { Vector { x: @place().x, y: max(@place().y
 
 // Plays for `ms`, and gives the hand as it was at the end of its first grip.
 fn hand_as_it_opens(edit game: Game, ms: Int) -> Hand {
-  var hand = copy game.meal.hand, has_opened = false
+  var hand = copy game.meal().hand, has_opened = false
   for _ in 0..ms / 16 {
     game.play(16)
-    has_opened = has_opened or (hand.is_gripping and not game.meal.hand.is_gripping)
-    if not has_opened { hand = copy game.meal.hand }
+    has_opened = has_opened or (hand.is_gripping and not game.meal().hand.is_gripping)
+    if not has_opened { hand = copy game.meal().hand }
   }
 
   hand
@@ -42,7 +42,7 @@ test "however soon a drag is let go, the hand drags to that place unless it's he
   game.flick(from.place(), to.place(), ms, is_finger: is_finger)
   game.move(Vector { y: 260.0 })
   hand = hand_as_it_opens(edit game, 400)
-  expect hand.is_gripping and not game.meal.hand.is_gripping
+  expect hand.is_gripping and not game.meal().hand.is_gripping
   expect hand.at.distance_to(to.within_reach()) <= 2.0 or hand.cling >= heavy_cling
 }
 
@@ -71,7 +71,7 @@ test "wherever the hand and the pestle are, a flick is carried out, and the hand
 ) {
   var game = after(flick)
   hand = hand_as_it_opens(edit game, 1600)
-  expect hand.is_gripping and not game.meal.hand.is_underneath()
+  expect hand.is_gripping and not game.meal().hand.is_underneath()
   expect hand.at.distance_to(flick.to.within_reach()) <= 2.0 or hand.cling >= heavy_cling
 }
 
@@ -82,7 +82,7 @@ fn Touch.perform(self, edit game: Game, flick: Flick) {
   match self {
     :press(target) => if not game.is_button_down { game.press(target.place(flick)) }
     :slide(target) => if game.is_button_down { game.move(target.place(flick)) }
-    :lift => if game.is_button_down { game.release(is_finger: true) }
+    :lift => if game.is_button_down { game.lift(is_finger: true) }
     :next_frame => {}
   }
 }
@@ -105,11 +105,11 @@ test "a flick folds the dough just the same, whatever is pressed while it's bein
   loop {
     if touches.get(frame) is some(touch) { touch.perform(edit game, flick) }
     frame += 1
-    was_gripping = left_alone.meal.hand.is_gripping
+    was_gripping = left_alone.meal().hand.is_gripping
     left_alone.play(16)
-    if was_gripping and not left_alone.meal.hand.is_gripping or frame > 60 { return }
+    if was_gripping and not left_alone.meal().hand.is_gripping or frame > 60 { return }
     game.play(16)
-    expect game.meal.dough == left_alone.meal.dough
+    expect game.meal().dough == left_alone.meal().dough
   }
 }
 
@@ -117,7 +117,7 @@ fn Game.tap(edit self, place: Vector) { @flick(place, place, 0, is_finger: true)
 
 // These three lumps are too far apart for a fold of one to bring another into the ring.
 fn Game.flick_lump(edit self, which: Int) {
-  @flick(@meal.dough.lumps[1 + 3 * which].at, middle, 0, is_finger: true)
+  @flick(@meal().dough.lumps[1 + 3 * which].at, middle, 0, is_finger: true)
 }
 
 // Plays until the hand is idle, and gives each of those lumps that it brought into the ring.
@@ -126,7 +126,7 @@ fn Game.lumps_folded(edit self) -> List<Int> {
   for _ in 0..75 {
     @play(16)
     for which in 0..3 {
-      is_in = is_under_pestle(@meal.dough.lumps[1 + 3 * which].at)
+      is_in = is_under_pestle(@meal().dough.lumps[1 + 3 * which].at)
       if is_in and not folded.has(which) { folded.push(which) }
     }
   }
@@ -147,8 +147,8 @@ test "of several presses during a fold, the hand answers the latest" {
   var game = after_a_flick()
   game.tap(earlier)
   game.tap(later)
-  expect game.lumps_folded() == [0] and game.meal.hand.at == later
-  expect (game.meal.hand.wetness == full) == (later == water_bowl)
+  expect game.lumps_folded() == [0] and game.meal().hand.at == later
+  expect (game.meal().hand.wetness == full) == (later == water_bowl)
 }
 
 test "a click on the bowl during a fold wets the hand, though the mouse has moved on" {
@@ -156,7 +156,7 @@ test "a click on the bowl during a fold wets the hand, though the mouse has move
   game.drag(water_bowl, water_bowl, 16)
   game.move(Post.left.place)
   expect game.lumps_folded() == [0]
-  expect game.meal.hand.wetness == full and game.meal.hand.at == Post.left.place
+  expect game.meal().hand.wetness == full and game.meal().hand.at == Post.left.place
 }
 
 test "a tap on the dough is no fold, so the next press is answered at once" {
@@ -166,7 +166,7 @@ test "a tap on the dough is no fold, so the next press is answered at once" {
   game.tap(water_bowl)
   for _ in 0..30 {
     game.play(16)
-    expect not game.meal.hand.is_underneath()
+    expect not game.meal().hand.is_underneath()
   }
 }
 
@@ -174,7 +174,7 @@ test "a second flick waits its turn, and isn't lost to a tap" {
   var game = after_a_flick()
   game.flick_lump(1)
   game.tap(each(water_bowl, plate_place, middle))
-  expect game.lumps_folded() == [0, 1] and not game.meal.hand.is_underneath()
+  expect game.lumps_folded() == [0, 1] and not game.meal().hand.is_underneath()
 }
 
 test "a second flick that began outside the mortar brings the hand out, back in, and out for good" {
@@ -183,13 +183,13 @@ test "a second flick that began outside the mortar brings the hand out, back in,
   game.drag(Vector { x: 213.0, y: -57.0 }, middle, 0)
   game.move(Post.left.place)
   for _ in 0..150 {
-    was_underneath = game.meal.hand.is_underneath()
+    was_underneath = game.meal().hand.is_underneath()
     game.play(10)
-    if game.meal.hand.is_underneath() and not was_underneath { entries += 1 }
+    if game.meal().hand.is_underneath() and not was_underneath { entries += 1 }
   }
 
   // Neither drag is this long by itself, since the dough ends 172 from the middle.
-  expect entries == 2 and game.meal.dragged > 200.0 and game.meal.hand.at == Post.left.place
+  expect entries == 2 and game.meal().dragged > 200.0 and game.meal().hand.at == Post.left.place
 }
 
 test "a flick from the far corner of the yard is carried out, though the hand has far to go" {
@@ -199,7 +199,7 @@ test "a flick from the far corner of the yard is carried out, though the hand ha
   game.flick(Vector { x: 351.0, y: 369.0 }, middle, 0, is_finger: true)
   expect hand_as_it_opens(edit game, 1000).at.length() <= 2.0
   game.finish_stroke()
-  expect game.meal.pace.recent == [:clean]
+  expect game.meal().pace.recent == [:clean]
 }
 
 test "a flick along the dough's very edge isn't over until the hand has taken hold" {
@@ -212,16 +212,16 @@ test "of several flicks during a fold, the hand carries out the latest" {
   var game = after_a_flick()
   game.flick_lump(1)
   game.flick_lump(2)
-  expect game.lumps_folded() == [0, 2] and game.meal.hand.at == resting_place
+  expect game.lumps_folded() == [0, 2] and game.meal().hand.at == resting_place
 }
 
 test "a press just where the last one was doesn't drag its lump back out" {
   var game = after_a_flick()
-  place = game.meal.dough.lumps[1].at
+  place = game.meal().dough.lumps[1].at
   game.press(place)
   game.play(800)
-  expect game.meal.hand.at == place and game.meal.hand.is_gripping
-  expect is_under_pestle(game.meal.dough.lumps[1].at)
+  expect game.meal().hand.at == place and game.meal().hand.is_gripping
+  expect is_under_pestle(game.meal().dough.lumps[1].at)
 }
 
 test "a hand that's slowed by cling gives up a long drag after 250 ms" {
@@ -230,11 +230,11 @@ test "a hand that's slowed by cling gives up a long drag after 250 ms" {
   game.press(Vector { x: -170.0 })
   game.play(500)
   game.move(Vector { x: 170.0 })
-  game.release(is_finger: true)
+  game.lift(is_finger: true)
   game.play(250)
-  expect game.meal.hand.is_gripping and game.meal.hand.at.x < 150.0
+  expect game.meal().hand.is_gripping and game.meal().hand.at.x < 150.0
   game.play(1)
-  expect not game.meal.hand.is_gripping
+  expect not game.meal().hand.is_gripping
 }
 
 test "a pause drops a fold that's unfinished, and one that's waiting" {
@@ -242,13 +242,13 @@ test "a pause drops a fold that's unfinished, and one that's waiting" {
   game.flick_lump(1)
   game.play(100)
   game.pointer.drop_presses_and_withdraw()
-  expect game.lumps_folded().is_empty() and game.meal.hand.at == resting_place
+  expect game.lumps_folded().is_empty() and game.meal().hand.at == resting_place
 }
 
 test "before she begins, a flick doesn't keep the hand from the bowl" {
-  var game = Game { meal: Meal(:cassava, 1) }
+  var game = Game.of_meal(Meal(:cassava, 1))
   game.flick_lump(0)
   game.tap(water_bowl)
   game.play(500)
-  expect game.meal.stage == :pounding and game.meal.dragged == 0.0
+  expect game.meal().stage == :pounding and game.meal().dragged == 0.0
 }

@@ -1,4 +1,6 @@
-// A meal that's played with a pointer, as the page plays it, but with nothing drawn.
+// A meal or a day that's played with a pointer, by the page's own frames, but with nothing drawn.
+import ./cooking { Cooking }
+import ./day { Day }
 import ./meal { Meal }
 import ./pointer { Pointer }
 import ./softness { Softness }
@@ -7,35 +9,54 @@ import ./yard { water_bowl }
 
 pub const middle = Vector {}
 
-pub data Game { meal: Meal, pointer: Pointer = Pointer(), is_button_down: Bool = false }
+pub data Game { cooking: Cooking, pointer: Pointer = Pointer(), is_button_down: Bool = false }
+
+pub fn Game.of_meal(take meal: Meal) -> Game { Game { cooking: Cooking.of_meal(meal) } }
+
+pub fn Game.at_bar() -> Game { Game { cooking: :bar(Day(1)) } }
+
+pub fn Game.meal(self) -> read Meal { @cooking.meal() }
+
+pub fn Game.day(self) -> edit Day {
+  match edit @cooking {
+    :bar(day) => day
+    :single(_, _) => panic("a single meal has no day")
+  }
+}
 
 // A cassava meal whose first stroke has just started, with the hand still in the water.
 pub fn begun(ordered: Softness? = none) -> Game {
-  var game = Game { meal: Meal(:cassava, 1, ordered: ordered) }
-  game.move(water_bowl)
-  while game.meal.stage == :waiting { game.play(1) }
+  once_wet(Game.of_meal(Meal(:cassava, 1, ordered: ordered)))
+}
+
+pub fn begun_day() -> Game { once_wet(Game.at_bar()) }
+
+fn once_wet(take game: Game) -> Game {
+  while game.meal().stage == :waiting { game.go_to(water_bowl, 1) }
   game
 }
 
 // Lets the time pass, in frames of 16 ms at most.
 pub fn Game.play(edit self, ms: Int) {
-  for start in 0..ms by 16 {
-    frame_ms = min(ms - start, 16)
-    @pointer.keep_up(@meal.hand, frame_ms, @meal.stage != :waiting)
-    _ = @meal.advance(frame_ms, @pointer.guide())
-  }
+  for start in 0..ms by 16 { _ = @cooking.play_frame(edit @pointer, min(ms - start, 16)) }
 }
 
-pub fn Game.finish_stroke(edit self) { @play(@meal.pounder.ms_to_fall()) }
+pub fn Game.finish_stroke(edit self) { @play(@meal().pounder.ms_to_fall()) }
 
 pub fn Game.move(edit self, place: Vector) { @pointer.move(1, place) }
+
+pub fn Game.go_to(edit self, place: Vector, ms: Int) {
+  @move(place)
+  @play(ms)
+}
 
 pub fn Game.press(edit self, place: Vector) {
   @is_button_down = true
   @pointer.press(1, place)
+  @cooking.press(place)
 }
 
-pub fn Game.release(edit self, is_finger: Bool = false) {
+pub fn Game.lift(edit self, is_finger: Bool = false) {
   @is_button_down = false
   @pointer.lift(1, is_finger)
 }
@@ -43,9 +64,8 @@ pub fn Game.release(edit self, is_finger: Bool = false) {
 // Presses, moves at once, and lets go after `ms`.
 pub fn Game.drag(edit self, from: Vector, to: Vector, ms: Int) {
   @press(from)
-  @move(to)
-  @play(ms)
-  @release()
+  @go_to(to, ms)
+  @lift()
 }
 
 // Presses, moves steadily for `ms`, and lets go on the move.
@@ -58,5 +78,5 @@ pub fn Game.flick(edit self, from: Vector, to: Vector, ms: Int, is_finger: Bool 
   }
 
   @move(to)
-  @release(is_finger: is_finger)
+  @lift(is_finger: is_finger)
 }

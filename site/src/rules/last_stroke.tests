@@ -11,7 +11,7 @@ const in_bowl = Guide { aim: water_bowl }
 
 fn sizes_left(meal: Meal) -> List<Int> { meal.dough.remaining().map(lump => Int(lump.size)) }
 
-fn play_until(edit game: Game, ms: Int) { game.play(ms - game.meal.elapsed_ms) }
+fn play_until(edit game: Game, ms: Int) { game.play(ms - game.meal().elapsed_ms) }
 
 fn after_31_strokes() -> Game {
   var game = begun()
@@ -21,12 +21,12 @@ fn after_31_strokes() -> Game {
 
 test "a meal that's left alone has its 31st stroke at 58.9 s, and its last at 60 s" {
   var game = after_31_strokes()
-  expect game.meal.elapsed_ms == 58_900
+  expect game.meal().elapsed_ms == 58_900
   play_until(edit game, 59_999)
-  expect game.meal.tally == Tally { strokes: 31 } and game.meal.stage == :pounding
+  expect game.meal().tally == Tally { strokes: 31 } and game.meal().stage == :pounding
   game.play(1)
-  expect game.meal.tally == Tally { strokes: 32 } and game.meal.stage == :served
-  expect game.meal.smoothness() == 0 and sizes_left(game.meal).size == 10
+  expect game.meal().tally == Tally { strokes: 32 } and game.meal().stage == :served
+  expect game.meal().smoothness() == 0 and sizes_left(game.meal()).size == 10
 }
 
 // Drags just the first lump into the ring, and stays there until 59.5 s.
@@ -34,34 +34,35 @@ fn after_last_fold() -> Game {
   var game = after_31_strokes()
 
   // It's gripped by the side that's away from its neighbor.
-  place = copy game.meal.dough.lumps[0].at
+  place = copy game.meal().dough.lumps[0].at
   grip = place.turned(-0.26)
   game.drag(grip, grip - place.with_length(82.0), 550)
   play_until(edit game, 59_500)
-  expect game.meal.has_folded() and game.meal.dough.lumps.count(it => is_under_pestle(it.at)) == 1
+  expect game.meal().has_folded()
+    and game.meal().dough.lumps.count(it => is_under_pestle(it.at)) == 1
   game
 }
 
 // Leaves the mortar so as to have been out for just `spare_ms` when the minute is up.
 fn leave_with(edit game: Game, spare_ms: Int) {
-  var trial = copy game.meal, retreat_ms = 0
+  var trial = copy game.meal(), retreat_ms = 0
   while trial.hand.is_underneath() {
     _ = trial.advance(1, in_bowl)
     retreat_ms += 1
   }
 
   play_until(edit game, 60_000 - spare_ms - retreat_ms + 1)
-  for _ in 0..game.meal.ms_left() { _ = game.meal.advance(1, in_bowl) }
-  expect game.meal.clear_ms == spare_ms
+  for _ in 0..game.meal().ms_left() { _ = game.cooking.advance(1, in_bowl) }
+  expect game.meal().clear_ms == spare_ms
 }
 
 test "the last fold is struck, and its exit is judged as usual" {
   (spare_ms, clean_exits) = each((300, 1), (200, 1), (199, 0), (100, 0), (1, 0))
   var game = after_last_fold()
   leave_with(edit game, spare_ms)
-  expect game.meal.dough.lumps[0].size == 16 and game.meal.smoothness() == 1
-  expect game.meal.tally == Tally { strokes: 32, clean_exits, best_rhythm: clean_exits }
-  expect game.meal.pace.recent == if clean_exits == 1 { [:clean] } else { [:close] }
+  expect game.meal().dough.lumps[0].size == 16 and game.meal().smoothness() == 1
+  expect game.meal().tally == Tally { strokes: 32, clean_exits, best_rhythm: clean_exits }
+  expect game.meal().pace.recent == if clean_exits == 1 { [:clean] } else { [:close] }
 }
 
 test "the last stroke needs half a second since one landed" {
@@ -119,12 +120,12 @@ test "a stroke that she's holding isn't checked again as the time runs out" {
 }
 
 test "a hand that gets out of a check, however late, lets the last stroke land but makes no exit" {
-  var game = Game { meal: struck_at(57_000, [6]) }
+  var game = Game.of_meal(struck_at(57_000, [6]))
   game.drag(Vector { y: 40.0 }, Vector { y: 5.0 }, 2200)
-  expect game.meal.pounder.is_holding and game.meal.has_folded()
+  expect game.meal().pounder.is_holding and game.meal().has_folded()
   leave_with(edit game, each(1, 2, 300))
-  expect game.meal.tally == Tally { strokes: 1, checks: 1 } and game.meal.pace.recent == [:late]
-  expect sizes_left(game.meal) == [4]
+  expect game.meal().tally == Tally { strokes: 1, checks: 1 } and game.meal().pace.recent == [:late]
+  expect sizes_left(game.meal()) == [4]
 }
 
 test "serving it as it is brings no last stroke" {
