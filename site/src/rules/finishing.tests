@@ -76,9 +76,9 @@ test "wherever the hand and the pestle are, a flick is carried out, and the hand
 }
 
 type Target = outside(Post) | dough(Spot) | flick_start | flick_end
-type Touch = press(Target) | slide(Target) | lift | next_frame
+type Interruption = press(Target) | slide(Target) | lift | next_frame
 
-fn Touch.perform(self, edit game: Game, flick: Flick) {
+fn Interruption.perform(self, edit game: Game, flick: Flick) {
   match self {
     :press(target) => if not game.is_button_down { game.press(target.place(flick)) }
     :slide(target) => if game.is_button_down { game.move(target.place(flick)) }
@@ -98,12 +98,12 @@ fn Target.place(self, flick: Flick) -> Vector {
 
 test "a flick folds the dough just the same, whatever is pressed while it's being finished" (
   flick: Flick,
-  touches: List<Touch>,
+  interruptions: List<Interruption>,
 ) {
   if flick.from.place() == flick.to.place() { return }
   var left_alone = after(flick), game = after(flick), frame = 0
   loop {
-    if touches.get(frame) is some(touch) { touch.perform(edit game, flick) }
+    if interruptions.get(frame) is some(interruption) { interruption.perform(edit game, flick) }
     frame += 1
     was_gripping = left_alone.meal().hand.is_gripping
     left_alone.play(16)
