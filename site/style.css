@@ -201,7 +201,7 @@ canvas.guiding { cursor: crosshair }
   small { font-size: 0.75rem; font-weight: 400 }
   .low dd { color: #c4261c }
   .time { --bar: var(--clay) }
-  .water { --bar: #2f8fb0 }
+  .hand { --bar: #2f8fb0 }
 }
 
 /* At the chop bar, the day's gauges go under the meal's. */
@@ -223,10 +223,10 @@ canvas.guiding { cursor: crosshair }
   border-radius: 0;
 
   dd { font-size: 1.2rem }
-  .order, .next, .softness { grid-column: 1 / -1 }
+  .order, .next, .water { grid-column: 1 / -1 }
   .order dd { color: var(--clay) }
   .next dd { font-weight: 400 }
-  .softness { --bar: #2f8fb0 }
+  .water { --bar: #2f8fb0 }
   .right dd { color: #0b6d63 }
 }
 
@@ -372,7 +372,7 @@ canvas.guiding { cursor: crosshair }
     align-content: start;
 
     dd { font-size: 0.95rem }
-    .order, .softness { grid-column: 1 }
+    .order, .water { grid-column: 1 }
     .next { grid-column: 2 / -1; min-width: 124px }
     .bar { margin-top: 4px }
   }

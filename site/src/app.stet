@@ -29,7 +29,7 @@ view Page() {
         if session.cooking is :bar(day) {
           <Counter day={day}/>
         } else {
-          <Gauges clock="Soup in" ms_left={session.meal.ms_left()}/>
+          <Gauges clock="Soup in"/>
         }
         if session.shown_plate is some(plate) { <Receipt plate={plate}/> } else { <Speech/> }
       }

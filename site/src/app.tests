@@ -102,7 +102,7 @@ test "the pointer still finds the bowl after the window has changed shape" {
   wait(100ms)
   tab.point_at(css("#scene"), 604.0, 395.0)
   wait(500ms)
-  expect player.gauge(tab, "water") == "Wet"
+  expect player.gauge(tab, "hand") == "Wet"
 }
 
 test "the hand is drawn at the pointer in a window with more dots than a canvas has" {
@@ -114,7 +114,7 @@ test "the hand is drawn at the pointer in a window with more dots than a canvas 
   wait(100ms)
   tab.point_at(css("#scene"), x, y)
   wait(300ms)
-  expect player.gauge(tab, "water") == "Wet"
+  expect player.gauge(tab, "hand") == "Wet"
   expect tab.color_at(css("#scene"), x - 3.0, y + 8.0) == skin
 }
 

@@ -52,7 +52,7 @@ pub fn make_first_dough(tab: BrowserTab) {
   var beat = 1900ms
   while number_on(tab, "smooth") < 60 {
     flick(tab, find_lump(tab), middle)
-    point(tab, if number_on(tab, "softness") < 130 { bowl } else { outside })
+    point(tab, if number_on(tab, "water") < 130 { bowl } else { outside })
     wait(beat - 100ms)
     beat = max(beat - 200ms, 1100ms)
   }

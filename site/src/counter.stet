@@ -9,7 +9,7 @@ pub view Counter(day: Day) {
   live seconds_left = day.ms_left().ceil_div(1000)
 
   <div class="counter">
-    <Gauges clock="Dough" ms_left={day.meal.ms_left()}/>
+    <Gauges clock="Dough"/>
     <dl class="gauges orders">
       <div class="order"><dt>"Order"</dt><dd>{day.order().title()}</dd></div>
       <div class="next"><dt>"Next"</dt><dd>{day.next_order()?.title() else "None"}</dd></div>
@@ -26,7 +26,7 @@ view Water(day: Day) {
   live wanted = day.order().softness
 
   <div
-    class="softness"
+    class="water"
     class.low={day.meal.is_too_soft()}
     class.right={day.meal.softness() == @wanted}
   >

@@ -10,9 +10,9 @@ test "a day opens with medium cassava, and its clocks wait for a wet hand" {
   set_time_limit(120s)
   tab = open_bar()
   wait(5s)
-  expect ["order", "softness", "time", "day", "takings"].map(name => gauge(tab, name))
+  expect ["order", "water", "time", "day", "takings"].map(name => gauge(tab, name))
     == ["Medium cassava", "0 drops, firm", "60 s", "180 s", "0 cedis"]
-  expect tab.texts(css(".softness dt")) == ["Water, wants 150–249"]
+  expect tab.texts(css(".water dt")) == ["Water, wants 150–249"]
   expect gauge(tab, "next").words().list().size == 2 and gauge(tab, "next") != "Medium cassava"
 
   begin_day(tab)
@@ -22,20 +22,20 @@ test "a day opens with medium cassava, and its clocks wait for a wet hand" {
   drag(tab, Vector { y: 103.0 }, middle, 300ms)
   point(tab, outside)
   wait(200ms)
-  expect gauge(tab, "softness") == "17 drops, firm"
+  expect gauge(tab, "water") == "17 drops, firm"
   for place in [bowl, middle, outside] {
     point(tab, place)
     wait(200ms)
   }
 
   wait(1s)
-  expect ["softness", "time", "day"].map(name => gauge(tab, name))
+  expect ["water", "time", "day"].map(name => gauge(tab, name))
     == ["17 drops, firm", "58 s", "178 s"]
 }
 
 // Where a part of the water's gauge starts and ends, in drops.
 fn span_of(tab: BrowserTab, part: Str) -> (F64, F64) {
-  (bar, box) = (tab.bounding_box(css(".softness .bar")), tab.bounding_box(css(".softness {part}")))
+  (bar, box) = (tab.bounding_box(css(".water .bar")), tab.bounding_box(css(".water {part}")))
   drops_a_pixel = 400.0 / bar.width
   (((box.x - bar.x) * drops_a_pixel).round(), ((box.x + box.width - bar.x) * drops_a_pixel).round())
 }
@@ -45,7 +45,7 @@ test "the gauge and her remarks follow the water, a handful at a time" {
   tab = open_bar()
   for (drops, softness) in [(100, "firm"), (200, "medium"), (300, "soft"), (400, "soggy")] {
     add_handful(tab)
-    expect gauge(tab, "softness") == "{drops} drops, {softness}" and gauge(tab, "water") == "Dry"
+    expect gauge(tab, "water") == "{drops} drops, {softness}" and gauge(tab, "hand") == "Dry"
     expect span_of(tab, ".bar span") == (0.0, F64(drops))
       and span_of(tab, ".range") == (150.0, 250.0)
     expect (remark(tab) == "Your hand is dry. Dip it, or it will stick.") == (drops == 100)
@@ -78,7 +78,7 @@ test "the chop bar's button and all of its gauges are in view on a phone, either
   button = tab.bounding_box("Open the chop bar")
   expect button.y + button.height <= F64(height)
   tab.click("Open the chop bar")
-  for name in ["order", "next", "time", "day", "takings", "softness"] {
+  for name in ["order", "next", "time", "day", "takings", "water"] {
     box = tab.bounding_box(css(".gauges .{name}"))
     expect box.y + box.height <= F64(height) and box.x + box.width <= F64(width)
     expect not tab.overflows_horizontally(css(".gauges .{name}"))

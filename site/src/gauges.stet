@@ -7,8 +7,8 @@ import ./rules/vector { Vector }
 import ./session
 import ./stage
 
-pub view Gauges(clock: Str, ms_left: Int) {
-  live seconds_left = ms_left.ceil_div(1000)
+pub view Gauges(clock: Str) {
+  live seconds_left = session.meal.ms_left().ceil_div(1000)
   live wetness = session.meal.hand.wetness * 100 / full
 
   <dl class="gauges">
@@ -20,7 +20,7 @@ pub view Gauges(clock: Str, ms_left: Int) {
       <dt>{clock}</dt>
       <dd>"{@seconds_left} s"<Bar percent={@seconds_left * 100_000 / meal_ms}/></dd>
     </div>
-    <div class="water" class.low={session.meal.hand.is_dry()}>
+    <div class="hand" class.low={session.meal.hand.is_dry()}>
       <dt>"Hand"</dt>
       <dd>
         if session.meal.hand.is_dry() { "Dry" } else { "Wet" } <Bar percent={@wetness}/>

@@ -99,14 +99,14 @@ test "four clean exits bring her quickest beat, and dry the hand" {
   begin_meal(tab)
   wait(150ms)
   for beat in [1900ms, 1700ms, 1500ms, 1300ms] {
-    expect gauge(tab, "water") == "Wet"
+    expect gauge(tab, "hand") == "Wet"
     fold_from(tab, Vector { y: 110.0 })
     point(tab, outside)
     wait(beat - 500ms)
   }
 
   expect gauge(tab, "beat") == "55/min" and exits(tab).size == 4
-  expect gauge(tab, "water") == "Dry"
+  expect gauge(tab, "hand") == "Dry"
   expect remark(tab) == "Your hand is dry. Dip it, or it will stick."
   point(tab, bowl)
   wait(400ms)
@@ -168,7 +168,7 @@ test "the bars agree with the figures" {
   point(tab, bowl)
   wait(4500ms)
   expect gauge(tab, "time") == "54 s"
-  expect (bar(tab, "smooth"), bar(tab, "time"), bar(tab, "water")) == (1.0, 90.0, 100.0)
+  expect (bar(tab, "smooth"), bar(tab, "time"), bar(tab, "hand")) == (1.0, 90.0, 100.0)
 }
 
 fn has_green_ring(tab: BrowserTab, lump: Vector) -> Bool {

@@ -48,7 +48,7 @@ test "a call matters more to her than a dry hand, but less than a dough that's t
 
   tab = open_bar()
   for _ in 0..handfuls { add_handful(tab) }
-  expect gauge(tab, "softness") == water and gauge(tab, "water") == "Dry"
+  expect gauge(tab, "water") == water and gauge(tab, "hand") == "Dry"
   expect remark(tab) == before
   press_plate(tab)
   wait(50ms)
@@ -167,5 +167,5 @@ test "the hand goes to a pointer that moved during the cut, but a press made the
   point(tab, Vector { x: -100.0 })
   wait(2600ms)
   expect is_hand_at(tab, Vector { x: -100.0 })
-  expect gauge(tab, "softness") == "0 drops, firm"
+  expect gauge(tab, "water") == "0 drops, firm"
 }

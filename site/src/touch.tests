@@ -14,7 +14,7 @@ fn begun_for(time: Duration, frame_rate: Int = 20) -> BrowserTab {
   tab.set_frame_rate(frame_rate)
   touch(tab, bowl)
   tab.finger_up()
-  while gauge(tab, "water") == "Dry" { wait(8ms) }
+  while gauge(tab, "hand") == "Dry" { wait(8ms) }
   wait(time)
   tab
 }
@@ -72,7 +72,7 @@ fn flick_to_middle(tab: BrowserTab, from: Vector, ms: Int) {
 }
 
 fn is_fully_wet(tab: BrowserTab) -> Bool {
-  tab.bounding_box(css(".water .bar span")).width == tab.bounding_box(css(".water .bar")).width
+  tab.bounding_box(css(".hand .bar span")).width == tab.bounding_box(css(".hand .bar")).width
 }
 
 fn expect_a_clean_hit(tab: BrowserTab) {
