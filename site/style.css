@@ -14,6 +14,22 @@
   background: #c0763f;
 }
 
+/* The room that's taken from the picture. src/layout.stet has each of these too, so change the two
+   together. */
+:root {
+  /* The right edge of a panel at the left, and the most that shows above one at the bottom. */
+  --panel-right: min(50vw, 500px);
+  --above-panel: 46%;
+
+  /* The furthest in, and the widest, that gauges at the left can be. */
+  --gauges-left: 16px;
+  --gauges-width: min(28vw, 250px);
+
+  /* The heights of the gauges along the top. */
+  --gauges-strip: 70px;
+  --orders-strip: 91px;
+}
+
 main {
   position: fixed;
   inset: 0;
@@ -43,7 +59,6 @@ canvas.zoomed-in { touch-action: pinch-zoom }
 /* The hand can lag behind the pointer, so a small cursor shows where it's headed. */
 canvas.guiding { cursor: crosshair }
 
-/* The room that a panel takes is also given in stage.stet. */
 .panel {
   position: absolute;
   top: 50%;
@@ -52,7 +67,7 @@ canvas.guiding { cursor: crosshair }
   display: flex;
   flex-direction: column;
   gap: 16px;
-  width: calc(min(50vw, 500px) - 3vw);
+  width: calc(var(--panel-right) - 3vw);
   max-height: calc(100% - 24px);
   padding: 38px 30px 28px;
   overflow-y: auto;
@@ -183,11 +198,11 @@ canvas.guiding { cursor: crosshair }
 .gauges {
   position: absolute;
   top: 16px;
-  left: 16px;
+  left: var(--gauges-left);
   display: grid;
   grid-template-columns: 1fr 1fr;
   gap: 14px 20px;
-  width: min(250px, 27vw);
+  width: min(27vw, var(--gauges-width));
   margin: 0;
   padding: 14px 18px 18px;
   border-radius: 16px;
@@ -208,7 +223,7 @@ canvas.guiding { cursor: crosshair }
 .counter {
   position: absolute;
   top: 16px;
-  left: 16px;
+  left: var(--gauges-left);
   border-radius: 16px;
   background: var(--cream);
   box-shadow: 0 6px 20px #3a160540;
@@ -290,7 +305,7 @@ canvas.guiding { cursor: crosshair }
 
 .receipt {
   position: absolute;
-  inset: auto 12px 3vh calc(min(250px, 28vw) + 28px);
+  inset: auto 12px 3vh calc(var(--gauges-left) + var(--gauges-width) + 12px);
   display: grid;
   max-width: 420px;
   margin: 0 auto;
@@ -334,7 +349,7 @@ canvas.guiding { cursor: crosshair }
     inset: auto 0 0;
     translate: none;
     width: auto;
-    min-height: 54%;
+    min-height: calc(100% - var(--above-panel));
     padding-inline: max(20px, 50% - 240px);
     justify-content: safe center;
     border-radius: 18px 18px 0 0;
@@ -342,7 +357,7 @@ canvas.guiding { cursor: crosshair }
 
   /* A panel may hide some of the soup, but the cut face ends 30% of the way down at most. */
   .results { max-height: 66% }
-  .closing { max-height: clamp(54%, 290px, 66%) }
+  .closing { max-height: clamp(100% - var(--above-panel), 290px, 66%) }
 }
 
 @media (aspect-ratio <= 3/2) {
@@ -351,7 +366,7 @@ canvas.guiding { cursor: crosshair }
     grid-template-columns: repeat(4, minmax(0, 130px));
     gap: 12px;
     width: auto;
-    height: 70px;
+    height: var(--gauges-strip);
     padding: 7px 64px 0 14px;
     border-radius: 0;
 
@@ -367,7 +382,7 @@ canvas.guiding { cursor: crosshair }
     grid-template-columns: minmax(0, 272px) auto auto;
     justify-content: start;
     gap: 2px 12px;
-    height: 91px;
+    height: var(--orders-strip);
     padding: 3px 14px 0;
     align-content: start;
 
@@ -378,7 +393,7 @@ canvas.guiding { cursor: crosshair }
   }
 
   .receipt { left: 12px }
-  .at-bar .tools { gap: 113px }
+  .at-bar .tools { gap: calc(22px + var(--orders-strip)) }
 }
 
 @media (width < 600px), (height < 640px) {
@@ -418,7 +433,7 @@ canvas.guiding { cursor: crosshair }
     top: 6px;
     left: 6px;
 
-    .gauges { gap: 3px 10px; width: min(250px, 28vw); padding: 6px 10px }
+    .gauges { gap: 3px 10px; width: var(--gauges-width); padding: 6px 10px }
     .gauges dt { font-size: 0.65rem }
     .gauges dd { font-size: 0.95rem }
     .bar { margin-top: 4px }

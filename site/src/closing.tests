@@ -1,8 +1,8 @@
 import test_tabs { BrowserTab, css, wait }
 
 import ./bar_player { begin_day, close_now, open_bar, press_plate, receipt, serve_dough }
+import ./cut_face { expect_the_cut_and_verdict_in_view }
 import ./player { gauge, middle, open_page, play_first_stroke, point, remark, serve_now }
-import ./stage { expect_the_cut_and_verdict_in_view }
 
 with test_tabs
 

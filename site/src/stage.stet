@@ -1,6 +1,7 @@
 // The canvases that fill the window. The backdrop has one to itself, since it seldom changes.
 import browser
 
+import ./layout { room_beside_panel, room_for_plate, room_for_yard }
 import ./picture/camera { Area, Camera, yard_frame }
 import ./picture/colors { colors_of }
 import ./picture/courtyard
@@ -12,10 +13,6 @@ import ./session
 // A hidden tab gets no frames, so a longer gap than this counts as a short one.
 const longest_frame_ms = 100
 
-// In a narrow window, the gauges are a strip along the top, and a day's are a second one.
-const gauges_height = 70.0
-const orders_height = 91.0
-
 // Not every browser can make a canvas with more dots than this along a side.
 const longest_canvas = 8192
 
@@ -24,40 +21,26 @@ data Viewport { width: F64, height: F64, pixel_ratio: F64 }
 var viewport = measure()
 var is_zoomed_in = false
 
-live strip = gauges_height + if session.is_at_bar { orders_height } else { 0.0 }
-live room = room_in(@viewport, has_panel: session.screen is :title | :results, strip_height: @strip)
-live yard_view = Camera(yard_frame, @room)
-live cut_room = if session.screen == :results { @room } else { beside_gauges(@room) }
+live whole_window = Area { width: @viewport.width, height: @viewport.height }
 
-pub live view_from = if session.is_cut_shown {
-  Camera(serving_frame, @cut_room)
-} else {
-  @yard_view
+live yard_room = match session.screen {
+  :title | :results => room_beside_panel(@whole_window)
+  :playing | :paused => room_for_yard(@whole_window, session.is_at_bar)
 }
+
+live cut_room = match session.screen {
+  :title | :results => room_beside_panel(@whole_window)
+  :playing | :paused => room_for_plate(@whole_window)
+}
+
+live yard_view = Camera(yard_frame, @yard_room)
+live cut_view = Camera(serving_frame, @cut_room)
+pub live view_from = if session.is_cut_shown { @cut_view } else { @yard_view }
 
 live description = if session.is_cut_shown {
   "The fufu cut open, showing {session.cut_lumps.size.with_noun("lump", "lumps")}"
 } else {
   "Auntie Esi pounding fufu in a mortar, with a bowl of water beside it"
-}
-
-// The part of the window that's left for the picture. These sizes match style.css.
-fn room_in(window_size: Viewport, has_panel: Bool, strip_height: F64) -> Area {
-  (width, height) = (window_size.width, window_size.height)
-  if not has_panel {
-    top = if width * 2.0 <= height * 3.0 { strip_height } else { 0.0 }
-    return Area { top, width, height: height - top }
-  }
-
-  if width <= height { return Area { width, height: height * 0.46 } }
-  panel_width = min(width * 0.5, 500.0)
-  Area { left: panel_width, width: width - panel_width, height }
-}
-
-// The yard is narrow enough to clear gauges that are at the side, but a plate isn't.
-fn beside_gauges(whole: Area) -> Area {
-  left = if whole.top > 0.0 { 0.0 } else { min(whole.width * 0.28, 250.0) + 16.0 }
-  Area { ..whole, left, width: whole.width - left }
 }
 
 // The pointer keeps its place in the yard while a plate is shown, ready for the next dough.

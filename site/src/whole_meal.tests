@@ -1,7 +1,7 @@
 import test_tabs { BrowserTab, css, wait }
 
+import ./cut_face { expect_the_cut_and_verdict_in_view }
 import ./player { begin_meal, bowl, find_lump, flick, gauge, middle, open_page, point }
-import ./stage { expect_the_cut_and_verdict_in_view }
 
 with test_tabs
 

@@ -1,57 +1,12 @@
-// Where the cut face is drawn, and that the page leaves it clear.
-import test_tabs { BoundingBox, BrowserTab, css, wait }
+// That style.css agrees with layout.stet, and that the page leaves the cut face clear.
+import test_tabs { BrowserTab, css, wait }
 
-import ./bar_player { add_handful, make_first_dough, open_bar, serve_dough }
+import ./bar_player { add_handful, close_now, make_first_dough, open_bar, serve_dough }
+import ./cut_face { expect_a_clear_face, expect_the_cut_and_verdict_in_view, is_inside, window_of }
 import ./player { begin_meal, fold_from, open_page, outside, point, serve_now }
+import ./rules/vector { Vector }
 
 with test_tabs
-
-// The box round the cut face, which is 392 by 345 in the picture's own units.
-fn face_of(tab: BrowserTab) -> BoundingBox {
-  whole = tab.bounding_box(css("#scene"))
-  window_size = Viewport { width: whole.width, height: whole.height, pixel_ratio: 1.0 }
-  has_panel = tab.count(css(".panel")) == 1
-  left_over = room_in(window_size, has_panel, gauges_height + orders_height)
-  camera = Camera(serving_frame, if has_panel { left_over } else { beside_gauges(left_over) })
-
-  // The face really is there if it's dough, and not soup, just inside each side.
-  for (x, y) in [(-274.0, -34.0), (106.0, -34.0), (-84.0, -200.0), (-84.0, 132.0)] {
-    pixel = camera.to_window(Vector { x, y })
-    expect tab.color_at(css("#scene"), pixel.x, pixel.y).b > 100
-  }
-
-  corner = camera.to_window(Vector { x: -280.0, y: -206.5 })
-  BoundingBox {
-    x: corner.x,
-    y: corner.y,
-    width: 392.0 * camera.scale,
-    height: 345.0 * camera.scale,
-  }
-}
-
-// A box that's scrolled to can be a fraction of a pixel out.
-fn is_inside(inner: BoundingBox, outer: BoundingBox) -> Bool {
-  outer.x - 1.0 < inner.x
-    and outer.y - 1.0 < inner.y
-    and inner.x + inner.width < outer.x + outer.width + 1.0
-    and inner.y + inner.height < outer.y + outer.height + 1.0
-}
-
-fn expect_a_clear_face(tab: BrowserTab) {
-  face = face_of(tab)
-  expect is_inside(face, tab.bounding_box(css("#scene")))
-  covers = tab.bounding_boxes(css("main > :not(canvas, dialog)"))
-  expect covers.filter(box => box.overlaps(face)) == []
-}
-
-pub fn expect_the_cut_and_verdict_in_view(tab: BrowserTab) {
-  expect_a_clear_face(tab)
-  (panel, verdict) = (tab.bounding_box(css(".panel")), tab.bounding_box(css("h1")))
-  expect is_inside(panel, tab.bounding_box(css("#scene"))) and is_inside(verdict, panel)
-  for button in tab.bounding_boxes(css(".choices button")) {
-    expect is_inside(button, panel) and not button.overlaps(verdict)
-  }
-}
 
 // These results are among the longest, with a best and a run of clean exits to tell of.
 fn serve_cocoyam_in(width: Int, height: Int) -> BrowserTab {
@@ -97,6 +52,39 @@ fn in_each_window(tab: BrowserTab, check: fn()) {
     wait(100ms)
     check()
   }
+}
+
+test "in any window, a panel reaches just to the picture's room" {
+  set_time_limit(120s)
+  tab = open_bar()
+  close_now(tab)
+  in_each_window(tab, () => {
+    (room, panel) = (room_beside_panel(window_of(tab)), tab.bounding_box(css(".panel")))
+    if room.left > 0.0 {
+      expect (panel.x + panel.width).is_near(room.left, 0.1)
+    } else {
+      // In the smallest windows it needs more than its share, and hides some of the soup.
+      expect panel.x == 0.0 and panel.y < room.height + 0.1
+      expect room.height < 300.0 or panel.y.is_near(room.height, 0.1)
+    }
+  })
+}
+
+test "in any window, the gauges reach just to the picture's room" {
+  set_time_limit(120s)
+  is_at_bar = each(false, true)
+  tab = open_page()
+  tab.click(if is_at_bar { "Open the chop bar" } else { "Start turning" })
+  in_each_window(tab, () => {
+    gauges = tab.bounding_box(css(if is_at_bar { ".counter" } else { ".gauges" }))
+    top = room_for_yard(window_of(tab), is_at_bar).top
+    if top > 0.0 {
+      expect gauges.y == 0.0 and gauges.height == top
+    } else {
+      // They're a little slimmer than their room, or further left, in some windows.
+      expect -0.1 < room_for_plate(window_of(tab)).left - (gauges.x + gauges.width) < 10.1
+    }
+  })
 }
 
 test "in any window, a meal's results leave the cut clear, and show the verdict and both buttons" {
