@@ -1,5 +1,12 @@
 @import "stet/look";
 
+/* Each part of the page has a section, which ends with how that part fits other windows. Three shapes
+   come up again and again, and src/layout.stet goes by the first two as well.
+
+     Upright, (orientation: portrait), puts a panel at the bottom.
+     Narrow, (aspect-ratio <= 3/2), puts the gauges along the top.
+     Small, (width < 600px) or (height < 640px), tightens the text and the spacing. */
+
 @palette { color: #b4431e; gray: warm }
 
 :root {
@@ -30,6 +37,8 @@
   --orders-strip: 91px;
 }
 
+/* ---- The whole page ---- */
+
 main {
   position: fixed;
   inset: 0;
@@ -59,6 +68,8 @@ canvas.zoomed-in { touch-action: pinch-zoom }
 /* The hand can lag behind the pointer, so a small cursor shows where it's headed. */
 canvas.guiding { cursor: crosshair }
 
+/* ---- Any panel ---- */
+
 .panel {
   position: absolute;
   top: 50%;
@@ -83,8 +94,42 @@ canvas.guiding { cursor: crosshair }
   button { min-height: 48px; font-size: 1.05rem }
 }
 
-.lead { font-size: 1.1rem; line-height: 1.4 }
 .aside { color: var(--faded); line-height: 1.4 }
+.new-best { color: #0b6d63 }
+.choices { display: grid; grid-template-columns: 3fr 2fr; gap: 10px }
+
+@media (orientation: portrait) {
+  .panel {
+    inset: auto 0 0;
+    translate: none;
+    width: auto;
+    min-height: calc(100% - var(--above-panel));
+    padding-inline: max(20px, 50% - 240px);
+    justify-content: safe center;
+    border-radius: 18px 18px 0 0;
+  }
+}
+
+@media (width < 600px), (height < 640px) {
+  .panel {
+    gap: 10px;
+    padding-block: 22px 14px;
+
+    h1 { font-size: 1.6rem }
+    button { min-height: 44px }
+  }
+
+  .aside { font-size: 0.85rem }
+}
+
+@media (orientation: landscape) and (width < 700px) {
+  .panel { padding-inline: 12px }
+  .choices button { padding-inline: 8px }
+}
+
+/* ---- The first screen ---- */
+
+.lead { font-size: 1.1rem; line-height: 1.4 }
 
 .steps {
   display: grid;
@@ -147,8 +192,35 @@ canvas.guiding { cursor: crosshair }
   .best-day { color: #0b6d63; white-space: nowrap }
 }
 
+@media (width < 600px), (height < 640px) {
+  .lead, .steps { font-size: 0.95rem }
+  .steps { gap: 4px }
+  .dish { padding-block: 5px }
+  .chop-bar button { padding-inline: 10px; font-size: 0.9rem }
+  .chop-bar p { font-size: 0.75rem }
+}
+
+@media (orientation: landscape) and (width < 700px) {
+  .chop-bar { grid-template-columns: 1fr; gap: 4px }
+}
+
+/* Her remarks teach the same things, so this gives way to the button where there's no room for both. */
+@media (orientation: portrait) and (height < 760px), (height < 460px) {
+  .steps + .aside { display: none }
+}
+
+/* So do these, where there's less room still. */
+@media (orientation: portrait) and (height < 640px), (height < 420px) {
+  .lead { display: none }
+}
+
+@media (height < 380px) {
+  .steps { display: none }
+}
+
+/* ---- A meal's results ---- */
+
 .dish-name { color: var(--clay); font-size: 0.8rem; font-weight: 700; letter-spacing: 0.06em; text-transform: uppercase }
-.new-best { color: #0b6d63 }
 .quote { font: italic 1.25rem/1.3 var(--font-heading) }
 
 .figures {
@@ -161,8 +233,6 @@ canvas.guiding { cursor: crosshair }
   dt { margin: 0; color: var(--faded) }
   dd { margin: 0; font-size: 1.7rem; font-weight: 700; line-height: 1.15 }
 }
-
-.choices { display: grid; grid-template-columns: 3fr 2fr; gap: 10px }
 
 /* Where there's no room for it all, this scrolls, so that the verdict and the buttons stay in view. */
 .results .details {
@@ -177,6 +247,19 @@ canvas.guiding { cursor: crosshair }
 
   & > * { margin: 0 }
 }
+
+/* A panel may hide some of the soup, but the cut face ends 30% of the way down at most. */
+@media (orientation: portrait) {
+  .results { max-height: 66% }
+}
+
+@media (width < 600px), (height < 640px) {
+  .quote { font-size: 1.05rem }
+  .figures { gap: 6px 10px; padding-block: 8px }
+  .figures dd { font-size: 1.25rem }
+}
+
+/* ---- A day's last screen ---- */
 
 /* The list of plates scrolls, so that the takings and the buttons stay in view. */
 .closing {
@@ -194,6 +277,23 @@ canvas.guiding { cursor: crosshair }
   td:first-child { overflow: visible }
   .mark { width: 11px; height: 11px; margin-inline: -13px 2px; color: var(--clay); fill: currentColor }
 }
+
+/* This too stops short of the cut face. */
+@media (orientation: portrait) {
+  .closing { max-height: clamp(100% - var(--above-panel), 290px, 66%) }
+}
+
+@media (width < 600px), (height < 640px) {
+  .closing {
+    gap: 6px;
+
+    h1 { font-size: 1.4rem }
+    .sales { font-size: 0.8rem }
+    th, td { height: 29px; padding-inline: 4px; font-size: inherit; line-height: 1.1 }
+  }
+}
+
+/* ---- A meal's gauges ---- */
 
 .gauges {
   position: absolute;
@@ -219,7 +319,54 @@ canvas.guiding { cursor: crosshair }
   .hand { --bar: #2f8fb0 }
 }
 
-/* At the chop bar, the day's gauges go under the meal's. */
+.bar {
+  display: block;
+  height: 8px;
+  margin-top: 6px;
+  overflow: hidden;
+  border-radius: 4px;
+  background: var(--edge);
+
+  span { display: block; height: 100%; background: var(--bar, #d98a0b) }
+}
+
+/* Each kind of exit has a shape as well as a color. */
+.exits {
+  display: flex;
+  gap: 5px;
+  margin-top: 4px;
+
+  span { flex: none; width: 12px; height: 12px; border-radius: 50%; background: var(--edge) }
+  .exit-clean { background: #0e8074 }
+  .exit-close { border: 3px solid #d98a0b; background: none }
+  .exit-late { border-radius: 1px; background: #c4261c; rotate: 45deg; scale: 0.85 }
+}
+
+@media (aspect-ratio <= 3/2) {
+  .gauges {
+    inset: 0 0 auto;
+    grid-template-columns: repeat(4, minmax(0, 130px));
+    gap: 12px;
+    width: auto;
+    height: var(--gauges-strip);
+    padding: 7px 64px 0 14px;
+    border-radius: 0;
+
+    dt { font-size: 0.65rem }
+    dd { font-size: 1.2rem }
+  }
+}
+
+@media (width < 600px), (height < 640px) {
+  .gauges dd { font-size: 1.2rem }
+}
+
+@media (aspect-ratio > 3/2) and (width < 700px) {
+  .gauges { gap: 10px; padding: 10px }
+}
+
+/* ---- A day's gauges, which go under the meal's ---- */
+
 .counter {
   position: absolute;
   top: 16px;
@@ -254,28 +401,37 @@ canvas.guiding { cursor: crosshair }
   border-radius: 3px;
 }
 
-.bar {
-  display: block;
-  height: 8px;
-  margin-top: 6px;
-  overflow: hidden;
-  border-radius: 4px;
-  background: var(--edge);
+@media (aspect-ratio <= 3/2) {
+  .counter { inset: 0 0 auto; border-radius: 0 }
 
-  span { display: block; height: 100%; background: var(--bar, #d98a0b) }
+  .counter .orders {
+    grid-template-columns: minmax(0, 272px) auto auto;
+    justify-content: start;
+    gap: 2px 12px;
+    height: var(--orders-strip);
+    padding: 3px 14px 0;
+    align-content: start;
+
+    dd { font-size: 0.95rem }
+    .order, .water { grid-column: 1 }
+    .next { grid-column: 2 / -1; min-width: 124px }
+    .bar { margin-top: 4px }
+  }
 }
 
-/* Each kind of exit has a shape as well as a color. */
-.exits {
-  display: flex;
-  gap: 5px;
-  margin-top: 4px;
+@media (aspect-ratio > 3/2) and (height < 640px) {
+  .counter {
+    top: 6px;
+    left: 6px;
 
-  span { flex: none; width: 12px; height: 12px; border-radius: 50%; background: var(--edge) }
-  .exit-clean { background: #0e8074 }
-  .exit-close { border: 3px solid #d98a0b; background: none }
-  .exit-late { border-radius: 1px; background: #c4261c; rotate: 45deg; scale: 0.85 }
+    .gauges { gap: 3px 10px; width: var(--gauges-width); padding: 6px 10px }
+    .gauges dt { font-size: 0.65rem }
+    .gauges dd { font-size: 0.95rem }
+    .bar { margin-top: 4px }
+  }
 }
+
+/* ---- Her remarks ---- */
 
 .speech {
   position: absolute;
@@ -303,6 +459,12 @@ canvas.guiding { cursor: crosshair }
   }
 }
 
+@media (width < 600px), (height < 640px) {
+  .speech { padding: 7px 10px; font-size: 1rem }
+}
+
+/* ---- A plate's receipt ---- */
+
 .receipt {
   position: absolute;
   inset: auto 12px 3vh calc(var(--gauges-left) + var(--gauges-width) + 12px);
@@ -321,6 +483,22 @@ canvas.guiding { cursor: crosshair }
   b { color: var(--clay); font: 700 1.6rem/1.3 var(--font-heading) }
 }
 
+@media (aspect-ratio <= 3/2) {
+  .receipt { left: 12px }
+}
+
+@media (width < 600px), (height < 640px) {
+  .receipt { padding: 7px 10px; font-size: 0.85rem }
+  .receipt b { font-size: 1.2rem }
+}
+
+/* Under both strips of gauges, a short window has little room for the cut and its receipt. */
+@media (aspect-ratio <= 3/2) and (height < 450px) {
+  .receipt { bottom: 4px; max-width: none; padding-block: 4px }
+}
+
+/* ---- The Pause and Sound buttons ---- */
+
 .tools {
   position: absolute;
   top: 16px;
@@ -330,6 +508,14 @@ canvas.guiding { cursor: crosshair }
 
   button { width: 44px; height: 44px; border: 0; border-radius: 50% }
 }
+
+/* Pause is in the first strip of gauges, and Sound is under the last. */
+@media (aspect-ratio <= 3/2) {
+  .tools { top: 12px; right: 10px; flex-direction: column; gap: 22px }
+  .at-bar .tools { gap: calc(22px + var(--orders-strip)) }
+}
+
+/* ---- The pause menu ---- */
 
 .pause {
   display: grid;
@@ -342,125 +528,4 @@ canvas.guiding { cursor: crosshair }
   & > * { margin: 0 }
   h2 { margin-bottom: 6px; font: 700 1.7rem var(--font-heading) }
   button { min-height: 44px }
-}
-
-@media (orientation: portrait) {
-  .panel {
-    inset: auto 0 0;
-    translate: none;
-    width: auto;
-    min-height: calc(100% - var(--above-panel));
-    padding-inline: max(20px, 50% - 240px);
-    justify-content: safe center;
-    border-radius: 18px 18px 0 0;
-  }
-
-  /* A panel may hide some of the soup, but the cut face ends 30% of the way down at most. */
-  .results { max-height: 66% }
-  .closing { max-height: clamp(100% - var(--above-panel), 290px, 66%) }
-}
-
-@media (aspect-ratio <= 3/2) {
-  .gauges {
-    inset: 0 0 auto;
-    grid-template-columns: repeat(4, minmax(0, 130px));
-    gap: 12px;
-    width: auto;
-    height: var(--gauges-strip);
-    padding: 7px 64px 0 14px;
-    border-radius: 0;
-
-    dt { font-size: 0.65rem }
-    dd { font-size: 1.2rem }
-  }
-
-  .tools { top: 12px; right: 10px; flex-direction: column; gap: 22px }
-
-  .counter { inset: 0 0 auto; border-radius: 0 }
-
-  .counter .orders {
-    grid-template-columns: minmax(0, 272px) auto auto;
-    justify-content: start;
-    gap: 2px 12px;
-    height: var(--orders-strip);
-    padding: 3px 14px 0;
-    align-content: start;
-
-    dd { font-size: 0.95rem }
-    .order, .water { grid-column: 1 }
-    .next { grid-column: 2 / -1; min-width: 124px }
-    .bar { margin-top: 4px }
-  }
-
-  .receipt { left: 12px }
-  .at-bar .tools { gap: calc(22px + var(--orders-strip)) }
-}
-
-@media (width < 600px), (height < 640px) {
-  .panel {
-    gap: 10px;
-    padding-block: 22px 14px;
-
-    h1 { font-size: 1.6rem }
-    button { min-height: 44px }
-  }
-
-  .lead, .steps { font-size: 0.95rem }
-  .steps { gap: 4px }
-  .aside { font-size: 0.85rem }
-  .dish { padding-block: 5px }
-  .chop-bar button { padding-inline: 10px; font-size: 0.9rem }
-  .chop-bar p { font-size: 0.75rem }
-  .quote { font-size: 1.05rem }
-  .closing { gap: 6px }
-  .closing h1 { font-size: 1.4rem }
-  .closing .sales { font-size: 0.8rem }
-  .closing :is(th, td) { height: 29px; padding-inline: 4px; font-size: inherit; line-height: 1.1 }
-  .figures { gap: 6px 10px; padding-block: 8px }
-  .figures dd { font-size: 1.25rem }
-  .receipt { padding: 7px 10px; font-size: 0.85rem }
-  .receipt b { font-size: 1.2rem }
-  .speech { padding: 7px 10px; font-size: 1rem }
-  .gauges dd { font-size: 1.2rem }
-}
-
-@media (aspect-ratio > 3/2) and (width < 700px) {
-  .gauges { gap: 10px; padding: 10px }
-}
-
-@media (aspect-ratio > 3/2) and (height < 640px) {
-  .counter {
-    top: 6px;
-    left: 6px;
-
-    .gauges { gap: 3px 10px; width: var(--gauges-width); padding: 6px 10px }
-    .gauges dt { font-size: 0.65rem }
-    .gauges dd { font-size: 0.95rem }
-    .bar { margin-top: 4px }
-  }
-}
-
-/* Under both strips of gauges, a short window has little room for the cut and its receipt. */
-@media (aspect-ratio <= 3/2) and (height < 450px) {
-  .receipt { bottom: 4px; max-width: none; padding-block: 4px }
-}
-
-@media (orientation: landscape) and (width < 700px) {
-  .panel { padding-inline: 12px }
-  .choices button { padding-inline: 8px }
-  .chop-bar { grid-template-columns: 1fr; gap: 4px }
-}
-
-/* Her remarks teach the same things, so this gives way to the button where there's no room for both. */
-@media (orientation: portrait) and (height < 760px), (height < 460px) {
-  .steps + .aside { display: none }
-}
-
-/* So do these, where there's less room still. */
-@media (orientation: portrait) and (height < 640px), (height < 420px) {
-  .lead { display: none }
-}
-
-@media (height < 380px) {
-  .steps { display: none }
 }
