@@ -14,6 +14,18 @@ fn exits(tab: BrowserTab) -> List<Text> {
   })
 }
 
+test "the README's first fold leaves the gauges as it says" {
+  tab = open_page()
+  begin_meal(tab)
+  wait(400ms)
+  fold_from(tab, find_lump(tab))
+  point(tab, bowl)
+  wait(1s)
+  expect tab.texts(css(".gauges dt")) == ["Smooth", "Soup in", "Hand", "Beat"]
+  expect tab.texts(css(".gauges dd")) == ["1%", "59 s", "Wet", "35/min"]
+  expect exits(tab) == ["clean exit"] and remark(tab) == "Good. I'm starting to trust that hand."
+}
+
 test "the clock waits for a wet hand, and stops during a pause" {
   tab = open_page()
   tab.click("Start turning")
